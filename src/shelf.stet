@@ -1,0 +1,45 @@
+// The files that the mirror serves. They're read in place, so a sync may change them at any time.
+import codec
+import io
+import sha256
+import ./protocol { Refusal }
+
+// One version of one file.
+pub data Edition { name: Text, version: Text, size: Size }
+
+pub type OpenFile { pub readonly edition: Edition, file: io.File }
+
+// A Folder follows no link and no `..`, so no name leads out of `root`. It's opened for each
+// request, so that the operator can swap in a new one.
+pub fn open(root: Path, name: Str) -> OpenFile fails Refusal {
+  if is_hidden(name) { fail :not_found }
+
+  {
+    folder = io.Folder.open_to_read(root)
+
+    // Look before opening, because opening a device or a pipe can block or have an effect.
+    if folder.stat(name)?.kind != :file { fail Refusal.not_found }
+    file = folder.open(name)
+    stat = file.stat()
+    OpenFile { edition: Edition { name, version: version_of(stat), size: stat.size }, file }
+  } catch io.Error(error) {
+    fail refusal_for(error)
+  }
+}
+
+// A sync keeps its unfinished files under names that begin with a dot.
+fn is_hidden(name: Str) -> Bool { name.starts_with(".") or name.contains("/.") }
+
+fn version_of(stat: io.Stat) -> Text {
+  codec.hex(sha256.sha256("{stat.inode} {stat.size} {stat.modified}")[..8])
+}
+
+fn refusal_for(error: io.Error) -> Refusal {
+  match error.reason {
+    :missing | :not_folder | :not_file | :is_folder | :link | :invalid | :denied => :not_found
+    else => {
+      Log.line("couldn't read a file: {error}")
+      :unavailable
+    }
+  }
+}
