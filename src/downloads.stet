@@ -3,10 +3,13 @@ import net
 import tasks
 import server/listener
 import ./protocol { Refusal, Request }
-import ./shelf
+import ./ranges { Range }
+import ./shelf { OpenFile }
 
 pub const options: listener.Options = listener.Options {
   shutdown_timeout: 4s,
+  files_per_connection: 2,                       // a file, and its folder while it's being opened
+  memory_per_connection: 4 * ranges.piece_size,  // a piece, its reply, and requests that wait
   limits: tasks.Limits { cpu: :per_slice(10s), memory: 2 << 20 },
 }
 
@@ -26,10 +29,24 @@ pub fn handle_connection(edit connection: listener.Connection, root: Path) {
 fn answer(edit connection: listener.Connection, root: Path, request: Request) {
   match request {
     :stat(name) => {
-      open_file = shelf.open(root, name)
-      edition = open_file.edition
-      connection.send(protocol.file_reply(edition.size, edition.version))
+      file = shelf.open(root, name)
+      connection.send(protocol.file_reply(file.edition.size, file.edition.version))
     }
+    :get(name, version, offset, length) => {
+      file = shelf.open(root, name)
+      if file.edition.version != version { fail Refusal.changed }
+      range = ranges.within(file.edition.size, offset, length) else fail Refusal.bad_range
+      send_range(edit connection, file, range)
+    }
+  }
+}
+
+fn send_range(edit connection: listener.Connection, file: OpenFile, range: Range) {
+  var unsent = range
+  loop {
+    (piece, rest) = unsent.split_piece()
+    connection.send(protocol.data_reply(piece.start, file.read(piece)))
+    unsent = rest else return
   }
 }
 

@@ -1,9 +1,14 @@
 // These tests run the real main on a simulated disk, network and clock.
+import codec
+import sha256
 import server/scenarios { checkpoint, run_command, send_sigterm, write_bytes, write_file }
 
 with scenarios
 
 const song = "la la la, tra la la"
+
+// No two pieces of this file are alike.
+const image: List<u8> = List.filled_by(400_000, i => u8(i % 251))
 
 fn with_server(scenario: fn()) {
   scenarios.run(
@@ -11,6 +16,7 @@ fn with_server(scenario: fn()) {
     settings: ["--listen", "127.0.0.1:8090", "--root", "files"],
     files: [
       ("files/a song", song),
+      ("files/image", image),
       ("files/pool/empty", ""),
       ("files/pool/.partial", "x"),
       ("secret", "x"),
@@ -30,6 +36,29 @@ fn version(name: Str) -> Text {
   word
 }
 
+// What a client makes of some DATA replies, once it has checked each one's place and checksum.
+data Download { bytes: List<u8>, afterward: Text }
+
+fn unpack(replies: [u8], offset: Int) -> Download {
+  var bytes = List<u8>(), at = 0
+  while replies[at..].starts_with("DATA ") {
+    header = replies[at..].cut('\n').0.utf8_lossy()
+    ["DATA", start, length, checksum] = header.words().list() else panic("a bad header: {header}")
+    at += header.size + 1
+    piece = replies[at..at + (length.to_int() else panic("a bad length"))]
+    expect start == "{offset + bytes.size}" and checksum == codec.hex(sha256.sha256(piece))
+    bytes.extend(piece)
+    at += piece.size
+  }
+
+  Download { bytes, afterward: replies[at..].utf8_lossy() }
+}
+
+fn get(connection: Str, name: Str, offset: Int, length: Int) -> Download {
+  request = "GET {version(name)} {offset} {length} {name}\n"
+  unpack(write_bytes(connection, request, 10s).bytes(), offset)
+}
+
 test "STAT gives a file's size, and a version that changes with the file" {
   with_server(() => {
     first = version("a song")
@@ -41,13 +70,40 @@ test "STAT gives a file's size, and a version that changes with the file" {
   })
 }
 
+test "GET sends exactly the range, in checked pieces" {
+  with_server(() => {
+    for (start, end) in [(0, 400_000), (65_535, 65_537), (65_536, 131_072), (399_999, 400_000)] {
+      expect get("a", "image", start, end - start)
+        == Download { bytes: image[start..end], afterward: "" }
+    }
+  })
+}
+
+test "a range that isn't in the file is refused, and the next request is answered" {
+  with_server(() => {
+    expect get("a", "a song", 0, each(0, 20)).afterward == "ERR bad_range\n"
+    expect get("a", "a song", 19, 1).afterward == "ERR bad_range\n"
+    expect get("a", "a song", 10, 3).bytes == "tra"
+  })
+}
+
+test "a resume is refused if the file has changed" {
+  with_server(() => {
+    first = version("a song")
+    write_file("files/a song", song.upper_ascii())
+    expect send("a", "GET {first} 10 9 a song\n") == "ERR changed\n"
+  })
+}
+
 test "only the plain, visible files below the root are found" {
   with_server(() => {
     names = [
       "", "nothing", "pool", "pool/", "pool//empty", "pool/./empty", "pool/.partial", "../secret",
       "pool/../../secret", "/secret", "a song/x", "a song\0",
     ]
-    for name in names { expect send("a", "STAT {name}\n") == "ERR not_found\n" }
+    for name in names {
+      expect send("a", "STAT {name}\nGET v 0 1 {name}\n") == "ERR not_found\nERR not_found\n"
+    }
   })
 }
 

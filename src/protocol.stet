@@ -1,24 +1,43 @@
 // The requests that a caller can send, and the replies to them.
+import codec
+import sha256
 
 pub const max_request_size = 4200  // room for the longest path that Linux allows
 
-pub type Request = stat(name: Text)
+pub type Request = stat(name: Text) | get(name: Text, version: Text, offset: u64, length: u64)
 
 // Why a request wasn't met. The caller is told the case's name.
-pub type Refusal = bad_request | not_found | unavailable | full
+pub type Refusal = bad_request | not_found | bad_range | changed | unavailable | full
 
 // A name comes last and runs to the end of the line, so that it may have spaces.
 pub fn parse_request(line: [u8]) -> Request? {
-  (command, rest) = (try line.utf8()).cut(' ')
+  (command, arguments) = try split_word(try line.utf8())
   match command {
-    "STAT" => :stat(try rest)
+    "STAT" => :stat(arguments)
+    "GET" => {
+      (version, after_version) = try split_word(arguments)
+      (offset, after_offset) = try split_word(after_version)
+      (length, name) = try split_word(after_offset)
+      :get(name, version, try offset.to_u64(), try length.to_u64())
+    }
     else => none
   }
 }
 
+fn split_word(text: Str) -> (Str, Str)? {
+  (word, rest) = text.cut(' ')
+  (word, try rest)
+}
+
 pub fn file_reply(size: Int, version: Str) -> Text { "FILE {size} {version}\n" }
+
+pub fn data_reply(offset: Int, bytes: [u8]) -> List<u8> {
+  concat(["DATA {offset} {bytes.size} {codec.hex(sha256.sha256(bytes))}\n", bytes])
+}
 
 pub fn Refusal.reply(self) -> Text { "ERR {@name}\n" }
 
 expect parse_request("STAT a b/c") == :stat("a b/c")
-expect parse_request(each("", "STAT", "stat a", "EAT a")) is none
+expect parse_request("GET v 0 12 a b") == :get("a b", "v", 0, 12)
+expect parse_request(each("", "STAT", "stat a", "EAT a", "GET v 0 1")) is none
+expect parse_request("GET v {each("-1", "+1", "x", "", "18446744073709551616")} 1 a") is none

@@ -3,6 +3,7 @@ import codec
 import io
 import sha256
 import ./protocol { Refusal }
+import ./ranges { Range }
 
 // One version of one file.
 pub data Edition { name: Text, version: Text, size: Size }
@@ -22,6 +23,22 @@ pub fn open(root: Path, name: Str) -> OpenFile fails Refusal {
     file = folder.open(name)
     stat = file.stat()
     OpenFile { edition: Edition { name, version: version_of(stat), size: stat.size }, file }
+  } catch io.Error(error) {
+    fail refusal_for(error)
+  }
+}
+
+// Returns bytes of the edition that was opened. If the file has been replaced by a rename, they
+// can still be read. If it has been written in place they can't, and this fails.
+pub fn OpenFile.read(self, range: Range) -> List<u8> fails Refusal {
+  claim if succeeds { result.size == range.size() }
+
+  {
+    bytes = @file.read_exact(range.start, range.size()) else fail Refusal.changed
+
+    // This comes after the read, so that it also sees a write that was made during the read.
+    if version_of(@file.stat()) != @edition.version { fail Refusal.changed }
+    bytes
   } catch io.Error(error) {
     fail refusal_for(error)
   }
