@@ -1,0 +1,52 @@
+fn rota_of(names: [Text]) -> Rota<Text, ()> {
+  var rota = Rota<Text, ()> {}
+  for name in names { _ = rota.join(name, ()) }
+  rota
+}
+
+fn serve(edit rota: Rota<Text, ()>, cost: Cost) -> Text {
+  name = rota.due() else panic("nobody is due")
+  rota.charge(name, cost)
+  name
+}
+
+test "everyone is served once in a round, however often they join" {
+  var rota = rota_of(["a", "b", "a", "c", "a"])
+  for _ in 0..3 {
+    expect List.filled_by(3, _ => serve(edit rota, quantum)).sorted() == ["a", "b", "c"]
+  }
+}
+
+test "whatever each use costs, nobody gets far ahead" (costs: List<Cost>) {
+  var rota = rota_of(["a", "b", "c"]), spent = Map.of_pairs([("a", 0), ("b", 0), ("c", 0)])
+  for cost in costs {
+    name = serve(edit rota, cost)
+    expect spent.all((_, other) => spent[name] < other + quantum)
+    spent[name] += cost
+  }
+}
+
+test "a debt is paid off before its owner is due again" {
+  var rota = rota_of(["a", "b"])
+  debtor = serve(edit rota, 8 * quantum)
+  _ = rota.join(debtor, ())
+  expect List.filled_by(9, _ => serve(edit rota, quantum)).count(name => name == debtor) == 1
+}
+
+test "a debtor is served at once if it's alone" {
+  var rota = rota_of(["a"])
+  expect serve(edit rota, 16 * quantum) == "a" and rota.due() == "a"
+  rota.pass("a")
+  expect rota.due() is none
+}
+
+test "a stream of newcomers doesn't starve a member" {
+  var rota = rota_of(["steady"]), steady_turns = 0
+  for i in 0..100 {
+    _ = rota.join("newcomer {i}", ())
+    name = serve(edit rota, quantum)
+    if name == "steady" { steady_turns += 1 } else { rota.pass(name) }
+  }
+
+  expect steady_turns >= 10
+}
