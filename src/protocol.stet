@@ -1,8 +1,14 @@
 // The requests that a caller can send, and the replies to them.
 import codec
 import sha256
+import ./ranges
 
 pub const max_request_size = 4200  // room for the longest path that Linux allows
+
+// No reply's line is longer than this. Only DATA has anything after its line.
+pub const max_reply_line_size = 100
+pub const max_reply_size = max_reply_line_size + ranges.piece_size
+pub type ReplySize = Int where 0 < it <= max_reply_size
 
 pub type Request = stat(name: Text) | get(name: Text, version: Text, offset: u64, length: u64)
 
@@ -41,3 +47,7 @@ expect parse_request("STAT a b/c") == :stat("a b/c")
 expect parse_request("GET v 0 12 a b") == :get("a b", "v", 0, 12)
 expect parse_request(each("", "STAT", "stat a", "EAT a", "GET v 0 1")) is none
 expect parse_request("GET v {each("-1", "+1", "x", "", "18446744073709551616")} 1 a") is none
+
+test "the longest DATA reply fits" {
+  expect data_reply(1 << 56, List.filled(ranges.piece_size, u8(0))).size <= max_reply_size
+}

@@ -15,6 +15,8 @@ pub type Rota<K: Key + Copy + Owned, V: Owned> {
   unvisited: List<K> = [],  // who is still to be served in this round, with the next one last
 }
 
+pub fn Rota.new<K: Key + Copy + Owned, V: Owned>() -> Rota<K, V> { Rota {} }
+
 // Returns the member's value, and first adds the member if it's new. A newcomer has no credit until
 // the next round, so a stream of them can't hold the others up.
 pub fn Rota.join(edit self, key: K, take value: V) -> edit V {
