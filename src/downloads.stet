@@ -2,8 +2,10 @@
 import net
 import tasks
 import server/listener
+import ./callers
 import ./protocol { Refusal, Request }
 import ./ranges { Range }
+import ./sharing { Seat }
 import ./shelf { OpenFile }
 
 pub const options: listener.Options = listener.Options {
@@ -13,39 +15,54 @@ pub const options: listener.Options = listener.Options {
   limits: tasks.Limits { cpu: :per_slice(10s), memory: 2 << 20 },
 }
 
-pub fn handle_connection(edit connection: listener.Connection, root: Path) {
+pub fn handle_connection(
+  edit connection: listener.Connection,
+  root: Path,
+  networks: [callers.ListedNetwork],
+) {
+  address = connection.address() else fail listener.EndReason.closed
+  seat = Seat(callers.identify(address, networks))
   loop {
     connection.mark_idle()
     line = connection.read_line(protocol.max_request_size)
 
     // A bad line closes the connection, since the client may be speaking some other protocol.
     request = protocol.parse_request(line) else return connection.send(Refusal.bad_request.reply())
-    answer(edit connection, root, request) catch Refusal(refusal) {
-      connection.send(refusal.reply())
+    answer(edit connection, seat, root, request) catch Refusal(refusal) {
+      send_line(edit connection, seat, refusal.reply())
     }
   }
 }
 
-fn answer(edit connection: listener.Connection, root: Path, request: Request) {
+fn answer(edit connection: listener.Connection, seat: Seat, root: Path, request: Request) {
   match request {
     :stat(name) => {
       file = shelf.open(root, name)
-      connection.send(protocol.file_reply(file.edition.size, file.edition.version))
+      send_line(edit connection, seat, protocol.file_reply(file.edition.size, file.edition.version))
     }
     :get(name, version, offset, length) => {
       file = shelf.open(root, name)
       if file.edition.version != version { fail Refusal.changed }
       range = ranges.within(file.edition.size, offset, length) else fail Refusal.bad_range
-      send_range(edit connection, file, range)
+      send_range(edit connection, seat, file, range)
     }
   }
 }
 
-fn send_range(edit connection: listener.Connection, file: OpenFile, range: Range) {
+// Short replies wait their turn too, or a flood of them would be a way around the shares.
+fn send_line(edit connection: listener.Connection, seat: Seat, line: Str) {
+  seat.wait_for_turn(edit connection, protocol.max_reply_line_size)
+  connection.send(line)
+  connection.flush()
+}
+
+fn send_range(edit connection: listener.Connection, seat: Seat, file: OpenFile, range: Range) {
   var unsent = range
   loop {
     (piece, rest) = unsent.split_piece()
+    seat.wait_for_turn(edit connection, protocol.max_reply_line_size + piece.size())
     connection.send(protocol.data_reply(piece.start, file.read(piece)))
+    connection.flush()
     unsent = rest else return
   }
 }

@@ -13,7 +13,7 @@ const image: List<u8> = List.filled_by(400_000, i => u8(i % 251))
 fn with_server(scenario: fn()) {
   scenarios.run(
     main,
-    settings: ["--listen", "127.0.0.1:8090", "--root", "files"],
+    settings: ["--listen", "127.0.0.1:8090", "--root", "files", "--rate", "10000000"],
     files: [
       ("files/a song", song),
       ("files/image", image),
@@ -117,7 +117,7 @@ test "a bad or overlong line closes the connection" {
 
 test "the server doesn't start without its folder" {
   with_server(() => {
-    expect run_command("--listen 127.0.0.1:8099 --root nowhere").exit_code == 1
+    expect run_command("--listen 127.0.0.1:8099 --root nowhere --rate 1").exit_code == 1
   })
 }
 

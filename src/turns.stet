@@ -14,6 +14,8 @@ pub data Ticket { connection_id: Int, size: protocol.ReplySize }
 
 pub type Turns { networks: Rota<Net, Rota<Net, Deque<Ticket>>> = Rota() }
 
+pub fn Turns.new() -> Turns { Turns {} }
+
 pub fn Turns.ask(edit self, caller: Caller, ticket: Ticket) {
   @networks.join(caller.network, Rota()).join(caller.host, Deque()).push_back(ticket)
 }

@@ -1,0 +1,95 @@
+// The state that all connections share, and the task that hands out turns at the server's rate.
+//
+// Only one turn is out at a time. Tasks switch only when they wait, so a connection that's given a
+// turn reads, sends and asks again before the next one is chosen. That's what lets one connection
+// take all of its caller's share. If its socket is full it waits instead, and the others go on.
+import rate_limit { Bucket, BucketLimit }
+import tasks
+import server/listener
+import ./callers { Caller }
+import ./protocol { ReplySize }
+import ./turns { Ticket, Turns }
+
+// Bytes per second. The upper limit is a Bucket's.
+pub type Rate = Int where 1 <= it <= 2_000_000_000
+
+const dispatcher_needed = tasks.Notify.new()
+const turn_given = tasks.Notify.new()
+
+pub shared port Hub = State { new_connection_id, ask, give_turn, has_turn, take_turn, leave }
+
+pub type State {
+  turns: Turns = Turns(),
+  last_connection_id: Int = 0,
+  turn_holder: Int? = none,  // the connection that has been given a turn, until it wakes
+}
+
+pub fn State.new() -> State { State {} }
+
+fn State.new_connection_id(edit self) -> Int {
+  @last_connection_id += 1
+  @last_connection_id
+}
+
+fn State.ask(edit self, caller: Caller, ticket: Ticket) {
+  @turns.ask(caller, ticket)
+  dispatcher_needed.wake_all()
+}
+
+fn State.give_turn(edit self) -> Ticket? {
+  ticket = try @turns.next()
+  @turn_holder = ticket.connection_id
+  turn_given.derive(ticket.connection_id).wake_all()
+  ticket
+}
+
+fn State.has_turn(self, connection_id: Int) -> Bool { @turn_holder == connection_id }
+
+fn State.take_turn(edit self, connection_id: Int) {
+  if not @has_turn(connection_id) { return }
+  @turn_holder = none
+  dispatcher_needed.wake_all()
+}
+
+fn State.leave(edit self, caller: Caller, connection_id: Int) {
+  @turns.withdraw(caller, connection_id)
+  @take_turn(connection_id)
+}
+
+// A connection's right to ask for turns. However the connection ends, it leaves no turn behind.
+pub unique type Seat { caller: Caller, connection_id: Int } cleanup Hub.leave(caller, connection_id)
+
+pub fn Seat.new(caller: Caller) -> Seat { Seat { caller, connection_id: Hub.new_connection_id() } }
+
+// Returns when the connection may send a reply of up to `size` bytes.
+pub fn Seat.wait_for_turn(self, edit connection: listener.Connection, size: ReplySize) {
+  id = @connection_id
+  Hub.ask(@caller, Ticket { connection_id: id, size })
+
+  // A client that has closed its sending side may still be reading. A reset fails the wait.
+  while not Hub.has_turn(id) {
+    _ = connection.wait_for(turn_given.derive(id), forever, () => Hub.has_turn(id))
+  }
+
+  Hub.take_turn(id)
+}
+
+// Hands out turns until it's canceled. Each is paid for afterward, so that the next one goes to
+// whoever is due by the time that there's room for it.
+pub fn dispatch(rate: Rate) {
+  // The burst makes up for a sleep that ends late.
+  limit = BucketLimit { n: rate, per: 1s, burst: protocol.max_reply_size + rate / 50 }
+  var bucket = Bucket.full(limit, Clock.monotonic())
+  while dispatcher_needed.wait_for_item(() => Hub.give_turn()) is :ok(ticket) {
+    if not dispatcher_needed.wait_until(() => not Hub.has_turn(ticket.connection_id)) { return }
+    while try_to_pay(edit bucket, limit, ticket.size) is :wait(delay) {
+      if tasks.sleep(delay) is not :woke { return }
+    }
+  }
+}
+
+fn try_to_pay(edit bucket: Bucket, limit: BucketLimit, size: ReplySize) -> rate_limit.Decision {
+  bucket.try_take_many(limit, Clock.monotonic(), size) catch _ {
+    panic("the bucket refills, and holds the largest reply")
+  }
+}

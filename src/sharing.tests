@@ -1,0 +1,139 @@
+// These tests run the real main, with clients on simulated machines that have their own addresses.
+import net
+import tasks
+import server/scenarios { checkpoint, host, main_host, send_sigterm, write_bytes }
+import ./main
+
+with scenarios
+
+const rate = 1_000_000
+const file_size = 1 << 20
+
+fn with_server(settings: [Str], scenario: fn()) {
+  usual: List<Str> = ["--listen", "0.0.0.0:8090", "--root", "files", "--rate", "1000000"]
+  scenarios.run(
+    main.main,
+    settings: usual + settings,
+    files: [("files/image", List.filled(file_size, u8(7)))],
+    scenario,
+  )
+}
+
+// Returns a line that asks for part of the file.
+fn get_request(offset: Int, length: Int) -> Text {
+  reply = write_bytes("stat", "STAT image\n", 5s).bytes().utf8_lossy()
+  ["FILE", _, version] = reply.words().list() else panic("STAT was answered by {reply}")
+  "GET {version} {offset} {length} image\n"
+}
+
+type Habit =
+  | reads       // asks for the file again and again, and reads it all
+  | stalls      // asks, and never reads
+  | reconnects  // hangs up as soon as it has had a piece, and calls again
+
+data Client { machine: Text, connections: Int = 1, habit: Habit = :reads }
+
+// Runs the clients together, and returns how many bytes each of them reads in that time.
+fn compete(clients: [Client], time: Duration = 5s) -> List<Int> {
+  requests = get_request(0, file_size).repeat(20)
+  server = net.any_host(main_host().address())
+  tasks.map(clients, client => host(client.machine).run_function(() => {
+    tasks
+      .map_index(client.connections, _ => {
+        tasks.limit_waits(time, () => fetch_until_canceled(server, requests, client.habit))
+      })
+      .sum()
+  }))
+}
+
+fn fetch_until_canceled(server: net.Host, requests: Str, habit: Habit) -> Int {
+  var total = 0
+  {
+    loop {
+      socket = net.connect(server, 8090)
+      socket.add(requests)
+      if habit is :stalls { _ = tasks.sleep(forever) }
+
+      var received = 0
+      while habit is not :reconnects or received < 65_536 {
+        size = (socket.next() else panic("the server hung up")).size
+        received += size
+        total += size
+      }
+    }
+  } catch e {
+    if not tasks.is_canceled() { panic("a client failed: {e}") }
+  }
+
+  total
+}
+
+// Turns are whole pieces, so a count can be out by two of those.
+fn is_about(bytes: Int, expected: Int) -> Bool { (bytes - expected).abs() <= 2 * 65_636 }
+
+test "a caller that's alone gets the whole rate, and no more" {
+  with_server([], () => {
+    expect is_about(compete([Client { machine: "a", connections: each(1, 8) }])[0], 5 * rate)
+  })
+}
+
+test "a dozen connections get the same share as one" {
+  with_server([], () => {
+    received = compete([Client { machine: "a" }, Client { machine: "b", connections: 12 }])
+    expect received.all(bytes => is_about(bytes, 5 * rate / 2))
+  })
+}
+
+test "reconnecting after each piece gains nothing" {
+  with_server([], () => {
+    hopper = Client { machine: "b", connections: 4, habit: :reconnects }
+    received = compete([Client { machine: "a" }, hopper])
+    expect received[0] >= 5 * rate / 2 - 2 * 65_636 and received[1] <= received[0] + 65_636
+  })
+}
+
+test "the share of a caller that stops reading goes to the others" {
+  with_server([], () => {
+    received = compete([Client { machine: "a" }, Client { machine: "b", habit: :stalls }])
+
+    // The stalled client takes one piece, which fills its socket.
+    expect is_about(received[0], 5 * rate - 65_636)
+  })
+}
+
+test "a listed network has its own share" {
+  with_server(["--network", "10.0.0.2/32"], () => {
+    expect host("a").address() == "10.0.0.2"
+    received = compete(["a", "b", "c"].map(machine => Client { machine }))
+    expect is_about(received[0], 5 * rate / 2)
+    expect received[1..].all(bytes => is_about(bytes, 5 * rate / 4))
+  })
+}
+
+// `simulate` tries many orders of the server's tasks.
+test "connections that ask at once are all answered" {
+  with_server([], () => {
+    request = get_request(10, 5)
+    replies = simulate(only: [], () => {
+      tasks.map_index(4, i => write_bytes("client {i}", request + request, 5s).bytes())
+    })
+
+    expect replies.all(reply => reply == replies[0] and reply.count(byte => byte == 7) == 10)
+  })
+}
+
+test "a shutdown lets a download finish" {
+  with_server([], () => {
+    request = get_request(0, file_size)
+    since = checkpoint()
+    (reply, _) = tasks.all(
+      () => write_bytes("a", request, 5s),
+      () => {
+        _ = tasks.sleep(200ms)
+        send_sigterm()
+      },
+    )
+    expect reply.bytes().count(byte => byte == 7) == file_size
+    expect since.exit_codes() == [0]
+  })
+}
