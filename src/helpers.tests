@@ -1,5 +1,7 @@
 import addr
 import ./callers { Caller }
+import ./ranges { Range }
+import ./shelf { Edition }
 
 pub fn caller_at(address: Str, listed: [Str] = []) -> Caller {
   networks = listed.map(text => {
@@ -8,4 +10,18 @@ pub fn caller_at(address: Str, listed: [Str] = []) -> Caller {
   })
 
   callers.identify(addr.parse(address) else panic("bad address"), networks)
+}
+
+pub fn edition_of(name: Str, size: Size) -> Edition { Edition { name, version: "1", size } }
+
+// Returns the pieces that the server would send these bytes in.
+pub fn pieces_of(start: Size, end: Size) -> List<Range> {
+  var pieces = List<Range>(), unsent = ranges.within(end, u64(start), u64(end - start))
+  while unsent is some(range) {
+    (piece, rest) = range.split_piece()
+    pieces.push(piece)
+    unsent = rest
+  }
+
+  pieces
 }

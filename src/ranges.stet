@@ -1,6 +1,7 @@
-// Ranges of a file, and the pieces that they're sent in.
+// Ranges of a file, the pieces that they're sent in, and the parts that they're counted in.
 
 pub const piece_size = 64 << 10
+pub const part_size = 16 * piece_size
 
 // The bytes from `start` up to `end`, which isn't included.
 pub data Range { start: Size, end: Size } where start < end
@@ -19,9 +20,10 @@ pub fn within(file_size: Size, offset: u64, length: u64) -> Range? {
 }
 
 // Returns the range's first piece, and what's left after it. Pieces end at the same places in the
-// file, wherever a range starts.
+// file, wherever a range starts, so each lies inside one part.
 pub fn Range.split_piece(self) -> (Range, Range?) {
   claim result.0.start == @start and result.0.size() <= piece_size
+  claim result.0.start / part_size == (result.0.end - 1) / part_size
   claim match result.1 {
     some(rest) => rest.start == result.0.end and rest.end == @end
     none => result.0.end == @end
@@ -30,6 +32,16 @@ pub fn Range.split_piece(self) -> (Range, Range?) {
   cut = @start - @start % piece_size + piece_size
   if cut >= @end { return (self, none) }
   (Range { start: @start, end: cut }, Range { start: cut, end: @end })
+}
+
+// Returns the part that holds the byte at `offset`. A file's last part may be short.
+pub fn part_around(offset: Size, file_size: Size) -> Range {
+  require offset < file_size
+  claim result.start == offset / part_size * part_size
+  claim result.end == min(result.start + part_size, file_size)
+
+  start = offset - offset % part_size
+  Range { start, end: min(start + part_size, file_size) }
 }
 
 expect within(10, 3, 7) == Range { start: 3, end: 10 }

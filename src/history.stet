@@ -1,0 +1,41 @@
+// A fading count of how much of each part of each file went to one caller.
+//
+// It counts bytes, and not requests. So however a caller cuts a file into ranges, and in whatever
+// order, one fetch of it adds exactly each part's size to that part's count.
+import ./ranges { Range }
+import ./shelf { Edition }
+
+// How many more times a caller may be sent each part, after the first.
+pub type Retries = Int where 0 <= it <= 100
+
+// A new version of a file has new parts, so fetching it isn't repetition.
+pub data Part { edition: Edition, range: Range }
+
+// Both are in bytes.
+pub data Count { sent: Size, allowed: Size }
+
+pub fn Count.repeated(self) -> Size { max(@sent - @allowed, 0) }
+
+pub type History {
+  pub readonly counts: Map<Part, Count> = Map(),
+  pub readonly repeated: Int = 0,  // the bytes that were sent beyond what's allowed, in all parts
+}
+
+pub fn History.new() -> History { History {} }
+
+// Counts a piece, as `Range.split_piece` cuts them, that's been sent.
+pub fn History.record(edit self, edition: Edition, piece: Range, retries: Retries) {
+  part = Part { edition, range: ranges.part_around(piece.start, edition.size) }
+  allowed = (1 + retries) * part.range.size()
+  edit count = @counts.get_or_insert(part, Count { sent: 0, allowed })
+  repeated_before = count.repeated()
+  count.sent += piece.size()
+  @repeated += count.repeated() - repeated_before
+}
+
+// Halves every count, and forgets those that have fallen below a sixteenth of a fetch.
+pub fn History.fade(edit self) {
+  for _, edit count in @counts { count.sent /= 2 }
+  @counts.retain((part, count) => 16 * count.sent >= part.range.size())
+  @repeated = @counts.values().sum(count => count.repeated())
+}
