@@ -37,7 +37,7 @@ fn State.ask(edit self, caller: Caller, ticket: Ticket) {
 }
 
 fn State.give_turn(edit self) -> Ticket? {
-  ticket = try @turns.next()
+  ticket = try @turns.next(_ => :normal)
   @turn_holder = ticket.connection_id
   turn_given.derive(ticket.connection_id).wake_all()
   ticket

@@ -9,8 +9,18 @@ import ./rota { Cost, Rota }
 // Even the smallest reply takes a seek and a write, so it costs as much as this many bytes.
 const min_cost = 4 << 10
 
+// A slowed caller pays more for each byte, and so does its network. Its neighbors then keep the
+// part that they had, and the rest goes to everyone. A separate queue with a fixed part of the rate
+// wouldn't do: on a busy day, a lone repeater would be better off in it.
+pub table Class | price: Int {
+  normal        | 1
+  slowed        | 8
+}
+
 // One connection's wish to send one reply.
 pub data Ticket { connection_id: Int, size: protocol.ReplySize }
+
+fn Ticket.cost(self, class: Class) -> Cost { max(@size, min_cost) * class.price }
 
 pub type Turns { networks: Rota<Net, Rota<Net, Deque<Ticket>>> = Rota() }
 
@@ -27,11 +37,12 @@ pub fn Turns.withdraw(edit self, caller: Caller, connection_id: Int) {
   line.retain(ticket => ticket.connection_id != connection_id)
 }
 
-// Returns the ticket whose turn it is, and charges its caller and its network for it.
-pub fn Turns.next(edit self) -> Ticket? {
+// Returns the ticket whose turn it is, and charges its caller and its network for it. The class
+// is looked up now, so that tickets which were already waiting don't escape a slowdown.
+pub fn Turns.next(edit self, class_of: fn(Net) -> Class) -> Ticket? {
   while @networks.due() is some(network) {
     edit hosts = @networks.get(network) else panic("whoever is due is a member")
-    if next_in_network(edit hosts) is some((ticket, cost)) {
+    if next_in_network(edit hosts, class_of) is some((ticket, cost)) {
       @networks.charge(network, cost)
       return ticket
     }
@@ -42,11 +53,14 @@ pub fn Turns.next(edit self) -> Ticket? {
   none
 }
 
-fn next_in_network(edit hosts: Rota<Net, Deque<Ticket>>) -> (Ticket, Cost)? {
+fn next_in_network(
+  edit hosts: Rota<Net, Deque<Ticket>>,
+  class_of: fn(Net) -> Class,
+) -> (Ticket, Cost)? {
   while hosts.due() is some(host) {
     edit line = hosts.get(host) else panic("whoever is due is a member")
     if line.pop_front() is some(ticket) {
-      cost = max(ticket.size, min_cost)
+      cost = ticket.cost(class_of(host))
       hosts.charge(host, cost)
       return (ticket, cost)
     }
