@@ -61,7 +61,12 @@ fn send_range(edit connection: listener.Connection, seat: Seat, file: OpenFile, 
   loop {
     (piece, rest) = unsent.split_piece()
     seat.wait_for_turn(edit connection, protocol.max_reply_line_size + piece.size())
-    connection.send(protocol.data_reply(piece.start, file.read(piece)))
+    reply = protocol.data_reply(piece.start, file.read(piece))
+
+    // Only a piece that has had its turn is counted, so the rest of a broken range is free to
+    // resume. It's counted before the send, so that hanging up can't keep it off the books.
+    seat.record(file.edition, piece)
+    connection.send(reply)
     connection.flush()
     unsent = rest else return
   }

@@ -6,6 +6,8 @@ import tasks
 import server/listener
 import ./callers
 import ./downloads
+import ./history
+import ./ledger
 import ./sharing { Hub }
 
 // Serves a folder's files, and shares the bandwidth by network and caller.
@@ -14,7 +16,10 @@ data Options is cli.Cli {
   root: cli.File,  // the folder to serve
   rate: sharing.Rate,  // bytes per second to send in all, a little under what the link can carry
   network: List<callers.ListedNetwork>,  // a block of addresses that counts as one network
-}
+  retries: history.Retries = 2,  // how often each part may be fetched again
+  slow_after: ledger.Threshold = 67_108_864,  // bytes of repetition that slow a caller
+  half_life: Duration = 6h,  // how often the counts are halved
+} where half_life >= 1s, "--half-life is under a second"
 
 // The exit code is 2 for a bad option, and 1 for any other failure.
 fn main() {
@@ -22,7 +27,8 @@ fn main() {
   root = options.root.path()
   _ = io.Folder.open_to_read(root)  // A wrong folder should stop the start, and not each request.
 
-  with Hub = sharing.State() {
+  policy = ledger.Policy { retries: options.retries, slow_after: options.slow_after }
+  with Hub = sharing.State(policy) {
     has_listened = listener.serve(
       options.listen.host,
       options.listen.port,
@@ -30,7 +36,12 @@ fn main() {
       port => Console.line("listening on {options.listen.line_with_port(port)}"),
       connection => downloads.handle_connection(edit connection, root, options.network),
       downloads.send_goodbye,
-      background: () => sharing.dispatch(options.rate),
+      background: () => {
+        _ = tasks.all(
+          () => sharing.dispatch(options.rate),
+          () => sharing.fade_counts(options.half_life),
+        )
+      },
     )
     if not has_listened { tasks.quit(1) }
   }

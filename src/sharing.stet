@@ -7,7 +7,10 @@ import rate_limit { Bucket, BucketLimit }
 import tasks
 import server/listener
 import ./callers { Caller }
+import ./ledger { Ledger, Policy }
 import ./protocol { ReplySize }
+import ./ranges { Range }
+import ./shelf { Edition }
 import ./turns { Ticket, Turns }
 
 // Bytes per second. The upper limit is a Bucket's.
@@ -16,15 +19,25 @@ pub type Rate = Int where 1 <= it <= 2_000_000_000
 const dispatcher_needed = tasks.Notify.new()
 const turn_given = tasks.Notify.new()
 
-pub shared port Hub = State { new_connection_id, ask, give_turn, has_turn, take_turn, leave }
+pub shared port Hub = State {
+  new_connection_id,
+  ask,
+  give_turn,
+  has_turn,
+  take_turn,
+  leave,
+  record,
+  fade,
+}
 
 pub type State {
+  ledger: Ledger,
   turns: Turns = Turns(),
   last_connection_id: Int = 0,
   turn_holder: Int? = none,  // the connection that has been given a turn, until it wakes
 }
 
-pub fn State.new() -> State { State {} }
+pub fn State.new(policy: Policy) -> State { State { ledger: Ledger(policy) } }
 
 fn State.new_connection_id(edit self) -> Int {
   @last_connection_id += 1
@@ -37,7 +50,7 @@ fn State.ask(edit self, caller: Caller, ticket: Ticket) {
 }
 
 fn State.give_turn(edit self) -> Ticket? {
-  ticket = try @turns.next(_ => :normal)
+  ticket = try @turns.next(host => @ledger.class_of(host))
   @turn_holder = ticket.connection_id
   turn_given.derive(ticket.connection_id).wake_all()
   ticket
@@ -56,6 +69,12 @@ fn State.leave(edit self, caller: Caller, connection_id: Int) {
   @take_turn(connection_id)
 }
 
+fn State.record(edit self, caller: Caller, edition: Edition, piece: Range) {
+  @ledger.record(caller.host, edition, piece)
+}
+
+fn State.fade(edit self) { @ledger.fade() }
+
 // A connection's right to ask for turns. However the connection ends, it leaves no turn behind.
 pub unique type Seat { caller: Caller, connection_id: Int } cleanup Hub.leave(caller, connection_id)
 
@@ -72,6 +91,12 @@ pub fn Seat.wait_for_turn(self, edit connection: listener.Connection, size: Repl
   }
 
   Hub.take_turn(id)
+}
+
+pub fn Seat.record(self, edition: Edition, piece: Range) { Hub.record(@caller, edition, piece) }
+
+pub fn fade_counts(half_life: Duration) {
+  while tasks.sleep(half_life) is :woke { Hub.fade() }
 }
 
 // Hands out turns until it's canceled. Each is paid for afterward, so that the next one goes to

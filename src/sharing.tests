@@ -1,7 +1,7 @@
 // These tests run the real main, with clients on simulated machines that have their own addresses.
 import net
 import tasks
-import server/scenarios { checkpoint, host, main_host, send_sigterm, write_bytes }
+import server/scenarios { checkpoint, close, host, main_host, send_sigterm, wait, write_bytes }
 import ./main
 
 with scenarios
@@ -22,6 +22,7 @@ fn with_server(settings: [Str], scenario: fn()) {
 // Returns a line that asks for part of the file.
 fn get_request(offset: Int, length: Int) -> Text {
   reply = write_bytes("stat", "STAT image\n", 5s).bytes().utf8_lossy()
+  close("stat")  // The server would close it anyway, in a test that waits.
   ["FILE", _, version] = reply.words().list() else panic("STAT was answered by {reply}")
   "GET {version} {offset} {length} image\n"
 }
@@ -107,6 +108,48 @@ test "a listed network has its own share" {
     received = compete(["a", "b", "c"].map(machine => Client { machine }))
     expect is_about(received[0], 5 * rate / 2)
     expect received[1..].all(bytes => is_about(bytes, 5 * rate / 4))
+  })
+}
+
+// Fetches the start of the file in one range after another, and hangs up after each.
+fn fetch_often(machine: Str, length: Int, times: Int) {
+  request = get_request(0, length)
+  server = net.any_host(main_host().address())
+  host(machine).run_function(() => {
+    for _ in 0..times {
+      socket = net.connect(server, 8090)
+      socket.add(request)
+      var received = 0
+      while received < length {
+        received += (socket.next() else panic("the server hung up")).count(byte => byte == 7)
+      }
+    }
+  })
+}
+
+// This is too short to use up anyone's retries, so it shows the classes that they came with.
+fn two_seconds_of_competition() -> List<Int> {
+  compete([Client { machine: "a" }, Client { machine: "b" }], 2s)
+}
+
+test "a caller that stays within its retries isn't slowed" {
+  with_server(["--slow-after", "1", "--retries", "5"], () => {
+    fetch_often("b", file_size, times: 4)
+    expect two_seconds_of_competition().all(bytes => is_about(bytes, rate))
+  })
+}
+
+test "a repeater is slowed, gets spare capacity, and recovers when it stops" {
+  with_server(["--slow-after", "1", "--half-life", "1h"], () => {
+    fetch_often("b", file_size, times: 4)
+    received = two_seconds_of_competition()
+    expect is_about(received[0], 2 * rate * 8 / 9) and is_about(received[1], 2 * rate / 9)
+    expect received[1] > 0
+
+    expect is_about(compete([Client { machine: "b" }], 2s)[0], 2 * rate)
+
+    wait(2h)
+    expect two_seconds_of_competition().all(bytes => is_about(bytes, rate))
   })
 }
 
