@@ -39,3 +39,14 @@ pub fn History.fade(edit self) {
   @counts.retain((part, count) => 16 * count.sent >= part.range.size())
   @repeated = @counts.values().sum(count => count.repeated())
 }
+
+// Returns up to `limit` of the parts that were repeated, worst first.
+pub fn History.worst_parts(self, limit: Size) -> List<(Part, Count)> {
+  var positions = List<Int>()
+  for at in 0..@counts.size {
+    if @counts.value_at(at).repeated() > 0 { positions.push(at) }
+  }
+
+  positions.sort_by_int(at => -@counts.value_at(at).repeated())
+  positions.first_items(limit).map(at => (@counts.key_at(at), @counts.value_at(at)))
+}

@@ -1,10 +1,13 @@
 // Every caller's history, and the rule for who is slowed. A caller's class isn't stored. It's
 // worked out from the counts each time, so it can't outlast them.
 import addr { Net }
+import ./evidence { Evidence, Standing }
 import ./history { History, Retries }
 import ./ranges { Range }
 import ./shelf { Edition }
 import ./turns { Class }
+
+const parts_to_log = 5
 
 pub type Threshold = Int where it >= 1
 
@@ -15,13 +18,27 @@ pub type Ledger { pub readonly policy: Policy, histories: Map<Net, History> = Ma
 
 pub fn Ledger.new(policy: Policy) -> Ledger { Ledger { policy } }
 
-pub fn Ledger.class_of(self, host: Net) -> Class {
+pub fn Ledger.standing(self, host: Net) -> Standing {
   repeated = @histories.get(host)?.repeated else 0
-  if repeated >= @policy.slow_after { :slowed } else { :normal }
+  class: Class = if repeated >= @policy.slow_after { :slowed } else { :normal }
+  Standing { host, class, repeated, threshold: @policy.slow_after }
 }
 
-pub fn Ledger.record(edit self, host: Net, edition: Edition, piece: Range) {
+pub fn Ledger.class_of(self, host: Net) -> Class { @standing(host).class }
+
+pub fn Ledger.evidence(self, host: Net, max_parts: Size) -> Evidence {
+  Evidence {
+    standing: @standing(host),
+    worst: @histories.get(host)?.worst_parts(max_parts) else [],
+  }
+}
+
+// Counts a piece that's been sent. If that slows its caller, this returns the evidence.
+pub fn Ledger.record(edit self, host: Net, edition: Edition, piece: Range) -> Evidence? {
+  was_slowed = @class_of(host) is :slowed
   @histories.get_or_insert(host, History()).record(edition, piece, @policy.retries)
+  if was_slowed or @class_of(host) is :normal { return none }
+  @evidence(host, parts_to_log)
 }
 
 pub fn Ledger.fade(edit self) {

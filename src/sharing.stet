@@ -7,6 +7,7 @@ import rate_limit { Bucket, BucketLimit }
 import tasks
 import server/listener
 import ./callers { Caller }
+import ./evidence { Evidence }
 import ./ledger { Ledger, Policy }
 import ./protocol { ReplySize }
 import ./ranges { Range }
@@ -69,7 +70,7 @@ fn State.leave(edit self, caller: Caller, connection_id: Int) {
   @take_turn(connection_id)
 }
 
-fn State.record(edit self, caller: Caller, edition: Edition, piece: Range) {
+fn State.record(edit self, caller: Caller, edition: Edition, piece: Range) -> Evidence? {
   @ledger.record(caller.host, edition, piece)
 }
 
@@ -93,7 +94,11 @@ pub fn Seat.wait_for_turn(self, edit connection: listener.Connection, size: Repl
   Hub.take_turn(id)
 }
 
-pub fn Seat.record(self, edition: Edition, piece: Range) { Hub.record(@caller, edition, piece) }
+// The counts will fade, so the log keeps the evidence as it stood when the slowdown began.
+pub fn Seat.record(self, edition: Edition, piece: Range) {
+  evidence = Hub.record(@caller, edition, piece) else return
+  for line in evidence.lines() { Log.line(line) }
+}
 
 pub fn fade_counts(half_life: Duration) {
   while tasks.sleep(half_life) is :woke { Hub.fade() }

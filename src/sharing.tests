@@ -1,7 +1,9 @@
 // These tests run the real main, with clients on simulated machines that have their own addresses.
 import net
 import tasks
-import server/scenarios { checkpoint, close, host, main_host, send_sigterm, wait, write_bytes }
+import server/scenarios {
+  checkpoint, close, host, main_host, send_sigterm, server_log, wait, write_bytes,
+}
 import ./main
 
 with scenarios
@@ -142,6 +144,9 @@ test "a caller that stays within its retries isn't slowed" {
 test "a repeater is slowed, gets spare capacity, and recovers when it stops" {
   with_server(["--slow-after", "1", "--half-life", "1h"], () => {
     fetch_often("b", file_size, times: 4)
+    expect server_log(0).count(line => line.contains("CALLER {host("b").address()}/32 slowed")) == 1
+    expect server_log(0).any(line => line.contains("allowed=3145728 offset=0 length=1048576"))
+
     received = two_seconds_of_competition()
     expect is_about(received[0], 2 * rate * 8 / 9) and is_about(received[1], 2 * rate / 9)
     expect received[1] > 0
