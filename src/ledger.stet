@@ -26,6 +26,13 @@ pub fn Ledger.standing(self, host: Net) -> Standing {
 
 pub fn Ledger.class_of(self, host: Net) -> Class { @standing(host).class }
 
+// Returns every slowed caller, worst first.
+pub fn Ledger.slowed(self) -> List<Standing> {
+  @histories
+    .filter_map((host, _) => if @class_of(host) is :slowed { @standing(host) } else { none })
+    .sorted_by(standing => -standing.repeated)
+}
+
 pub fn Ledger.evidence(self, host: Net, max_parts: Size) -> Evidence {
   Evidence {
     standing: @standing(host),

@@ -27,6 +27,14 @@ test "one caller's fetches don't count against another" {
   expect ledger.class_of(ann) == :slowed and ledger.class_of(bob) == :normal
 }
 
+test "the slowed callers are listed, worst first" {
+  var ledger = Ledger(policy)
+  ledger.fetch(ann, "a", 1000, times: 4)
+  ledger.fetch(caller_at("10.0.0.3").host, "a", 999, times: 4)
+  ledger.fetch(bob, "a", 1000, times: 5)
+  expect ledger.slowed().map(standing => standing.host) == [bob, ann]
+}
+
 test "a caller that stops recovers, and in the end is forgotten" {
   var ledger = Ledger(policy)
   ledger.fetch(ann, "a", 1000, times: 8)

@@ -3,11 +3,13 @@ import cli
 import io
 import net
 import tasks
+import server/config
 import server/listener
 import ./callers
 import ./downloads
 import ./history
 import ./ledger
+import ./operator
 import ./sharing { Hub }
 
 // Serves a folder's files, and shares the bandwidth by network and caller.
@@ -15,6 +17,7 @@ data Options is cli.Cli {
   listen: net.Address,  // where callers connect
   root: cli.File,  // the folder to serve
   rate: sharing.Rate,  // bytes per second to send in all, a little under what the link can carry
+  operator: net.Address?,  // where operators connect, with a token from OPERATORS
   network: List<callers.ListedNetwork>,  // a block of addresses that counts as one network
   retries: history.Retries = 2,  // how often each part may be fetched again
   slow_after: ledger.Threshold = 67_108_864,  // bytes of repetition that slow a caller
@@ -27,22 +30,49 @@ fn main() {
   root = options.root.path()
   _ = io.Folder.open_to_read(root)  // A wrong folder should stop the start, and not each request.
 
+  tokens = if options.operator is none {
+    config.empty_tokens()
+  } else {
+    config.tokens_from_env("OPERATORS")
+  }
+
   policy = ledger.Policy { retries: options.retries, slow_after: options.slow_after }
   with Hub = sharing.State(policy) {
-    has_listened = listener.serve(
-      options.listen.host,
-      options.listen.port,
-      downloads.options,
-      port => Console.line("listening on {options.listen.line_with_port(port)}"),
-      connection => downloads.handle_connection(edit connection, root, options.network),
-      downloads.send_goodbye,
-      background: () => {
-        _ = tasks.all(
-          () => sharing.dispatch(options.rate),
-          () => sharing.fade_counts(options.half_life),
-        )
+    _ = tasks.all(
+      () => serve_callers(options, root),
+      () => {
+        if options.operator is some(address) { serve_operators(address, tokens) }
       },
     )
-    if not has_listened { tasks.quit(1) }
   }
+}
+
+fn serve_callers(options: Options, root: Path) {
+  has_listened = listener.serve(
+    options.listen.host,
+    options.listen.port,
+    downloads.options,
+    port => Console.line("listening on {options.listen.line_with_port(port)}"),
+    connection => downloads.handle_connection(edit connection, root, options.network),
+    downloads.send_goodbye,
+    background: () => {
+      _ = tasks.all(
+        () => sharing.dispatch(options.rate),
+        () => sharing.fade_counts(options.half_life),
+      )
+    },
+  )
+  if not has_listened { tasks.quit(1) }
+}
+
+fn serve_operators(address: net.Address, tokens: config.Tokens) {
+  has_listened = listener.serve(
+    address.host,
+    address.port,
+    operator.options,
+    port => Console.line("listening for operators on {address.line_with_port(port)}"),
+    connection => operator.handle_connection(edit connection, tokens),
+    operator.send_goodbye,
+  )
+  if not has_listened { tasks.quit(1) }
 }

@@ -3,11 +3,12 @@
 // Only one turn is out at a time. Tasks switch only when they wait, so a connection that's given a
 // turn reads, sends and asks again before the next one is chosen. That's what lets one connection
 // take all of its caller's share. If its socket is full it waits instead, and the others go on.
+import addr { Net }
 import rate_limit { Bucket, BucketLimit }
 import tasks
 import server/listener
 import ./callers { Caller }
-import ./evidence { Evidence }
+import ./evidence { Evidence, Standing }
 import ./ledger { Ledger, Policy }
 import ./protocol { ReplySize }
 import ./ranges { Range }
@@ -29,6 +30,8 @@ pub shared port Hub = State {
   leave,
   record,
   fade,
+  slowed,
+  evidence,
 }
 
 pub type State {
@@ -75,6 +78,12 @@ fn State.record(edit self, caller: Caller, edition: Edition, piece: Range) -> Ev
 }
 
 fn State.fade(edit self) { @ledger.fade() }
+
+fn State.slowed(self) -> List<Standing> { @ledger.slowed() }
+
+fn State.evidence(self, host: Net, max_parts: Size) -> Evidence {
+  @ledger.evidence(host, max_parts)
+}
 
 // A connection's right to ask for turns. However the connection ends, it leaves no turn behind.
 pub unique type Seat { caller: Caller, connection_id: Int } cleanup Hub.leave(caller, connection_id)

@@ -1,0 +1,62 @@
+import server/scenarios { connect_to, run_command, write_bytes }
+import ./main
+
+with scenarios
+
+const token = "0123456789abcdef0123"
+
+fn with_server(scenario: fn()) {
+  flags = "--listen 127.0.0.1:8090 --operator 127.0.0.1:9000 --root files --rate 1000000"
+  settings = "OPERATORS=olga:{token} {flags} --slow-after 20"
+  scenarios.run(
+    main.main,
+    settings: settings.words().list(),
+    files: [("files/a", "0123456789")],
+    () => {
+      connect_to("operator", 9000)
+      scenario()
+    },
+  )
+}
+
+fn send(connection: Str, text: Str) -> Text {
+  write_bytes(connection, text, 1s).bytes().utf8_lossy()
+}
+
+test "the operator sees who is slowed, and why" {
+  with_server(() => {
+    ["FILE", _, version] = send("caller", "STAT a\n").words().list() else panic("no file")
+    _ = send("caller", "GET {version} 0 10 a\n".repeat(4))
+    expect send("operator", "AUTH {token}\nSLOWED\n") == "OK\nEND\n"
+
+    _ = send("caller", "GET {version} 0 10 a\n")
+    summary = "CALLER 127.0.0.1/32 slowed repeated=20 threshold=20\n"
+    part = "PART 127.0.0.1/32 repeated=20 sent=50 allowed=30 offset=0 length=10"
+    expect send("operator", "SLOWED\n") == "{summary}END\n"
+    expect send("operator", "WHY {each("127.0.0.1", "127.0.0.1/32")}\n")
+      == "{summary}{part} version={version} name=a\nEND\n"
+    expect send("operator", "WHY 2001:db8::7\n")
+      == "CALLER 2001:db8::/64 normal repeated=0 threshold=20\nEND\n"
+    expect send("operator", "WHY nobody\n") == "ERR bad_request\n"
+  })
+}
+
+test "nothing is shown without a token" {
+  with_server(() => {
+    reply = write_bytes("operator", "{each("SLOWED", "AUTH ", "AUTH {token}x")}\nSLOWED\n", 1s)
+    expect reply.bytes() == "ERR denied\n" and reply.is_closed()
+  })
+}
+
+test "the callers' port doesn't take the operator's commands" {
+  with_server(() => {
+    expect send("caller", "{each("AUTH {token}", "SLOWED")}\n") == "ERR bad_request\n"
+  })
+}
+
+test "the operator's port isn't opened without tokens" {
+  scenarios.run(main.main, autostart: false, files: [("files/a", "")], () => {
+    flags = "--listen 127.0.0.1:8090 --operator 127.0.0.1:9000 --root files --rate 1"
+    expect run_command(flags).exit_code == 2
+  })
+}
