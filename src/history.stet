@@ -16,6 +16,9 @@ pub data Count { sent: Size, allowed: Size }
 
 pub fn Count.repeated(self) -> Size { max(@sent - @allowed, 0) }
 
+// How much a count is worth keeping: first by its repetition, and then by its bytes.
+pub fn Count.weight(self) -> (Int, Int) { (@repeated(), @sent) }
+
 pub type History {
   pub readonly counts: Map<Part, Count> = Map(),
   pub readonly repeated: Int = 0,  // the bytes that were sent beyond what's allowed, in all parts
@@ -37,7 +40,18 @@ pub fn History.record(edit self, edition: Edition, piece: Range, retries: Retrie
 pub fn History.fade(edit self) {
   for _, edit count in @counts { count.sent /= 2 }
   @counts.retain((part, count) => 16 * count.sent >= part.range.size())
-  @repeated = @counts.values().sum(count => count.repeated())
+  @counts.shrink_to_fit()
+  @repeated = total_repeated(@counts)
+}
+
+pub fn History.forget_up_to(edit self, weight: (Int, Int)) {
+  @counts.retain((_, count) => count.weight() > weight)
+  @counts.shrink_to_fit()
+  @repeated = total_repeated(@counts)
+}
+
+fn total_repeated(counts: Map<Part, Count>) -> Int {
+  counts.values().sum(count => count.repeated())
 }
 
 // Returns up to `limit` of the parts that were repeated, worst first.

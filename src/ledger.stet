@@ -1,6 +1,7 @@
 // Every caller's history, and the rule for who is slowed. A caller's class isn't stored. It's
 // worked out from the counts each time, so it can't outlast them.
 import addr { Net }
+import sorted
 import ./evidence { Evidence, Standing }
 import ./history { History, Retries }
 import ./ranges { Range }
@@ -10,11 +11,16 @@ import ./turns { Class }
 const parts_to_log = 5
 
 pub type Threshold = Int where it >= 1
+pub type Capacity = Int where it >= 1
 
 // A caller is slowed while it has `slow_after` bytes of repetition or more.
-pub data Policy { retries: Retries, slow_after: Threshold }
+pub data Policy { retries: Retries, slow_after: Threshold, max_counts: Capacity }
 
-pub type Ledger { pub readonly policy: Policy, histories: Map<Net, History> = Map() }
+pub type Ledger {
+  pub readonly policy: Policy,
+  histories: Map<Net, History> = Map(),
+  count_total: Int = 0,
+}
 
 pub fn Ledger.new(policy: Policy) -> Ledger { Ledger { policy } }
 
@@ -42,13 +48,38 @@ pub fn Ledger.evidence(self, host: Net, max_parts: Size) -> Evidence {
 
 // Counts a piece that's been sent. If that slows its caller, this returns the evidence.
 pub fn Ledger.record(edit self, host: Net, edition: Edition, piece: Range) -> Evidence? {
+  if @count_total >= @policy.max_counts { @forget_lighter_half() }
+
   was_slowed = @class_of(host) is :slowed
-  @histories.get_or_insert(host, History()).record(edition, piece, @policy.retries)
+  edit history = @histories.get_or_insert(host, History())
+  size_before = history.counts.size
+  history.record(edition, piece, @policy.retries)
+  @count_total += history.counts.size - size_before
   if was_slowed or @class_of(host) is :normal { return none }
   @evidence(host, parts_to_log)
 }
 
 pub fn Ledger.fade(edit self) {
   for _, edit history in @histories { history.fade() }
+  @drop_empty_histories()
+}
+
+// Forgetting can only favor a caller. The lightest go first, so that a repeater can't push its own
+// counts out by touching many other parts.
+fn Ledger.forget_lighter_half(edit self) {
+  var weights = List<(Int, Int)>()
+  for _, history in @histories {
+    for _, count in history.counts { weights.push(count.weight()) }
+  }
+
+  if weights.is_empty() { return }
+  middle = (weights.size - 1) / 2
+  sorted.select_nth(edit weights, middle, (a, b) => a < b)
+  for _, edit history in @histories { history.forget_up_to(weights[middle]) }
+  @drop_empty_histories()
+}
+
+fn Ledger.drop_empty_histories(edit self) {
   @histories.retain((_, history) => not history.counts.is_empty())
+  @count_total = @histories.map((_, history) => history.counts.size).sum()
 }

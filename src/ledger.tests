@@ -1,6 +1,6 @@
 import ./helpers { caller_at, edition_of }
 
-const policy = Policy { retries: 2, slow_after: 1000 }
+const policy = Policy { retries: 2, slow_after: 1000, max_counts: 100 }
 const ann = caller_at("10.0.0.1").host
 const bob = caller_at("10.0.0.2").host
 
@@ -71,4 +71,50 @@ test "the evidence has the worst parts first, and adds up" {
     "REST 10.0.0.1/32 repeated=10",
   ]
   expect ledger.evidence(ann, max_parts: 9).worst.size == 3
+}
+
+test "a full ledger stays in bounds, and a repeater can't flush its counts out" {
+  var ledger = Ledger(policy)
+  ledger.fetch(ann, "a", 10, times: 200)
+  is_one_caller = each(true, false)
+  for i in 0..1000 {
+    host = if is_one_caller { ann } else { caller_at("2001:db8:0:{i}::").host }
+    ledger.fetch(host, "junk {i}", 1 + i)
+    expect ledger.histories.values().sum(history => history.counts.size) <= 100
+  }
+
+  expect ledger.standing(ann).repeated == 1970
+}
+
+type Few = u8 where it < 3
+type Step = fetch(caller: Few, file: Few, times: Few) | fade
+
+// The model counts whole fetches of files of 100 bytes, and never fades or forgets.
+test "repetition is what a plain tally says, or less once counts are lost" (
+  steps: List<Step>,
+  is_small: Bool,
+) {
+  var ledger =
+    Ledger(Policy { retries: 1, slow_after: 200, max_counts: if is_small { 3 } else { 99 } })
+  var fetches = [[0; 3]; 3], is_exact = not is_small
+  hosts = [ann, bob, caller_at("10.0.0.3").host]
+  for step in steps {
+    match step {
+      :fetch(caller, file, times) => {
+        ledger.fetch(hosts[caller], "file {file}", 100, times)
+        fetches[caller][file] += times
+      }
+      :fade => {
+        ledger.fade()
+        is_exact = false
+      }
+    }
+
+    for caller, host in hosts {
+      expected = fetches[caller].sum(times => 100 * max(times - 2, 0))
+      standing = ledger.standing(host)
+      expect if is_exact { standing.repeated == expected } else { standing.repeated <= expected }
+      expect (standing.class is :slowed) == (standing.repeated >= 200)
+    }
+  }
 }

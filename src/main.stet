@@ -22,6 +22,7 @@ data Options is cli.Cli {
   retries: history.Retries = 2,  // how often each part may be fetched again
   slow_after: ledger.Threshold = 67_108_864,  // bytes of repetition that slow a caller
   half_life: Duration = 6h,  // how often the counts are halved
+  max_counts: ledger.Capacity = 1_000_000,  // how many counts of parts to keep, for all callers
 } where half_life >= 1s, "--half-life is under a second"
 
 // The exit code is 2 for a bad option, and 1 for any other failure.
@@ -36,7 +37,12 @@ fn main() {
     config.tokens_from_env("OPERATORS")
   }
 
-  policy = ledger.Policy { retries: options.retries, slow_after: options.slow_after }
+  policy = ledger.Policy {
+    retries: options.retries,
+    slow_after: options.slow_after,
+    max_counts: options.max_counts,
+  }
+
   with Hub = sharing.State(policy) {
     _ = tasks.all(
       () => serve_callers(options, root),
