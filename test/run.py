@@ -1,0 +1,231 @@
+#!/usr/bin/env python3
+"""Checks the built server on real sockets and a real disk.
+
+Each caller connects from its own address in 127.0.0.0/8, which Linux treats as local.
+"""
+import contextlib
+import hashlib
+import os
+import random
+import selectors
+import socket
+import subprocess
+import time
+from concurrent.futures import ThreadPoolExecutor
+
+PORT = int(os.environ["PORT"])
+TOKEN = os.urandom(16).hex()
+MIB = 1 << 20
+
+
+class Refused(Exception):
+    pass
+
+
+class Client:
+    def __init__(self, source="127.0.0.1", port=PORT):
+        self.socket = socket.create_connection(("127.0.0.1", port), 60, (source, 0))
+        self.input = self.socket.makefile("rb")
+
+    def close(self):
+        self.input.close()
+        self.socket.close()
+
+    def send(self, line):
+        self.socket.sendall(f"{line}\n".encode())
+
+    def reply(self):
+        words = self.input.readline().decode().split()
+        if words[0] == "ERR":
+            raise Refused(words[1])
+        return words
+
+    def version(self, name):
+        self.send(f"STAT {name}")
+        return self.reply()[2]
+
+    def pieces(self, name, offset, length):
+        """Asks for a range, and yields its pieces as they're checked."""
+        self.send(f"GET {self.version(name)} {offset} {length} {name}")
+        end = offset + length
+        while offset < end:
+            word, start, size, checksum = self.reply()
+            piece = self.input.read(int(size))
+            assert (word, int(start)) == ("DATA", offset)
+            assert hashlib.sha256(piece).hexdigest() == checksum
+            offset += len(piece)
+            yield piece
+
+    def get(self, name, offset, length):
+        return b"".join(self.pieces(name, offset, length))
+
+
+@contextlib.contextmanager
+def server(*flags):
+    command = [os.environ["PROGRAM"], "--root", "files", "--listen", f"127.0.0.1:{PORT}"]
+    command += ["--operator", f"127.0.0.1:{PORT + 1}", *map(str, flags)]
+    environment = {**os.environ, "OPERATORS": f"olga:{TOKEN}"}
+    process = subprocess.Popen(command, env=environment, stdout=subprocess.PIPE)
+    try:
+        for _ in range(2):
+            assert process.stdout.readline().startswith(b"listening")
+        yield
+        process.terminate()
+        assert process.wait(20) == 0
+    finally:
+        process.kill()
+
+
+def ask_operator(request):
+    client = Client(port=PORT + 1)
+    client.send(f"AUTH {TOKEN}\n{request}")
+    assert client.reply() == ["OK"]
+    return list(iter(client.reply, ["END"]))
+
+
+def write(name, contents=b"", size=None):
+    with open(f"files/{name}", "wb") as file:
+        file.write(contents)
+        file.truncate(size)
+
+
+def refusal(action):
+    try:
+        action()
+    except Refused as reason:
+        return str(reason)
+
+
+def shares(callers, total=80 * MIB):
+    """Runs (address, connections) pairs together, and returns the fraction that each receives."""
+    selector, clients = selectors.DefaultSelector(), []
+    version = Client().version("huge")
+    for number, (address, connections) in enumerate(callers):
+        for _ in range(connections):
+            clients.append(Client(address))
+            selector.register(clients[-1].socket, selectors.EVENT_READ, number)
+    for place, client in enumerate(clients):
+        client.send(f"GET {version} {place << 30} {1 << 30} huge")
+
+    # The first stretch isn't measured, since not everyone had started.
+    for goal in (total // 8, total):
+        received = [0] * len(callers)
+        while sum(received) < goal:
+            for key, _ in selector.select():
+                data = key.fileobj.recv(MIB)
+                assert data, "the server hung up"
+                received[key.data] += len(data)
+    for client in clients:
+        client.close()
+    return [count / sum(received) for count in received]
+
+
+def assert_shares(callers, expected):
+    found = shares(callers)
+    assert all(abs(a - b) < 0.03 for a, b in zip(found, expected)), (found, expected)
+
+
+def hundreds_of_connections_gain_nothing():
+    with server("--rate", 20 * MIB):
+        assert_shares([("127.0.1.1", 1), ("127.0.1.2", 500), ("127.0.2.1", 1)], [0.25, 0.25, 0.5])
+
+
+def parallel_ranges_and_resumes_are_not_repetition():
+    contents = os.urandom(24 * MIB + 123)
+    write("image", contents)
+    rng = random.Random(1)
+    cuts = sorted({0, len(contents), *(rng.randrange(len(contents)) for _ in range(40))})
+    spans = list(zip(cuts, cuts[1:]))
+    rng.shuffle(spans)
+
+    def fetch_with_two_breaks(span):
+        start, end = span
+        for _ in range(2):
+            if start < end:
+                with contextlib.closing(Client("127.0.1.1")) as client:
+                    piece = next(client.pieces("image", start, end - start))
+                assert piece == contents[start : start + len(piece)]
+                start += len(piece)
+        if start < end:
+            assert Client("127.0.1.1").get("image", start, end - start) == contents[start:end]
+
+    with server("--rate", 200 * MIB, "--slow-after", 1), ThreadPoolExecutor(8) as pool:
+        list(pool.map(fetch_with_two_breaks, spans))
+        assert ask_operator("WHY 127.0.1.1") == [
+            ["CALLER", "127.0.1.1/32", "normal", "repeated=0", "threshold=1"]
+        ]
+
+
+def a_repeater_is_slowed_with_evidence():
+    write("index", size=MIB)
+    with server("--rate", 20 * MIB):
+        repeater = Client("127.0.3.1")
+        for _ in range(66):
+            repeater.get("index", 0, MIB)
+        assert ask_operator("SLOWED") == []
+        repeater.get("index", 0, MIB)
+        [summary, part] = ask_operator("WHY 127.0.3.1")
+        assert ask_operator("SLOWED") == [summary] and summary[2] == "slowed"
+        assert part[2:4] == [f"repeated={64 * MIB}", f"sent={67 * MIB}"] and part[-1] == "name=index"
+        assert_shares([("127.0.1.1", 1), ("127.0.3.1", 30)], [8 / 9, 1 / 9])
+
+
+def the_rate_is_kept():
+    with server("--rate", 20 * MIB):
+        began = time.monotonic()
+        Client().get("huge", 0, 21 * MIB)
+        assert time.monotonic() - began >= 1
+
+
+def a_range_never_mixes_versions():
+    # The file is far larger than a socket's buffers, so most of it is read after the change.
+    size = 128 * MIB
+    with server("--rate", 2_000_000_000):
+        write("moving", size=size)
+        pieces = Client().pieces("moving", 0, size)
+        next(pieces)
+        write("new", b"\1" * size)
+        os.rename("files/new", "files/moving")
+        assert all(1 not in piece for piece in pieces)
+
+        pieces = Client().pieces("moving", 0, size)
+        next(pieces)
+        with open("files/moving", "r+b") as file:
+            file.seek(size - 1)
+            file.write(b"\2")
+        assert refusal(lambda: list(pieces)) == "changed"
+
+
+def links_and_pipes_are_not_served():
+    open("secret", "w").close()
+    os.symlink("../secret", "files/link")
+    os.symlink("..", "files/up")
+    os.mkfifo("files/pipe")
+    with server("--rate", MIB):
+        for name in ["link", "up/secret", "pipe", os.path.abspath("secret"), "x" * 4195]:
+            assert refusal(lambda: Client().version(name)) == "not_found", name
+
+
+def the_largest_offsets_and_names_work():
+    name = "/".join(["d" * 250] * 15)
+    os.makedirs(f"files/{name}")
+    write(f"{name}/end", b"deep")
+    with server("--rate", MIB):
+        assert Client().get(f"{name}/end", 0, 4) == b"deep"
+        assert Client().get("huge", (1 << 40) - 3, 3) == bytes(3)
+        assert refusal(lambda: Client().get("huge", 2**64 - 1, 2**64 - 1)) == "bad_range"
+
+
+os.mkdir("files")
+write("huge", size=1 << 40)  # It's sparse, and takes no room.
+for check in [
+    hundreds_of_connections_gain_nothing,
+    parallel_ranges_and_resumes_are_not_repetition,
+    a_repeater_is_slowed_with_evidence,
+    the_rate_is_kept,
+    a_range_never_mixes_versions,
+    links_and_pipes_are_not_served,
+    the_largest_offsets_and_names_work,
+]:
+    print(check.__name__, flush=True)
+    check()
