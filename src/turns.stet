@@ -26,12 +26,34 @@ pub type Turns { networks: Rota<Net, Rota<Net, Deque<Ticket>>> = Rota() }
 
 pub fn Turns.new() -> Turns { Turns {} }
 
+// What the caller's network has left to spend, and what the caller has within that network.
+spec fn Turns.credits(self, caller: Caller) -> (Int, Int) {
+  (
+    @networks.credit(caller.network),
+    @networks.members.get(caller.network)?.value.credit(caller.host) else 0,
+  )
+}
+
+spec fn has_ticket(hosts: Rota<Net, Deque<Ticket>>) -> Bool {
+  any _, host in hosts.members { host.value.size > 0 }
+}
+
+spec fn Turns.is_anyone_waiting(self) -> Bool {
+  any _, network in @networks.members { has_ticket(network.value) }
+}
+
 pub fn Turns.ask(edit self, caller: Caller, ticket: Ticket) {
+  // However many connections ask, nobody gains or loses any credit by it.
+  claim every anyone: Caller { @credits(anyone) == (old self).credits(anyone) }
+  claim @is_anyone_waiting()
+
   @networks.join(caller.network, Rota()).join(caller.host, Deque()).push_back(ticket)
 }
 
 // Withdraws a connection's ticket, if it has one. Its caller's debt stays.
 pub fn Turns.withdraw(edit self, caller: Caller, connection_id: Int) {
+  claim every anyone: Caller { @credits(anyone) == (old self).credits(anyone) }
+
   edit hosts = @networks.get(caller.network) else return
   edit line = hosts.get(caller.host) else return
   line.retain(ticket => ticket.connection_id != connection_id)
@@ -40,7 +62,12 @@ pub fn Turns.withdraw(edit self, caller: Caller, connection_id: Int) {
 // Returns the ticket whose turn it is, and charges its caller and its network for it. The class
 // is looked up now, so that tickets which were already waiting don't escape a slowdown.
 pub fn Turns.next(edit self, class_of: fn(Net) -> Class) -> Ticket? {
+  // No turn goes unused while anyone wants it, whatever their class or their debt.
+  claim (result is not none) == (old self).is_anyone_waiting()
+
   while @networks.due() is some(network) {
+    invariant @is_anyone_waiting() == (old self).is_anyone_waiting()
+
     edit hosts = @networks.get(network) else panic("whoever is due is a member")
     if next_in_network(edit hosts, class_of) is some((ticket, cost)) {
       @networks.charge(network, cost)
@@ -57,7 +84,11 @@ fn next_in_network(
   edit hosts: Rota<Net, Deque<Ticket>>,
   class_of: fn(Net) -> Class,
 ) -> (Ticket, Cost)? {
+  claim (result is not none) == has_ticket(old hosts)
+
   while hosts.due() is some(host) {
+    invariant has_ticket(hosts) == has_ticket(old hosts)
+
     edit line = hosts.get(host) else panic("whoever is due is a member")
     if line.pop_front() is some(ticket) {
       cost = ticket.cost(class_of(host))
