@@ -23,11 +23,41 @@ pub type History {
   pub readonly counts: Map<Part, Count> = Map(),
   pub readonly repeated: Int = 0,  // the bytes that were sent beyond what's allowed, in all parts
 }
+  claim @repeated == @counts.values().sum(count => count.repeated())
+
+// The bytes of `part` that this caller is on record as having been sent.
+pub spec fn History.sent(self, part: Part) -> Int { @counts.get(part)?.sent else 0 }
+
+pub spec fn History.allows(self, retries: Retries) -> Bool {
+  every part, count in @counts { count.allowed == (1 + retries) * part.range.size() }
+}
+
+// A caller has no repetition unless some part has been sent more often than the retries allow.
+pub proof fn only_excess_is_repetition(history: History, retries: Retries) {
+  require history.allows(retries)
+  claim (history.repeated == 0)
+    == every part, count in history.counts { count.sent <= (1 + retries) * part.range.size() }
+}
 
 pub fn History.new() -> History { History {} }
 
 // Counts a piece, as `Range.split_piece` cuts them, that's been sent.
 pub fn History.record(edit self, edition: Edition, piece: Range, retries: Retries) {
+  require piece.end <= edition.size
+
+  // The piece's bytes are added to the part that it's in, and nothing else is added anywhere.
+  claim every other: Part {
+    @sent(other)
+      == (old self).sent(other)
+        + if other == Part { edition, range: ranges.part_around(piece.start, edition.size) } {
+          piece.size()
+        } else {
+          0
+        }
+  }
+
+  claim if (old self).allows(retries) { @allows(retries) }
+
   part = Part { edition, range: ranges.part_around(piece.start, edition.size) }
   allowed = (1 + retries) * part.range.size()
   edit count = @counts.get_or_insert(part, Count { sent: 0, allowed })
@@ -38,6 +68,11 @@ pub fn History.record(edit self, edition: Edition, piece: Range, retries: Retrie
 
 // Halves every count, and forgets those that have fallen below a sixteenth of a fetch.
 pub fn History.fade(edit self) {
+  claim every part: Part { 2 * @sent(part) <= (old self).sent(part) }
+  claim every retries: Retries {
+    if (old self).allows(retries) { @allows(retries) }
+  }
+
   for _, edit count in @counts { count.sent /= 2 }
   @counts.retain((part, count) => 16 * count.sent >= part.range.size())
   @counts.shrink_to_fit()
@@ -45,6 +80,12 @@ pub fn History.fade(edit self) {
 }
 
 pub fn History.forget_up_to(edit self, weight: (Int, Int)) {
+  claim every part: Part { @sent(part) <= (old self).sent(part) }
+  claim @repeated <= old @repeated
+  claim every retries: Retries {
+    if (old self).allows(retries) { @allows(retries) }
+  }
+
   @counts.retain((_, count) => count.weight() > weight)
   @counts.shrink_to_fit()
   @repeated = total_repeated(@counts)

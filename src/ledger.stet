@@ -21,6 +21,7 @@ pub type Ledger {
   histories: Map<Net, History> = Map(),
   count_total: Int = 0,
 }
+  claim every _, history in @histories { history.allows(@policy.retries) }
 
 pub fn Ledger.new(policy: Policy) -> Ledger { Ledger { policy } }
 
@@ -30,7 +31,16 @@ pub fn Ledger.standing(self, host: Net) -> Standing {
   Standing { host, class, repeated, threshold: @policy.slow_after }
 }
 
-pub fn Ledger.class_of(self, host: Net) -> Class { @standing(host).class }
+pub fn Ledger.class_of(self, host: Net) -> Class {
+  // Nobody is slowed without a part on record that they were sent more often than is allowed.
+  claim if result is :slowed {
+    @histories.get(host) is some(history) and any part, count in history.counts {
+      count.sent > (1 + @policy.retries) * part.range.size()
+    }
+  }
+
+  @standing(host).class
+}
 
 // Returns every slowed caller, worst first.
 pub fn Ledger.slowed(self) -> List<Standing> {
@@ -48,6 +58,16 @@ pub fn Ledger.evidence(self, host: Net, max_parts: Size) -> Evidence {
 
 // Counts a piece that's been sent. If that slows its caller, this returns the evidence.
 pub fn Ledger.record(edit self, host: Net, edition: Edition, piece: Range) -> Evidence? {
+  // One caller's fetch never counts against another.
+  claim every other: Net {
+    other == host or @standing(other).repeated <= (old self).standing(other).repeated
+  }
+
+  // No slowdown begins without evidence.
+  claim if (old self).class_of(host) is :normal and @class_of(host) is :slowed {
+    result is not none
+  }
+
   if @count_total >= @policy.max_counts { @forget_lighter_half() }
 
   was_slowed = @class_of(host) is :slowed
@@ -67,6 +87,12 @@ pub fn Ledger.fade(edit self) {
 // Forgetting can only favor a caller. The lightest go first, so that a repeater can't push its own
 // counts out by touching many other parts.
 fn Ledger.forget_lighter_half(edit self) {
+  claim every host: Net {
+    @standing(host).repeated <= (old self).standing(host).repeated
+  }
+
+  claim @policy == old @policy
+
   var weights = List<(Int, Int)>()
   for _, history in @histories {
     for _, count in history.counts { weights.push(count.weight()) }

@@ -42,6 +42,20 @@ spec fn Turns.is_anyone_waiting(self) -> Bool {
   any _, network in @networks.members { has_ticket(network.value) }
 }
 
+// Compared with `payer`, every other member has gained exactly `cost`.
+spec fn has_paid<V: Owned>(
+  before: Rota<Net, V>,
+  after: Rota<Net, V>,
+  payer: Net,
+  cost: Int,
+) -> Bool {
+  every other, _ in after.members {
+    other == payer
+      or after.credit(other) - before.credit(other)
+        == after.credit(payer) - before.credit(payer) + cost
+  }
+}
+
 pub fn Turns.ask(edit self, caller: Caller, ticket: Ticket) {
   // However many connections ask, nobody gains or loses any credit by it.
   claim every anyone: Caller { @credits(anyone) == (old self).credits(anyone) }
@@ -86,13 +100,29 @@ fn next_in_network(
 ) -> (Ticket, Cost)? {
   claim (result is not none) == has_ticket(old hosts)
 
+  // The ticket was first in its caller's line, and that caller pays for it at its class's price.
+  claim if result is some((ticket, cost)) {
+    any host, member in (old hosts).members {
+      member.value.first() == ticket
+        and cost == ticket.cost(class_of(host))
+        and has_paid(old hosts, hosts, host, cost)
+    }
+  }
+
   while hosts.due() is some(host) {
     invariant has_ticket(hosts) == has_ticket(old hosts)
+    invariant every key, member in hosts.members {
+      identical((old hosts).members.get(key)?.value, member.value)
+    }
+
+    invariant every payer, _ in hosts.members { has_paid(old hosts, hosts, payer, 0) }
 
     edit line = hosts.get(host) else panic("whoever is due is a member")
     if line.pop_front() is some(ticket) {
       cost = ticket.cost(class_of(host))
       hosts.charge(host, cost)
+      prove (old hosts).members[host].value.first() == ticket
+      prove has_paid(old hosts, hosts, host, cost)
       return (ticket, cost)
     }
 
