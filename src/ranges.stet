@@ -1,4 +1,5 @@
 // Ranges of a file, the pieces that they're sent in, and the parts that they're counted in.
+must only panic explicitly
 
 pub const piece_size = 64 << 10
 pub const part_size = 16 * piece_size

@@ -1,6 +1,7 @@
 // Shares something equally among members, however unequal their single uses are. This is a deficit
 // round robin: each round gives every member the same credit, and a member is served while it has
 // any left. What it overspends is a debt, which the next rounds pay off.
+must only panic explicitly
 
 // The credit that each round gives.
 pub const quantum = 64 << 10

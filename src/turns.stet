@@ -1,6 +1,8 @@
 // Decides which connection sends next: first a network, then one of its callers, and then whichever
 // of that caller's connections has waited longest. Only networks and callers hold credit, so a
 // caller's connections divide its share and add nothing to it.
+must only panic explicitly
+
 import addr { Net }
 import ./callers { Caller }
 import ./protocol
