@@ -79,6 +79,9 @@ pub fn Ledger.record(edit self, host: Net, edition: Edition, piece: Range) -> Ev
   @evidence(host, parts_to_log)
 }
 
+// One more count can double the size of a Map, and forgetting needs some memory too.
+pub fn Ledger.bytes_needed_to_grow(self) -> Int { 256 * @count_total }
+
 pub fn Ledger.fade(edit self) {
   for _, edit history in @histories { history.fade() }
   @drop_empty_histories()
@@ -86,7 +89,7 @@ pub fn Ledger.fade(edit self) {
 
 // Forgetting can only favor a caller. The lightest go first, so that a repeater can't push its own
 // counts out by touching many other parts.
-fn Ledger.forget_lighter_half(edit self) {
+pub fn Ledger.forget_lighter_half(edit self) {
   claim every host: Net {
     @standing(host).repeated <= (old self).standing(host).repeated
   }

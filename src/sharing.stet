@@ -6,6 +6,7 @@
 import addr { Net }
 import rate_limit { Bucket, BucketLimit }
 import tasks
+import server/config
 import server/listener
 import ./callers { Caller }
 import ./evidence { Evidence, Standing }
@@ -74,6 +75,11 @@ fn State.leave(edit self, caller: Caller, connection_id: Int) {
 }
 
 fn State.record(edit self, caller: Caller, edition: Edition, piece: Range) -> Evidence? {
+  // Under a tight memory limit, it's better to lose light counts than to end downloads.
+  if not config.has_memory_for_growth(@ledger.bytes_needed_to_grow()) {
+    @ledger.forget_lighter_half()
+  }
+
   @ledger.record(caller.host, edition, piece)
 }
 

@@ -61,10 +61,10 @@ class Client:
 
 
 @contextlib.contextmanager
-def server(*flags):
+def server(*flags, **settings):
     command = [os.environ["PROGRAM"], "--root", "files", "--listen", f"127.0.0.1:{PORT}"]
     command += ["--operator", f"127.0.0.1:{PORT + 1}", *map(str, flags)]
-    environment = {**os.environ, "OPERATORS": f"olga:{TOKEN}"}
+    environment = {**os.environ, **settings, "OPERATORS": f"olga:{TOKEN}"}
     process = subprocess.Popen(command, env=environment, stdout=subprocess.PIPE)
     try:
         for _ in range(2):
@@ -170,6 +170,20 @@ def a_repeater_is_slowed_with_evidence():
         assert_shares([("127.0.1.1", 1), ("127.0.3.1", 30)], [8 / 9, 1 / 9])
 
 
+def a_flood_of_counts_fits_in_memory_and_hides_nothing():
+    with server("--rate", 2_000_000_000, STET_MEMORY="32M"):
+        client = Client()
+        for _ in range(70):
+            client.get("huge", 0, MIB)
+        version = client.version("huge")
+        for first in range(1, 300_000, 500):
+            parts = range(first, first + 500)
+            client.send("\n".join(f"GET {version} {part * MIB} 1 huge" for part in parts))
+            for _ in parts:
+                assert client.reply()[0] == "DATA" and client.input.read(1) == b"\0"
+        assert [line[3] for line in ask_operator("SLOWED")] == [f"repeated={67 * MIB}"]
+
+
 def the_rate_is_kept():
     with server("--rate", 20 * MIB):
         began = time.monotonic()
@@ -222,6 +236,7 @@ for check in [
     hundreds_of_connections_gain_nothing,
     parallel_ranges_and_resumes_are_not_repetition,
     a_repeater_is_slowed_with_evidence,
+    a_flood_of_counts_fits_in_memory_and_hides_nothing,
     the_rate_is_kept,
     a_range_never_mixes_versions,
     links_and_pipes_are_not_served,
