@@ -15,9 +15,10 @@ pub type OpenFile { pub readonly edition: Edition, file: io.File }
 pub fn open(root: Path, name: Str) -> OpenFile fails Refusal {
   if is_hidden(name) { fail :not_found }
 
-  {
-    folder = io.Folder.open_to_read(root)
+  // A missing root isn't `not_found`, which could make another mirror delete its copies.
+  folder = io.Folder.open_to_read(root) catch error { fail log_as_unavailable(error) }
 
+  {
     // Look before opening, because opening a device or a pipe can block or have an effect.
     if folder.stat(name)?.kind != :file { fail Refusal.not_found }
     file = folder.open(name)
@@ -54,9 +55,11 @@ fn version_of(stat: io.Stat) -> Text {
 fn refusal_for(error: io.Error) -> Refusal {
   match error.reason {
     :missing | :not_folder | :not_file | :is_folder | :link | :invalid | :denied => :not_found
-    else => {
-      Log.line("couldn't read a file: {error}")
-      :unavailable
-    }
+    else => log_as_unavailable(error)
   }
+}
+
+fn log_as_unavailable(error: io.Error) -> Refusal {
+  Log.line("couldn't read a file: {error}")
+  :unavailable
 }

@@ -220,6 +220,14 @@ def links_and_pipes_are_not_served():
             assert refusal(lambda: Client().version(name)) == "not_found", name
 
 
+def a_missing_root_is_unavailable():
+    with server("--rate", MIB):
+        os.rename("files", "away")
+        assert refusal(lambda: Client().version("huge")) == "unavailable"
+        os.rename("away", "files")
+        assert Client().get("huge", 0, 1) == b"\0"
+
+
 def the_largest_offsets_and_names_work():
     name = "/".join(["d" * 250] * 15)
     os.makedirs(f"files/{name}")
@@ -240,6 +248,7 @@ for check in [
     the_rate_is_kept,
     a_range_never_mixes_versions,
     links_and_pipes_are_not_served,
+    a_missing_root_is_unavailable,
     the_largest_offsets_and_names_work,
 ]:
     print(check.__name__, flush=True)
