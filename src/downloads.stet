@@ -59,7 +59,7 @@ fn send_line(edit connection: listener.Connection, seat: Seat, line: Str) {
 fn send_range(edit connection: listener.Connection, seat: Seat, file: OpenFile, range: Range) {
   var unsent = range
   loop {
-    (piece, rest) = unsent.split_piece()
+    (piece, rest) = unsent.split_piece(seat.class().piece_size)
     seat.wait_for_turn(edit connection, protocol.max_reply_line_size + piece.size())
     reply = protocol.data_reply(piece.start, file.read(piece))
 

@@ -2,7 +2,10 @@
 must only panic explicitly
 
 pub const piece_size = 64 << 10
+pub const small_piece_size = 8 << 10
 pub const part_size = 16 * piece_size
+
+pub type PieceSize = Int where it == piece_size or it == small_piece_size
 
 // The bytes from `start` up to `end`, which isn't included.
 pub data Range { start: Size, end: Size } where start < end
@@ -22,15 +25,15 @@ pub fn within(file_size: Size, offset: u64, length: u64) -> Range? {
 
 // Returns the range's first piece, and what's left after it. Pieces end at the same places in the
 // file, wherever a range starts, so each lies inside one part.
-pub fn Range.split_piece(self) -> (Range, Range?) {
-  claim result.0.start == @start and result.0.size() <= piece_size
+pub fn Range.split_piece(self, size: PieceSize = piece_size) -> (Range, Range?) {
+  claim result.0.start == @start and result.0.size() <= size
   claim result.0.start / part_size == (result.0.end - 1) / part_size
   claim match result.1 {
     some(rest) => rest.start == result.0.end and rest.end == @end
     none => result.0.end == @end
   }
 
-  cut = @start - @start % piece_size + piece_size
+  cut = @start - @start % size + size
   if cut >= @end { return (self, none) }
   (Range { start: @start, end: cut }, Range { start: cut, end: @end })
 }

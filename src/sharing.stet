@@ -14,7 +14,7 @@ import ./ledger { Ledger, Policy }
 import ./protocol { ReplySize }
 import ./ranges { Range }
 import ./shelf { Edition }
-import ./turns { Ticket, Turns }
+import ./turns { Class, Ticket, Turns }
 
 // Bytes per second. The upper limit is a Bucket's.
 pub type Rate = Int where 1 <= it <= 2_000_000_000
@@ -31,6 +31,7 @@ pub shared port Hub = State {
   leave,
   record,
   fade,
+  class_of,
   slowed,
   evidence,
 }
@@ -85,6 +86,8 @@ fn State.record(edit self, caller: Caller, edition: Edition, piece: Range) -> Ev
 
 fn State.fade(edit self) { @ledger.fade() }
 
+fn State.class_of(self, host: Net) -> Class { @ledger.class_of(host) }
+
 fn State.slowed(self) -> List<Standing> { @ledger.slowed() }
 
 fn State.evidence(self, host: Net, max_parts: Size) -> Evidence {
@@ -95,6 +98,8 @@ fn State.evidence(self, host: Net, max_parts: Size) -> Evidence {
 pub unique type Seat { caller: Caller, connection_id: Int } cleanup Hub.leave(caller, connection_id)
 
 pub fn Seat.new(caller: Caller) -> Seat { Seat { caller, connection_id: Hub.new_connection_id() } }
+
+pub fn Seat.class(self) -> Class { Hub.class_of(@caller.host) }
 
 // Returns when the connection may send a reply of up to `size` bytes.
 pub fn Seat.wait_for_turn(self, edit connection: listener.Connection, size: ReplySize) {

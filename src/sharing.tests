@@ -158,6 +158,38 @@ test "a repeater is slowed, gets spare capacity, and recovers when it stops" {
   })
 }
 
+// Asks one short question at a time, and returns how many were answered.
+fn count_answers(machine: Str, time: Duration) -> Int {
+  server = net.any_host(main_host().address())
+  host(machine).run_function(() => {
+    socket = net.connect(server, 8090)
+    end = Clock.monotonic() + time
+    var answers = 0
+    while Clock.monotonic() < end {
+      socket.add("STAT image\n")
+      _ = socket.next() else panic("the server hung up")
+      answers += 1
+      _ = tasks.sleep(20ms)  // Its next question takes a while to arrive.
+    }
+
+    answers
+  })
+}
+
+fn neighbor_answers() -> Int {
+  clients = [Client { machine: "elsewhere" }, Client { machine: "repeater" }]
+  tasks.all(() => count_answers("neighbor", 1500ms), () => compete(clients, 1500ms)).0
+}
+
+test "a slowed caller doesn't hold up its neighbor's short requests" {
+  with_server(["--slow-after", "1", "--network", "10.0.0.2/32"], () => {
+    expect host("elsewhere").address() == "10.0.0.2"
+    answers_before = neighbor_answers()
+    fetch_often("repeater", file_size, times: 4)
+    expect neighbor_answers() >= answers_before
+  })
+}
+
 // `simulate` tries many orders of the server's tasks.
 test "connections that ask at once are all answered" {
   with_server([], () => {

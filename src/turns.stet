@@ -6,6 +6,7 @@ must only panic explicitly
 import addr { Net }
 import ./callers { Caller }
 import ./protocol
+import ./ranges
 import ./rota { Cost, Rota }
 
 // Even the smallest reply takes a seek and a write, so it costs as much as this many bytes.
@@ -14,9 +15,12 @@ const min_cost = 4 << 10
 // A slowed caller pays more for each byte, and so does its network. Its neighbors then keep the
 // part that they had, and the rest goes to everyone. A separate queue with a fixed part of the rate
 // wouldn't do: on a busy day, a lone repeater would be better off in it.
-pub table Class | price: Int {
-  normal        | 1
-  slowed        | 8
+//
+// Its pieces are smaller to match. A full one would put its network eight rounds in debt, and a
+// neighbor's next request would have to wait that out.
+pub table Class | price: Int | piece_size: ranges.PieceSize {
+  normal        | 1          | ranges.piece_size
+  slowed        | 8          | ranges.small_piece_size
 }
 
 // One connection's wish to send one reply.
