@@ -1,3 +1,88 @@
 # Fair Shares at the Mirror
 
-A TCP download server that shares bandwidth by network and caller. SPEC.md describes it.
+A TCP download server for a folder of files. It divides its bandwidth equally among networks, and then among each network's callers, however many connections they open. It keeps a fading count of how often each 1 MiB part of each file went to each caller, and a heavy repeater gets an eighth of a share. Whatever one caller leaves unused goes to the others, slowed or not.
+
+## Running it
+
+    stet build
+    mkdir -p tmp/files && echo "hello, mirror" > tmp/files/hello.txt
+    export OPERATORS=olga:$(python3 -c 'import secrets; print(secrets.token_hex(16))')
+    tmp/main --root tmp/files --rate 100000000 --listen 127.0.0.1:9000 --operator 127.0.0.1:9001 &
+
+Once it's listening, in the same bash:
+
+    exec 3<>/dev/tcp/127.0.0.1/9000
+    echo "STAT hello.txt" >&3; read -r _ size version <&3
+    echo "GET $version 0 $size hello.txt" >&3; head -n 2 <&3
+
+    exec 4<>/dev/tcp/127.0.0.1/9001
+    printf 'AUTH %s\nWHY 127.0.0.1\n' "${OPERATORS#olga:}" >&4; head -n 3 <&4
+
+| Option | Meaning |
+|-|-|
+| `--listen HOST:PORT` | Where callers connect. Don't put a proxy in front, or they all become one caller. |
+| `--root FOLDER` | The files to serve. They may be changed while the server runs. |
+| `--rate BYTES` | Bytes per second in all. Set it a little under what the link carries, or the link does the sharing, by connection. |
+| `--operator HOST:PORT` | Where operators connect, if anywhere. It needs `OPERATORS=name:token,…`. It has no TLS, so keep it on a private address. |
+| `--network CIDR` | A block that counts as one network. It can be repeated, and the narrowest match wins. Other networks are /24s and /48s. |
+| `--retries N` | How often each part may be fetched again without counting as repetition (2). |
+| `--slow-after BYTES` | How much repetition slows a caller (64 MiB). |
+| `--half-life TIME` | How often all counts are halved (6h). |
+| `--max-counts N` | How many counts of parts are kept (1,000,000, which took 150 MB with short names). |
+
+## The callers' protocol
+
+Requests are lines, and are answered in order. A client can send several without waiting. A name is a path below the root, and runs to the end of the line.
+
+| Request | Reply |
+|-|-|
+| `STAT name` | `FILE size version` |
+| `GET version offset length name` | For each piece of the range in order, the line `DATA offset length sha256` and then that many bytes. A piece is at most 64 KiB, and the reply ends with the range's last byte. |
+
+To resume, or to fetch in parallel, ask for the missing ranges with the same version. In place of a reply, or of the next piece, a client may get `ERR` and one of these:
+
+| Code | Meaning |
+|-|-|
+| `not_found` | There's no such file to serve. |
+| `bad_range` | The range is empty, or isn't all inside the file. |
+| `changed` | The file is no longer that version. Start again with `STAT`. |
+| `unavailable` | The server couldn't read its disk. Try later. |
+| `bad_request`, `full` | The line wasn't a request, or there's no room for the connection. The server hangs up. |
+
+## The operator's protocol
+
+Send `AUTH token`, which is answered by `OK`, or by `ERR denied` and a close. Then `SLOWED` lists the slowed callers, and `WHY address` shows a caller's 100 most repeated parts, with a `REST` line for any others. Amounts are in bytes.
+
+    WHY 192.0.2.7
+    CALLER 192.0.2.7/32 slowed repeated=67108864 threshold=67108864
+    PART 192.0.2.7/32 repeated=67108864 sent=70254592 allowed=3145728 offset=0 length=1048576 version=799e9fcffc243d99 name=index
+    END
+
+The same lines, for the five worst parts, go to the log when a slowdown begins.
+
+## How sure it is
+
+Proved:
+- Asking for a turn or hanging up changes no caller's or network's credit, however many connections do it. Each round gives all members the same credit, nobody is served without credit, and nobody's debt is dropped while it's in the rota. Within a network, each turn is charged to the caller that got it, at its class's price.
+- When the scheduler is asked for the next turn, it never says that there's none while a connection is waiting, slowed or not.
+- Recording a piece adds just its bytes to just its part, and fading and forgetting never raise a count. Nobody is slowed without a part on record that they were sent more often than the retries allow. One caller's fetch never adds to another's repetition.
+- The call that slows a caller returns evidence. The operator's port answers no query before the token check has passed.
+- A range is accepted exactly when it isn't empty and is inside the file. Each piece and what's left after it make up the range, and no piece crosses from one part into the next.
+
+Only tested:
+- The shares that callers really get, the charge to a network, the pace, and that the scheduler's loops end.
+- That the server records each piece once, against the right caller, so that a whole download in any order is never repetition.
+- That repeaters are slowed and recover, what the evidence says, and the bound on the counts' memory.
+- The bytes and checksums that are sent, noticing a changed file, staying inside the root, and refusing a wrong token.
+
+Overflow of the byte counts is checked at run time. `test/run.py` runs the built server on real sockets, and needs Python and Linux.
+
+## The code
+
+| In src/ | |
+|-|-|
+| main, downloads, operator | The options, and the loops for the two kinds of connection |
+| protocol, ranges, shelf, callers | Requests and replies, pieces and parts, files, and who an address is |
+| rota, turns | Who sends next |
+| history, ledger, evidence | The counts, and who is slowed |
+| sharing | The state that connections share, and the task that paces the turns |
