@@ -63,7 +63,7 @@ The same lines, for the five worst parts, go to the log when a slowdown begins.
 ## How sure it is
 
 Proved:
-- Asking for a turn or hanging up changes no caller's or network's credit, however many connections do it. Each round gives all members the same credit, nobody is served without credit, and nobody's debt is dropped while it's in the rota. Within a network, each turn is charged to the caller that got it, at its class's price.
+- Asking for a turn or hanging up changes no caller's or network's credit, however many connections do it. A round gives the same credit to every network, or to every caller in a network, and none of them is charged for a turn unless it has some credit. Within a network, each turn is charged to the caller that got it, at its class's price.
 - When the scheduler is asked for the next turn, it never says that there's none while a connection is waiting, slowed or not.
 - Recording a piece adds just its bytes to just its part, and fading and forgetting never raise a count. Nobody is slowed without a part on record that they were sent more often than the retries allow. One caller's fetch never adds to another's repetition.
 - The call that slows a caller returns evidence. The operator's port answers no query before the token check has passed.
