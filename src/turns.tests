@@ -1,30 +1,44 @@
 import ./helpers { caller_at }
 
-// A client that always wants more. Each of its connections asks again as soon as it has sent.
+// A client that always wants more. Time is measured in the bytes that the server sends, and each
+// connection asks again one round trip after its reply began. With none, it's sending a long range
+// or its requests are sent ahead.
 data Client {
   address: Text,
   connections: Int = 1,
   size: protocol.ReplySize = 65_536,
   class: Class = :normal,
+  round_trip: Size = 0,
+}
+
+// Runs the clients together until `is_done`, and returns the bytes that each was sent.
+fn compete(clients: [Client], is_done: fn([Int]) -> Bool) -> List<Int> {
+  who = clients.map(client => caller_at(client.address))
+  classes = Map.of(clients, client => (caller_at(client.address).host, client.class))
+  var turns = Turns {}, sent = List.filled(clients.size, 0), now = 0
+  var requests = List<(Int, Int)>()  // when each will arrive, and from which client
+  for id, client in clients { requests.grow_by(client.connections, (0, id)) }
+
+  while not is_done(sent) {
+    for (arrival, id) in requests {
+      if arrival <= now {
+        turns.ask(who[id], Ticket { connection_id: id, size: clients[id].size })
+      }
+    }
+
+    requests.retain(((arrival, _)) => arrival > now)
+    ticket = turns.next(host => classes[host]) else panic("someone is always waiting")
+    requests.push((now + clients[ticket.connection_id].round_trip, ticket.connection_id))
+    sent[ticket.connection_id] += ticket.size
+    now += ticket.size
+  }
+
+  sent
 }
 
 // Returns the percentage of the bytes that each client is sent.
 fn shares(clients: [Client]) -> List<Int> {
-  who = clients.map(client => caller_at(client.address))
-  classes = Map.of(clients, client => (caller_at(client.address).host, client.class))
-  var turns = Turns {}, sent = List.filled(clients.size, 0)
-  for id, client in clients {
-    for _ in 0..client.connections {
-      turns.ask(who[id], Ticket { connection_id: id, size: client.size })
-    }
-  }
-
-  for _ in 0..5000 {
-    ticket = turns.next(host => classes[host]) else panic("everyone is waiting")
-    sent[ticket.connection_id] += ticket.size
-    turns.ask(who[ticket.connection_id], ticket)
-  }
-
+  sent = compete(clients, so_far => so_far.sum() >= 5000 * 65_536)
   total = sent.sum()
   sent.map(bytes => (100 * bytes + total / 2) / total)
 }
@@ -32,6 +46,50 @@ fn shares(clients: [Client]) -> List<Int> {
 test "more connections don't increase a share" {
   greedy = Client { address: each("10.0.0.2", "10.0.1.2"), connections: each(1, 2, 50) }
   expect shares([Client { address: "10.0.0.1" }, greedy]) == [50, 50]
+}
+
+// Up to a piece's time, which is 6.5 ms at 10 MB/s.
+type RoundTrip = Size where it <= 65_536
+
+data Habit { size: protocol.ReplySize, class: Class, round_trip: RoundTrip }
+  where size <= protocol.max_reply_line_size + class.piece_size
+
+type Neighbors = Size where it <= 20
+type Bystanders = List<(Bool, Habit)> where it.size <= 3
+
+// Twenty callers fetch large files, either in the first client's network or each in its own. That
+// leaves enough gaps for the smallest replies.
+fn busy_crowd(neighbors: Neighbors) -> List<Client> {
+  List.filled_by(20, i => {
+    Client { address: if i < neighbors { "10.0.0.{i + 2}" } else { "10.1.{i}.1" } }
+  })
+}
+
+fn Habit.at(self, address: Str) -> Client {
+  Client { address, size: @size, class: @class, round_trip: @round_trip }
+}
+
+// Returns how long it takes the client to be sent twenty rounds' worth of replies.
+fn time_taken(client: Client, others: [Client]) -> Int {
+  replies = 20 * rota.quantum / (max(client.size, 4096) * client.class.price) + 1
+  compete([client] + others, sent => sent[0] >= replies * client.size).sum()
+}
+
+test "in any busy crowd, asking for one thing at a time is as fast as any other way" (
+  habit: Habit,
+  neighbors: Neighbors,
+  bystanders: Bystanders,
+) {
+  var others = busy_crowd(neighbors)
+  for i, (is_neighbor, theirs) in bystanders {
+    others.push(theirs.at(if is_neighbor { "10.0.0.{i + 100}" } else { "10.2.{i}.1" }))
+  }
+
+  me = habit.at("10.0.0.1")
+  times = [me, Client { ..me, connections: 16 }, Client { ..me, round_trip: 0 }].map(
+    client => time_taken(client, others)
+  )
+  expect times.all(a => times.all(b => 10 * a <= 11 * b))
 }
 
 test "networks share equally, and then their callers do" {
