@@ -1,21 +1,22 @@
 # Notes
 
 ## Open questions
-- **Who is a caller?** SPEC.md has no accounts, so a caller is an IPv4 address or an IPv6 /64. People behind one NAT are one caller: they divide one share, and if enough of them fetch the same file they are slowed together.
-- **What is a "checked range"?** Here a range is checked against the file's size and version, and each piece of it carries a SHA-256 of the bytes that were read. The server has no list of published checksums, so a file that is already wrong on its disk is served as it is.
-- **How many retries, how heavy, how slow?** SPEC.md gives no numbers. Ours are two retries, 64 MiB of repetition, counts that halve every six hours, and an eighth of a share.
+None.
 
 ## Rules that must always hold
-1. Opening more connections never increases my share, and nor does reconnecting. More callers never increase a network's share.
+1. Opening more connections never increases my share, even if I ask for one small thing at a time, and nor does reconnecting. More callers never increase a network's share.
 2. Fetching a file once, in any order and with the allowed retries, never counts as repetition.
-3. Capacity that others leave unused is offered to me, even if I'm slowed.
+3. Capacity that others leave unused is offered to me, even if I'm slowed. The server never sits idle for a caller that hasn't asked, and nobody saves up a share by staying away.
 4. Someone who fetches the same bytes without end is slowed, but never cut off, and recovers after stopping.
 5. I get exactly the bytes that I asked for, from one version of the file, or I'm told that I didn't.
 6. Nobody is slowed without evidence that the operator can see, and only the operator can see it.
 7. Nothing outside the mirror's folder is ever sent.
 
 ## Other rules
-- A share is what a caller gets if it keeps asking and keeps reading. A client that waits for each reply before it asks again leaves some of its share unused, and more connections can help it to use that, but never more.
+- A caller is an IPv4 address or an IPv6 /64. People behind one NAT divide one share, and can be slowed together.
+- A checked range means its bounds, its version and a SHA-256 of the bytes that were read. A file that is already wrong on the disk is served as it is.
+- Shares are given in rounds, 64 KiB at a time. A caller keeps what's left between its requests, but never more than 64 KiB, and is forgotten after a whole round of not touching that. A newcomer waits for the next round.
+- A network can borrow 128 KiB from its next rounds, so that a caller can spend what it was given after a neighbor's large piece.
 - Every reply waits for a turn, apart from `bad_request` and `full`. For sharing, a reply costs at least 4 KiB.
 - A slowed caller gets its ranges in pieces of at most 8 KiB.
 - A piece counts once it has been handed to the socket. Whatever was in flight when a connection broke uses up one of those bytes' retries.

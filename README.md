@@ -2,6 +2,14 @@
 
 A TCP download server for a folder of files. It divides its bandwidth equally among networks, and then among each network's callers, however many connections they open. It keeps a fading count of how often each 1 MiB part of each file went to each caller, and a heavy repeater gets an eighth of a share. Whatever one caller leaves unused goes to the others, slowed or not.
 
+## One connection is enough
+
+A caller that asks again promptly gets its share on a busy mirror, whether or not it sends requests ahead. The server never waits for it, so a connection that waits for each reply has two limits:
+- It gets at most one reply for each round trip and pause of its own.
+- If a rival's piece begins before its next request arrives, it waits for that piece, which is up to 64 KiB. So it can count on only one reply for each of its rivals' pieces. A full share of 4 KiB replies takes about 16 busy rivals, and with 4 it gets a little under a third of its share.
+
+Sending requests ahead, or asking for larger ranges, lifts both limits. More connections lift them too, but never past the share.
+
 ## Running it
 
     stet build
@@ -63,19 +71,21 @@ The same lines, for the five worst parts, go to the log when a slowdown begins.
 ## How sure it is
 
 Proved:
-- Asking for a turn or hanging up changes no caller's or network's credit, however many connections do it. A round gives the same credit to every network, or to every caller in a network, and none of them is charged for a turn unless it has some credit. Within a network, each turn is charged to the caller that got it, at its class's price.
+- Asking for a turn or hanging up changes no caller's or network's credit, however many connections do it, and nor does being passed over between two requests. Nobody holds more than one round's credit.
+- A round gives the same credit to every network that's asking, or to every caller in a network that's asking, and no more to the others. It doesn't go on while one that's asking has credit to spend.
+- Within a network, each turn is charged to the caller that got it, at its class's price, and only if it had some credit. A network is charged only while it owes less than two rounds' credit.
 - When the scheduler is asked for the next turn, it never says that there's none while a connection is waiting, slowed or not.
 - Recording a piece adds just its bytes to just its part, and fading and forgetting never raise a count. Nobody is slowed without a part on record that they were sent more often than the retries allow. One caller's fetch never adds to another's repetition.
 - The call that slows a caller returns evidence. The operator's port answers no query before the token check has passed.
 - A range is accepted exactly when it isn't empty and is inside the file. Each piece and what's left after it make up the range, and no piece crosses from one part into the next.
 
 Only tested:
-- The shares that callers really get, the charge to a network, the pace, and that the scheduler's loops end.
+- The shares that callers really get, including one that asks for one thing at a time, the charge to a network, the pace, and that the scheduler's loops end.
 - That the server records each piece once, against the right caller, so that a whole download in any order is never repetition.
 - That repeaters are slowed and recover, what the evidence says, and the bound on the counts' memory.
 - The bytes and checksums that are sent, noticing a changed file, staying inside the root, and refusing a wrong token.
 
-Overflow of the byte counts is checked at run time. `test/run.py` runs the built server on real sockets, and needs Python and Linux.
+Overflow of the byte counts is checked at run time. `test/run.py` and `test/busy.py` run the built server on real sockets, and need Python and Linux.
 
 ## The code
 

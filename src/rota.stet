@@ -1,6 +1,9 @@
 // Shares something equally among members, however unequal their single uses are. This is a deficit
-// round robin: each round gives every member the same credit, and a member is served while it has
-// any left. What it overspends is a debt, which the next rounds pay off.
+// round robin: each round visits every member and gives it the same credit, and a member is served
+// while it has any left. What it overspends is a debt, which the next rounds pay off.
+//
+// A member that has nothing to ask for holds nobody up, but it keeps its credit, and goes first
+// when it asks again. So it has all the time between two visits to spend that credit in small uses.
 must only panic explicitly
 
 // The credit that each round gives.
@@ -10,26 +13,49 @@ pub const quantum = 64 << 10
 const max_cost = 16 * quantum
 pub type Cost = Int where 0 < it <= max_cost
 
-// Nobody can save up more than a round's credit, or owe more than one use. Since every round gives
-// all members the same, two that stay are never further apart than this in what they've used.
-pub type Credit = Int where -max_cost < it <= quantum
+// How far into debt a member may be and still be served.
+pub const max_overdraft = 2 * quantum
+pub type Overdraft = Int where 0 <= it <= max_overdraft
+
+// Nobody can save up more than a round's credit, or owe more than an overdraft and one use.
+pub type Credit = Int where -max_overdraft - max_cost < it <= quantum
 
 pub data Member<V> { credit: Credit = 0, value: V }
 
 pub type Rota<K: Key + Copy + Owned, V: Owned> {
   pub readonly members: Map<K, Member<V>> = Map(),
-  unvisited: List<K> = [],  // who is still to be served in this round, with the next one last
+  pub readonly asking: Set<K> = Set(),  // who has joined since they last passed
+  ready: Set<K> = Set(),  // who may be served before the next visit, the next one last
+  unvisited: Set<K> = Set(),  // who is still to be visited in this round, likewise
 }
-  claim every key, member in @members { member.credit <= 0 or @unvisited.has(key) }
+  claim every key in @asking { @members.has(key) }
+  claim every key in @ready { @asking.has(key) }
+  claim every key in @unvisited { @members.has(key) }
+  claim every key in @asking { @credit(key) <= 0 or @ready.has(key) }
 
 // Someone who isn't a member has no credit, which is also what a newcomer has.
-pub spec fn Rota.credit(self, key: K) -> Int { @members.get(key)?.credit else 0 }
+pub fn Rota.credit(self, key: K) -> Int { @members.get(key)?.credit else 0 }
+
+// A member's credit, with what this round has yet to give it.
+spec fn Rota.allowance(self, key: K) -> Int {
+  @credit(key) + if @unvisited.has(key) { quantum } else { 0 }
+}
+
+pub spec fn gain<K: Key + Copy + Owned, V: Owned>(
+  before: Rota<K, V>,
+  after: Rota<K, V>,
+  key: K,
+) -> Int {
+  after.allowance(key) - before.allowance(key)
+}
 
 pub fn Rota.new<K: Key + Copy + Owned, V: Owned>() -> Rota<K, V> { Rota {} }
 
-// Returns the member's value, and first adds the member if it's new. A newcomer has no credit until
-// the next round, so a stream of them can't hold the others up.
+// Notes that the member is asking, and returns its value. A newcomer has no credit until the next
+// round, so a stream of them can't hold the others up.
 pub fn Rota.join(edit self, key: K, take value: V) -> edit V {
+  @asking.add(key)
+  @ready.add(key)
   @members.get_or_insert(key, Member { value }).value
 }
 
@@ -38,38 +64,54 @@ pub fn Rota.get(self, key: K) -> edit V? {
   member.value
 }
 
-// Returns the member whose turn it is, or none if there are no members. It stays that member's turn
-// until it's been charged all of its credit, or has passed.
-pub fn Rota.due(edit self) -> K? {
-  claim (result is none) == @members.is_empty()
-  claim if result is some(key) { @credit(key) > 0 }
-
-  // Nobody is added, removed or changed, except that everyone's credit grows by the same amount.
-  claim every key: K {
-    identical(@members.get(key)?.value, (old @members).get(key)?.value)
+// Returns the member whose turn it is. That's none if nobody is asking, or if it would take new
+// credit and none may be given.
+pub fn Rota.due(edit self, overdraft: Overdraft = 0, may_give_credit: Bool = true) -> K? {
+  claim identical(@asking, old @asking)
+  claim if result is none {
+    every key in @asking { not may_give_credit and @credit(key) <= 0 }
   }
 
-  claim every a, _ in @members {
-    every b, _ in @members {
-      @credit(a) - (old self).credit(a) == @credit(b) - (old self).credit(b)
-    }
+  claim if result is some(key) { @asking.has(key) and @credit(key) > -overdraft }
+
+  // The round doesn't go on while a member that's asking has credit to spend.
+  claim every key in @asking {
+    if (old self).credit(key) > 0 { identical(@members, old @members) }
+  }
+
+  // Nobody is added or changed, except that all who are asking gain the same, and others no more.
+  claim every key, member in @members { identical((old @members).get(key)?.value, member.value) }
+  claim every key, member in old @members {
+    if @asking.has(key) { identical(@members.get(key)?.value, member.value) }
+  }
+
+  claim every a in @asking {
+    every b, _ in @members { gain(old self, self, b) <= gain(old self, self, a) }
   }
 
   spec var granted = 0
-  while not @members.is_empty() {
-    invariant every key, member in @members { member.credit <= 0 or @unvisited.has(key) }
-    invariant every key: K {
-      identical(@members.get(key)?.value, (old @members).get(key)?.value)
+  while not @asking.is_empty() {
+    invariant identical(@asking, old @asking)
+    invariant every key, member in @members {
+      identical((old @members).get(key)?.value, member.value)
     }
 
-    invariant every key, member in @members { member.credit == (old self).credit(key) + granted }
+    invariant every key in @asking {
+      if (old self).credit(key) > 0 { identical(@members, old @members) }
+    }
 
-    if @unvisited.last() is some(key) {
-      if @members.get(key) is some(member) and member.credit > 0 { return key }
-      _ = @unvisited.pop()
+    invariant every key in @asking { gain(old self, self, key) == granted }
+    invariant every key, _ in @members { gain(old self, self, key) <= granted }
+
+    if last_of(@ready) is some(key) {
+      if @credit(key) > -overdraft { return key }
+      @postpone(key)
+    } else if not may_give_credit {
+      break
+    } else if last_of(@unvisited) is some(key) {
+      @visit(key)
     } else {
-      for _, edit member in @members { member.credit += quantum }
-      @unvisited = @members.keys()
+      @unvisited = Set.of(@members.keys())
       spec granted += quantum
     }
   }
@@ -77,8 +119,24 @@ pub fn Rota.due(edit self) -> K? {
   none
 }
 
+// A member leaves when it hasn't spent any of a full credit since its last visit. That's the only
+// way to leave, so nobody can shed a debt by leaving and joining again.
+fn Rota.visit(edit self, key: K) {
+  proved require @members.has(key)
+  proved require not @asking.has(key) or @credit(key) <= 0
+
+  @unvisited.swap_remove(key)
+  credit = @credit(key)
+  if credit == quantum {
+    _ = @members.swap_remove(key)
+  } else {
+    @members[key].credit = min(credit + quantum, quantum)
+    if @asking.has(key) { @ready.add(key) }
+  }
+}
+
 pub fn Rota.charge(edit self, key: K, cost: Cost) {
-  proved require @credit(key) > 0
+  proved require @asking.has(key) and @credit(key) > -max_overdraft
   claim every other: K {
     @credit(other) == (old self).credit(other) - if other == key { cost } else { 0 }
   }
@@ -86,10 +144,21 @@ pub fn Rota.charge(edit self, key: K, cost: Cost) {
   @members[key].credit -= cost
 }
 
-// Removes the member that's due, when it has no use for its turn. This is the only way to leave, so
-// nobody can shed a debt by leaving and joining again, or save up credit by staying away.
+// Moves on from a member that has nothing to ask for, until it joins again.
 pub fn Rota.pass(edit self, key: K) {
-  proved require @credit(key) > 0
+  claim identical(@members, old @members)
 
-  _ = @members.swap_remove(key)
+  @asking.swap_remove(key)
+  @ready.swap_remove(key)
+}
+
+// Moves on from a member that needs new credit, until it's visited or joins again.
+pub fn Rota.postpone(edit self, key: K) {
+  proved require @credit(key) <= 0
+
+  @ready.swap_remove(key)
+}
+
+fn last_of<K: Key + Copy + Owned>(keys: Set<K>) -> K? {
+  if keys.is_empty() { none } else { keys.key_at(keys.size - 1) }
 }

@@ -40,6 +40,26 @@ test "a debtor is served at once if it's alone" {
   expect rota.due() is none
 }
 
+test "a member that passes keeps its credit, and goes first when it asks again" {
+  var rota = rota_of(["a", "b", "c"])
+  member = serve(edit rota, 100)
+  rota.pass(member)
+  expect serve(edit rota, 100) != member
+  _ = rota.join(member, ())
+  expect rota.due() == member and rota.credit(member) == quantum - 100
+}
+
+test "a member that stays away saves nothing up, and is forgotten" {
+  var rota = rota_of(["steady", "absent"])
+  expect serve(edit rota, 100) == "absent"
+  rota.pass("absent")
+  for _ in 0..3 {
+    expect serve(edit rota, quantum) == "steady" and rota.credit("absent") <= quantum
+  }
+
+  expect rota.members.keys() == ["steady"]
+}
+
 test "a stream of newcomers doesn't starve a member" {
   var rota = rota_of(["steady"]), steady_turns = 0
   for i in 0..100 {

@@ -186,7 +186,10 @@ test "a slowed caller doesn't hold up its neighbor's short requests" {
     expect host("elsewhere").address() == "10.0.0.2"
     answers_before = neighbor_answers()
     fetch_often("repeater", file_size, times: 4)
-    expect neighbor_answers() >= answers_before
+
+    // The neighbor is answered after each full piece. A slowed piece is over before it has asked
+    // again, and so adds an eighth to that wait.
+    expect 9 * neighbor_answers() >= 8 * answers_before
   })
 }
 

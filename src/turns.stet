@@ -7,7 +7,7 @@ import addr { Net }
 import ./callers { Caller }
 import ./protocol
 import ./ranges
-import ./rota { Cost, Rota }
+import ./rota { Cost, Rota, gain }
 
 // Even the smallest reply takes a seek and a write, so it costs as much as this many bytes.
 const min_cost = 4 << 10
@@ -29,6 +29,10 @@ pub data Ticket { connection_id: Int, size: protocol.ReplySize }
 fn Ticket.cost(self, class: Class) -> Cost { max(@size, min_cost) * class.price }
 
 pub type Turns { networks: Rota<Net, Rota<Net, Deque<Ticket>>> = Rota() }
+  claim every key, network in @networks.members {
+    are_tickets_known(network.value)
+      and (@networks.asking.has(key) or not has_ticket(network.value))
+  }
 
 pub fn Turns.new() -> Turns { Turns {} }
 
@@ -44,11 +48,16 @@ spec fn has_ticket(hosts: Rota<Net, Deque<Ticket>>) -> Bool {
   any _, host in hosts.members { host.value.size > 0 }
 }
 
+spec fn are_tickets_known(hosts: Rota<Net, Deque<Ticket>>) -> Bool {
+  every key, host in hosts.members { hosts.asking.has(key) or host.value.size == 0 }
+}
+
 spec fn Turns.is_anyone_waiting(self) -> Bool {
   any _, network in @networks.members { has_ticket(network.value) }
 }
 
-// Compared with `payer`, every other member has gained exactly `cost`.
+// Compared with `payer`, every other member that's asking has gained exactly `cost`, and the rest
+// no more.
 spec fn has_paid<V: Owned>(
   before: Rota<Net, V>,
   after: Rota<Net, V>,
@@ -57,8 +66,9 @@ spec fn has_paid<V: Owned>(
 ) -> Bool {
   every other, _ in after.members {
     other == payer
-      or after.credit(other) - before.credit(other)
-        == after.credit(payer) - before.credit(payer) + cost
+      or gain(before, after, other) == gain(before, after, payer) + cost
+      or (not after.asking.has(other)
+        and gain(before, after, other) < gain(before, after, payer) + cost)
   }
 }
 
@@ -81,48 +91,71 @@ pub fn Turns.withdraw(edit self, caller: Caller, connection_id: Int) {
 
 // Returns the ticket whose turn it is, and charges its caller and its network for it. The class
 // is looked up now, so that tickets which were already waiting don't escape a slowdown.
+//
+// While a caller is between two requests, its neighbor's piece can put their network a round's
+// credit in debt. So a network has an overdraft, for that piece and for what the caller has yet to
+// spend.
 pub fn Turns.next(edit self, class_of: fn(Net) -> Class) -> Ticket? {
   // No turn goes unused while anyone wants it, whatever their class or their debt.
   claim (result is not none) == (old self).is_anyone_waiting()
 
-  while @networks.due() is some(network) {
+  while @networks.due(rota.max_overdraft) is some(network) {
+    invariant every _, member in @networks.members { are_tickets_known(member.value) }
+    invariant every key, member in @networks.members {
+      @networks.asking.has(key) or not has_ticket(member.value)
+    }
+
     invariant @is_anyone_waiting() == (old self).is_anyone_waiting()
 
+    prove @is_anyone_waiting() == (old self).is_anyone_waiting()
+    has_credit = @networks.credit(network) > 0
     edit hosts = @networks.get(network) else panic("whoever is due is a member")
-    if next_in_network(edit hosts, class_of) is some((ticket, cost)) {
+    if next_in_network(edit hosts, has_credit, class_of) is some((ticket, cost)) {
       @networks.charge(network, cost)
       return ticket
     }
 
-    @networks.pass(network)
+    prove @is_anyone_waiting() == (old self).is_anyone_waiting()
+    if hosts.asking.is_empty() { @networks.pass(network) } else { @networks.postpone(network) }
   }
 
+  // There's capacity to spare, so it no longer matters who has had how much.
+  @networks = Rota()
   none
 }
 
+// A network with no credit of its own gives its callers no more, and only lets them spend theirs.
 fn next_in_network(
   edit hosts: Rota<Net, Deque<Ticket>>,
+  has_credit: Bool,
   class_of: fn(Net) -> Class,
 ) -> (Ticket, Cost)? {
-  claim (result is not none) == has_ticket(old hosts)
+  proved require are_tickets_known(hosts)
+  claim are_tickets_known(hosts)
+  claim if result is none {
+    has_ticket(hosts) == has_ticket(old hosts) and (hosts.asking.is_empty() or not has_credit)
+  }
 
-  // The ticket was first in its caller's line, and that caller pays for it at its class's price.
+  // The ticket was first in its caller's line, and that caller had credit, and pays for it at its
+  // class's price.
   claim if result is some((ticket, cost)) {
     any host, member in (old hosts).members {
       member.value.first() == ticket
         and cost == ticket.cost(class_of(host))
+        and hosts.credit(host) + cost > 0
         and has_paid(old hosts, hosts, host, cost)
     }
   }
 
-  while hosts.due() is some(host) {
-    invariant has_ticket(hosts) == has_ticket(old hosts)
+  while hosts.due(may_give_credit: has_credit) is some(host) {
+    invariant are_tickets_known(hosts) and has_ticket(hosts) == has_ticket(old hosts)
     invariant every key, member in hosts.members {
-      identical((old hosts).members.get(key)?.value, member.value)
+      (old hosts).members.get(key)?.value == member.value
     }
 
-    invariant every payer, _ in hosts.members { has_paid(old hosts, hosts, payer, 0) }
+    invariant every payer in hosts.asking { has_paid(old hosts, hosts, payer, 0) }
 
+    prove has_paid(old hosts, hosts, host, 0)
     edit line = hosts.get(host) else panic("whoever is due is a member")
     if line.pop_front() is some(ticket) {
       cost = ticket.cost(class_of(host))

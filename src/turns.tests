@@ -92,6 +92,39 @@ test "in any busy crowd, asking for one thing at a time is as fast as any other 
   expect times.all(a => times.all(b => 10 * a <= 11 * b))
 }
 
+const small_ranges = Client { address: "10.0.0.1", size: 4196, round_trip: 5000 }
+
+test "a neighbor's large pieces don't use up the share of a caller that's between requests" {
+  pieces = each(10, 200)
+  sent = compete([small_ranges] + busy_crowd(neighbors: 1), so_far => so_far[1] >= pieces * 65_536)
+
+  // The neighbor starts first, and its next piece comes while the caller is spending its credit.
+  expect (sent[0] - sent[1]).abs() <= 2 * 65_536
+  expect (sent[0] + sent[1] - sent[2]).abs() <= 3 * 65_536
+}
+
+test "with too few rivals, a caller that waits for each reply gets one for each of their pieces" {
+  rivals = each(1, 4, 15)
+  sent = compete([small_ranges] + busy_crowd(0)[..rivals], so_far => so_far[1] >= 100 * 65_536)
+  expect (sent[0] / 4196 - sent[1..].sum() / 65_536).abs() <= rivals
+}
+
+type Pause = Size where it <= 1_000_000
+type Occasional = List<(protocol.ReplySize, Pause)> where it.size <= 8
+
+test "however its callers pause, a busy network gets just its share" (occasional: Occasional) {
+  var clients = ["10.1.0.1", "10.0.0.1"].map(address => Client { address })
+  for i, (size, round_trip) in occasional {
+    clients.push(Client { address: "10.0.0.{i + 2}", size: max(size, 4096), round_trip })
+  }
+
+  _ = compete(clients, sent => {
+    lead = sent[1..].sum() - sent[0]
+    expect -65_536 <= lead <= 4 * 65_636  // a round's credit, the overdraft and one reply
+    sent[0] >= 100 * 65_536
+  })
+}
+
 test "networks share equally, and then their callers do" {
   addresses = ["10.0.0.1", "10.0.1.1", "10.0.1.2", "10.0.2.1", "10.0.2.2", "10.0.2.3"]
   expect shares(addresses.map(address => Client { address })) == [33, 17, 17, 11, 11, 11]
