@@ -176,8 +176,8 @@ fn count_answers(machine: Str, time: Duration) -> Int {
   })
 }
 
-fn neighbor_answers() -> Int {
-  clients = [Client { machine: "elsewhere" }, Client { machine: "repeater" }]
+fn neighbor_answers(connections: Int = 1) -> Int {
+  clients = [Client { machine: "elsewhere" }, Client { machine: "repeater", connections }]
   tasks.all(() => count_answers("neighbor", 1500ms), () => compete(clients, 1500ms)).0
 }
 
@@ -190,6 +190,15 @@ test "a slowed caller doesn't hold up its neighbor's short requests" {
     // The neighbor is answered after each full piece. A slowed piece is over before it has asked
     // again, and so adds an eighth to that wait.
     expect 9 * neighbor_answers() >= 8 * answers_before
+  })
+}
+
+test "nor does a caller that's slowed while many of its connections are waiting" {
+  with_server(["--slow-after", "1", "--network", "10.0.0.2/32"], () => {
+    expect host("elsewhere").address() == "10.0.0.2"
+    fetch_often("repeater", file_size, times: 3)  // Its next piece will slow it.
+    answers_at_first = neighbor_answers(connections: each(2, 50))
+    expect answers_at_first >= neighbor_answers()
   })
 }
 
