@@ -136,6 +136,9 @@ fn next_in_network(
     has_ticket(hosts) == has_ticket(old hosts) and (hosts.asking.is_empty() or not has_credit)
   }
 
+  // No turn costs much more than a round's credit, so the overdraft covers a neighbor's piece.
+  claim if result is some((_, cost)) { cost <= rota.quantum + 1024 }
+
   // The ticket was first in its caller's line, and that caller had credit, and pays for it at its
   // class's price.
   claim if result is some((ticket, cost)) {
