@@ -18,7 +18,7 @@ None.
 - Shares are given in rounds, 64 KiB at a time. A caller keeps what's left between its requests, but never more than 64 KiB, and is forgotten after a whole round of not touching that. A newcomer waits for the next round.
 - A network can borrow 128 KiB from its next rounds, so that a caller can spend what it was given after a neighbor's large piece.
 - Every reply waits for a turn, apart from `bad_request` and `full`. For sharing, a reply costs at least 4 KiB.
-- A slowed caller gets its ranges in pieces of at most 8 KiB.
+- A slowed caller gets its ranges in pieces of at most 8 KiB, even on connections that were already waiting.
 - A piece counts once it has been handed to the socket. Whatever was in flight when a connection broke uses up one of those bytes' retries.
 - The allowance is for a whole part, so a small range can be repeated until its part has used 1 + retries times its size.
 - Each name and each version of a file is counted apart.

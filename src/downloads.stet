@@ -51,7 +51,7 @@ fn answer(edit connection: listener.Connection, seat: Seat, root: Path, request:
 
 // Short replies wait their turn too, or a flood of them would be a way around the shares.
 fn send_line(edit connection: listener.Connection, seat: Seat, line: Str) {
-  seat.wait_for_turn(edit connection, protocol.max_reply_line_size)
+  _ = seat.wait_for_turn(edit connection, protocol.max_reply_line_size)
   connection.send(line)
   connection.flush()
 }
@@ -59,8 +59,10 @@ fn send_line(edit connection: listener.Connection, seat: Seat, line: Str) {
 fn send_range(edit connection: listener.Connection, seat: Seat, file: OpenFile, range: Range) {
   var unsent = range
   loop {
-    (piece, rest) = unsent.split_piece(seat.class().piece_size)
-    seat.wait_for_turn(edit connection, protocol.max_reply_line_size + piece.size())
+    var piece_size = seat.class().piece_size
+    wanted = protocol.max_reply_line_size + unsent.split_piece(piece_size).0.size()
+    if seat.wait_for_turn(edit connection, wanted) < wanted { piece_size = ranges.small_piece_size }
+    (piece, rest) = unsent.split_piece(piece_size)
     reply = protocol.data_reply(piece.start, file.read(piece))
 
     // Only a piece that has had its turn is counted, so the rest of a broken range is free to

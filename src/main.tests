@@ -1,6 +1,7 @@
 // These tests run the real main on a simulated disk, network and clock.
 import codec
 import sha256
+import tasks
 import server/scenarios { checkpoint, run_command, send_sigterm, write_bytes, write_file }
 
 with scenarios
@@ -10,10 +11,11 @@ const song = "la la la, tra la la"
 // No two pieces of this file are alike.
 const image: List<u8> = List.filled_by(400_000, i => u8(i % 251))
 
-fn with_server(scenario: fn()) {
+fn with_server(scenario: fn(), settings: [Str] = []) {
+  usual: List<Str> = ["--listen", "127.0.0.1:8090", "--root", "files", "--rate", "10000000"]
   scenarios.run(
     main,
-    settings: ["--listen", "127.0.0.1:8090", "--root", "files", "--rate", "10000000"],
+    settings: usual + settings,
     files: [
       ("files/a song", song),
       ("files/image", image),
@@ -76,6 +78,17 @@ test "GET sends exactly the range, in checked pieces" {
       expect get("a", "image", start, end - start)
         == Download { bytes: image[start..end], afterward: "" }
     }
+  })
+}
+
+test "downloads that are slowed partway go on at once in small pieces, and lose no bytes" {
+  with_server(settings: ["--slow-after", "1", "--retries", "0"], scenario: () => {
+    request = "GET {version("image")} 131072 262144 image\n"
+    replies = tasks.map_index(4, i => write_bytes("client {i}", request, 10s).bytes())
+    expect replies.all(reply => unpack(reply, 131_072).bytes == image[131_072..393_216])
+
+    // Six pieces fit in the file's size, and the seventh slows the caller.
+    expect replies.sum(reply => reply.utf8_lossy().count(" 65536 ")) == 7
   })
 }
 

@@ -40,7 +40,7 @@ pub type State {
   ledger: Ledger,
   turns: Turns = Turns(),
   last_connection_id: Int = 0,
-  turn_holder: Int? = none,  // the connection that has been given a turn, until it wakes
+  turn: Ticket? = none,  // the turn that has been given, until its connection wakes
 }
 
 pub fn State.new(policy: Policy) -> State { State { ledger: Ledger(policy) } }
@@ -57,22 +57,22 @@ fn State.ask(edit self, caller: Caller, ticket: Ticket) {
 
 fn State.give_turn(edit self) -> Ticket? {
   ticket = try @turns.next(host => @ledger.class_of(host))
-  @turn_holder = ticket.connection_id
+  @turn = ticket
   turn_given.derive(ticket.connection_id).wake_all()
   ticket
 }
 
-fn State.has_turn(self, connection_id: Int) -> Bool { @turn_holder == connection_id }
+fn State.has_turn(self, connection_id: Int) -> Bool { @turn?.connection_id == connection_id }
 
-fn State.take_turn(edit self, connection_id: Int) {
-  if not @has_turn(connection_id) { return }
-  @turn_holder = none
+fn State.take_turn(edit self, connection_id: Int) -> Ticket? {
+  if not @has_turn(connection_id) { return none }
   dispatcher_needed.wake_all()
+  @turn.take()
 }
 
 fn State.leave(edit self, caller: Caller, connection_id: Int) {
   @turns.withdraw(caller, connection_id)
-  @take_turn(connection_id)
+  _ = @take_turn(connection_id)
 }
 
 fn State.record(edit self, caller: Caller, edition: Edition, piece: Range) -> Evidence? {
@@ -101,17 +101,21 @@ pub fn Seat.new(caller: Caller) -> Seat { Seat { caller, connection_id: Hub.new_
 
 pub fn Seat.class(self) -> Class { Hub.class_of(@caller.host) }
 
-// Returns when the connection may send a reply of up to `size` bytes.
-pub fn Seat.wait_for_turn(self, edit connection: listener.Connection, size: ReplySize) {
+// Waits until the connection may send a reply, and returns how large that may be. It's `size`, or
+// enough for a small piece if the caller has been slowed meanwhile.
+pub fn Seat.wait_for_turn(
+  self,
+  edit connection: listener.Connection,
+  size: ReplySize,
+) -> ReplySize {
   id = @connection_id
   Hub.ask(@caller, Ticket { connection_id: id, size })
 
   // A client that has closed its sending side may still be reading. A reset fails the wait.
-  while not Hub.has_turn(id) {
+  loop {
+    if Hub.take_turn(id) is some(ticket) { return ticket.size }
     _ = connection.wait_for(turn_given.derive(id), forever, () => Hub.has_turn(id))
   }
-
-  Hub.take_turn(id)
 }
 
 // The counts will fade, so the log keeps the evidence as it stood when the slowdown began.

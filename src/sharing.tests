@@ -197,8 +197,12 @@ test "nor does a caller that's slowed while many of its connections are waiting"
   with_server(["--slow-after", "1", "--network", "10.0.0.2/32"], () => {
     expect host("elsewhere").address() == "10.0.0.2"
     fetch_often("repeater", file_size, times: 3)  // Its next piece will slow it.
+    wait(1s)
     answers_at_first = neighbor_answers(connections: each(2, 50))
-    expect answers_at_first >= neighbor_answers()
+    wait(1s)
+
+    // The one full piece that slowed it may cost an answer.
+    expect answers_at_first >= neighbor_answers() - 1
   })
 }
 

@@ -26,6 +26,11 @@ pub table Class | price: Int | piece_size: ranges.PieceSize {
 // One connection's wish to send one reply.
 pub data Ticket { connection_id: Int, size: protocol.ReplySize }
 
+// A ticket is too large for its class if its caller was slowed while it waited.
+fn Ticket.cut_for(self, class: Class) -> Ticket {
+  Ticket { ..self, size: min(@size, protocol.max_reply_line_size + class.piece_size) }
+}
+
 fn Ticket.cost(self, class: Class) -> Cost { max(@size, min_cost) * class.price }
 
 pub type Turns { networks: Rota<Net, Rota<Net, Deque<Ticket>>> = Rota() }
@@ -90,7 +95,8 @@ pub fn Turns.withdraw(edit self, caller: Caller, connection_id: Int) {
 }
 
 // Returns the ticket whose turn it is, and charges its caller and its network for it. The class
-// is looked up now, so that tickets which were already waiting don't escape a slowdown.
+// is looked up now, so that tickets which were already waiting don't escape a slowdown, and the
+// ticket comes back cut to that class's piece.
 //
 // While a caller is between two requests, its neighbor's piece can put their network a round's
 // credit in debt. So a network has an overdraft, for that piece and for what the caller has yet to
@@ -143,7 +149,8 @@ fn next_in_network(
   // class's price.
   claim if result is some((ticket, cost)) {
     any host, member in (old hosts).members {
-      member.value.first() == ticket
+      member.value.first() is some(asked)
+        and ticket == asked.cut_for(class_of(host))
         and cost == ticket.cost(class_of(host))
         and hosts.credit(host) + cost > 0
         and has_paid(old hosts, hosts, host, cost)
@@ -160,10 +167,12 @@ fn next_in_network(
 
     prove has_paid(old hosts, hosts, host, 0)
     edit line = hosts.get(host) else panic("whoever is due is a member")
-    if line.pop_front() is some(ticket) {
-      cost = ticket.cost(class_of(host))
+    if line.pop_front() is some(asked) {
+      class = class_of(host)
+      ticket = asked.cut_for(class)
+      cost = ticket.cost(class)
       hosts.charge(host, cost)
-      prove (old hosts).members[host].value.first() == ticket
+      prove (old hosts).members[host].value.first() == asked
       prove has_paid(old hosts, hosts, host, cost)
       return (ticket, cost)
     }

@@ -161,8 +161,8 @@ test "a slowed caller can't shed its debt by reconnecting" {
   hopper = caller_at(each("10.0.0.2", "10.0.1.2"))
   var turns = Turns {}, hopper_id = 1
   turns.ask(honest, Ticket { connection_id: 0, size: 65_536 })
-  turns.ask(hopper, Ticket { connection_id: hopper_id, size: 65_536 })
-  for _ in 0..900 {
+  turns.ask(hopper, Ticket { connection_id: hopper_id, size: 5120 })  // It costs 5/8 of a round.
+  for _ in 0..1300 {
     ticket = turns.next(host => if host == hopper.host { :slowed } else { :normal })
       else panic("both are waiting")
     if ticket.connection_id == 0 {
@@ -174,7 +174,7 @@ test "a slowed caller can't shed its debt by reconnecting" {
     }
   }
 
-  expect hopper_id - 1 == 100
+  expect hopper_id - 1 == 800
 }
 
 test "a caller's connections take turns in the order that they asked" {
