@@ -10,6 +10,8 @@ A caller that asks again promptly gets its share on a busy mirror, whether or no
 
 Sending requests ahead, or asking for larger ranges, lifts both limits. More connections lift them too, but never past the share.
 
+Keep `--rate` under what one core can send, which was about 1.2 GB/s. A server that can't keep up with its rate looks for new requests only once a millisecond.
+
 ## Running it
 
     stet build
@@ -85,7 +87,7 @@ Only tested:
 - That repeaters are slowed and recover, what the evidence says, and the bound on the counts' memory.
 - The bytes and checksums that are sent, noticing a changed file, staying inside the root, and refusing a wrong token.
 
-Overflow of the byte counts is checked at run time. `test/run.py` and `test/busy.py` run the built server on real sockets, and need Python and Linux.
+Overflow of the byte counts is checked at run time. `test/run.py` and `test/busy.py` run the built server on real sockets, and need Python and Linux. `slow/fast_mirror.py` checks the pace at a high rate, and is run by hand on a quiet machine.
 
 ## The code
 

@@ -4,7 +4,6 @@
 // turn reads, sends and asks again before the next one is chosen. That's what lets one connection
 // take all of its caller's share. If its socket is full it waits instead, and the others go on.
 import addr { Net }
-import rate_limit { Bucket, BucketLimit }
 import tasks
 import server/config
 import server/listener
@@ -131,19 +130,28 @@ pub fn fade_counts(half_life: Duration) {
 // Hands out turns until it's canceled. Each is paid for afterward, so that the next one goes to
 // whoever is due by the time that there's room for it.
 pub fn dispatch(rate: Rate) {
-  // The burst makes up for a sleep that ends late.
-  limit = BucketLimit { n: rate, per: 1s, burst: protocol.max_reply_size + rate / 50 }
-  var bucket = Bucket.full(limit, Clock.monotonic())
+  var pace = Pace { rate }
   while dispatcher_needed.wait_for_item(() => Hub.give_turn()) is :ok(ticket) {
     if not dispatcher_needed.wait_until(() => not Hub.has_turn(ticket.connection_id)) { return }
-    while try_to_pay(edit bucket, limit, ticket.size) is :wait(delay) {
-      if tasks.sleep(delay) is not :woke { return }
-    }
+    delay = pace.pay(ticket.size, Clock.monotonic())
+    if delay > 0s and tasks.sleep(delay) is not :woke { return }
   }
 }
 
-fn try_to_pay(edit bucket: Bucket, limit: BucketLimit, size: ReplySize) -> rate_limit.Decision {
-  bucket.try_take_many(limit, Clock.monotonic(), size) catch _ {
-    panic("the bucket refills, and holds the largest reply")
-  }
+// A rate_limit.Bucket waits for whole milliseconds. A fast server would then send several pieces in
+// a row, with no gap in which a caller that waits for each reply could ask again.
+type Pace {
+  rate: Rate,
+  paid_until: MonotonicTime = MonotonicTime.distant_past(),
+  remainder: Size = 0,  // millionths of a byte that didn't make up a whole microsecond
+}
+
+// Returns how long it is until the reply has been paid for, which is negative if it already has.
+fn Pace.pay(edit self, size: ReplySize, now: MonotonicTime) -> Duration {
+  // The burst makes up for a sleep that ends late.
+  burst = 20ms + 1s * protocol.max_reply_size / @rate
+  owed = 1_000_000 * size + @remainder
+  @paid_until = max(@paid_until, now - burst) + owed / @rate * 1us
+  @remainder = owed % @rate
+  @paid_until - now
 }
