@@ -4,7 +4,7 @@ A TCP download server for a folder of files. It divides its bandwidth equally am
 
 ## One connection is enough
 
-A caller that asks again promptly gets its share on a busy mirror, whether or not it sends requests ahead. The server never waits for it, so a connection that waits for each reply has two limits:
+A caller that asks again promptly gets its share on a busy mirror, whether or not it sends requests ahead. The server never waits for a request, so a connection that waits for each reply has two limits:
 - It gets at most one reply for each round trip and pause of its own.
 - If a rival's piece begins before its next request arrives, it waits for that piece, which is up to 64 KiB. So it can count on only one reply for each of its rivals' pieces. A full share of 4 KiB replies takes about 16 busy rivals, and with 4 it gets a little under a third of its share.
 
@@ -74,7 +74,7 @@ The same lines, for the five worst parts, go to the log when a slowdown begins.
 
 Proved:
 - Asking for a turn or hanging up changes no caller's or network's credit, however many connections do it, and nor does being passed over between two requests. Nobody holds more than one round's credit.
-- A round gives the same credit to every network that's asking, or to every caller in a network that's asking, and no more to the others. It doesn't go on while one that's asking has credit to spend.
+- A round gives the same credit to every network that's asking, or to every caller in a network that's asking, and no more to the others. None of them is given more while one that's asking has credit to spend.
 - Within a network, each turn is charged to the caller that got it, at its class's price, and only if it had some credit. No turn costs more than 65 KiB, and a network is charged only while it owes less than two rounds' credit.
 - When the scheduler is asked for the next turn, it never says that there's none while a connection is waiting, slowed or not.
 - Recording a piece adds just its bytes to just its part, and fading and forgetting never raise a count. Nobody is slowed without a part on record that they were sent more often than the retries allow. One caller's fetch never adds to another's repetition.

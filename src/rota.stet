@@ -13,7 +13,7 @@ pub const quantum = 64 << 10
 const max_cost = 16 * quantum
 pub type Cost = Int where 0 < it <= max_cost
 
-// How far into debt a member may be and still be served.
+// How far into debt a member may be and still be served, if `due` is asked to allow that.
 pub const max_overdraft = 2 * quantum
 pub type Overdraft = Int where 0 <= it <= max_overdraft
 
@@ -41,6 +41,7 @@ spec fn Rota.allowance(self, key: K) -> Int {
   @credit(key) + if @unvisited.has(key) { quantum } else { 0 }
 }
 
+// What a member was given between two states, less what it was charged or lost.
 pub spec fn gain<K: Key + Copy + Owned, V: Owned>(
   before: Rota<K, V>,
   after: Rota<K, V>,
@@ -74,7 +75,7 @@ pub fn Rota.due(edit self, overdraft: Overdraft = 0, may_give_credit: Bool = tru
 
   claim if result is some(key) { @asking.has(key) and @credit(key) > -overdraft }
 
-  // The round doesn't go on while a member that's asking has credit to spend.
+  // Nobody is given credit while a member that's asking has credit to spend.
   claim every key in @asking {
     if (old self).credit(key) > 0 { identical(@members, old @members) }
   }

@@ -51,6 +51,7 @@ test "more connections don't increase a share" {
 // Up to a piece's time, which is 6.5 ms at 10 MB/s.
 type RoundTrip = Size where it <= 65_536
 data Habit { size: protocol.ReplySize, class: Class, round_trip: RoundTrip }
+
 type Neighbors = Size where it <= 20
 type Bystanders = List<(Bool, Habit)> where it.size <= 3
 
