@@ -22,11 +22,14 @@ pub type Credit = Int where -max_overdraft - max_cost < it <= quantum
 
 pub data Member<V> { credit: Credit = 0, value: V }
 
+pub spec data Total { value: Int }
+
 pub type Rota<K: Key + Copy + Owned, V: Owned> {
   pub readonly members: Map<K, Member<V>> = Map(),
   pub readonly asking: Set<K> = Set(),  // who has joined since they last passed
   ready: Set<K> = Set(),  // who may be served before the next visit, the next one last
   unvisited: Set<K> = Set(),  // who is still to be visited in this round, likewise
+  granted: ProofOnly<Total> = proof_only(Total { value: 0 }),  // a quantum for each round so far
 }
   claim every key in @asking { @members.has(key) }
   claim every key in @ready { @asking.has(key) }
@@ -36,9 +39,16 @@ pub type Rota<K: Key + Copy + Owned, V: Owned> {
 // Someone who isn't a member has no credit, which is also what a newcomer has.
 pub fn Rota.credit(self, key: K) -> Int { @members.get(key)?.credit else 0 }
 
-// A member's credit, with what this round has yet to give it.
-spec fn Rota.allowance(self, key: K) -> Int {
-  @credit(key) + if @unvisited.has(key) { quantum } else { 0 }
+// What this round has yet to give a member.
+pub spec fn Rota.pending(self, key: K) -> Int {
+  if @unvisited.has(key) { quantum } else { 0 }
+}
+
+pub spec fn Rota.allowance(self, key: K) -> Int { @credit(key) + @pending(key) }
+
+// What the rounds that began between two states offer to each member.
+pub spec fn offered<K: Key + Copy + Owned, V: Owned>(before: Rota<K, V>, after: Rota<K, V>) -> Int {
+  after.granted.value - before.granted.value
 }
 
 // What a member was given between two states, less what it was charged or lost.
@@ -48,6 +58,35 @@ pub spec fn gain<K: Key + Copy + Owned, V: Owned>(
   key: K,
 ) -> Int {
   after.allowance(key) - before.allowance(key)
+}
+
+// A member's credit or debt is what it was, plus what the rounds offered, less `cost`. All that it
+// can lose is what would take it over one round's credit. It's forgotten only if it held that much
+// when it was offered more.
+pub spec fn is_carried_over<K: Key + Copy + Owned, V: Owned>(
+  before: Rota<K, V>,
+  after: Rota<K, V>,
+  key: K,
+  cost: Int,
+) -> Bool {
+  owed = before.allowance(key) + offered(before, after) - cost
+  if after.members.has(key) {
+    before.members.has(key)
+      and after.credit(key) == min(owed - after.pending(key), quantum)
+      and after.pending(key) <= before.pending(key) + offered(before, after)
+  } else {
+    not before.members.has(key) or owed >= 2 * quantum
+  }
+}
+
+// No credit was given, spent or lost.
+pub spec fn is_untouched<K: Key + Copy + Owned, V: Owned>(
+  before: Rota<K, V>,
+  after: Rota<K, V>,
+) -> Bool {
+  identical(after.members, before.members)
+    and identical(after.unvisited, before.unvisited)
+    and offered(before, after) == 0
 }
 
 pub fn Rota.new<K: Key + Copy + Owned, V: Owned>() -> Rota<K, V> { Rota {} }
@@ -75,10 +114,16 @@ pub fn Rota.due(edit self, overdraft: Overdraft = 0, may_give_credit: Bool = tru
 
   claim if result is some(key) { @asking.has(key) and @credit(key) > -overdraft }
 
-  // Nobody is given credit while a member that's asking has credit to spend.
+  // Nobody is given credit unless that's allowed, and all who are asking have spent theirs.
+  claim if not may_give_credit or @asking.is_empty() { is_untouched(old self, self) }
   claim every key in @asking {
-    if (old self).credit(key) > 0 { identical(@members, old @members) }
+    if (old self).credit(key) > 0 { is_untouched(old self, self) }
   }
+
+  // Those who are asking gain all that's offered, and the others keep their credit or their debt.
+  claim offered(old self, self) >= 0
+  claim every key in @asking { gain(old self, self, key) == offered(old self, self) }
+  claim every key: K { is_carried_over(old self, self, key, cost: 0) }
 
   // Nobody is added or changed, except that all who are asking gain the same, and others no more.
   claim every key, member in @members { identical((old @members).get(key)?.value, member.value) }
@@ -90,19 +135,20 @@ pub fn Rota.due(edit self, overdraft: Overdraft = 0, may_give_credit: Bool = tru
     every b, _ in @members { gain(old self, self, b) <= gain(old self, self, a) }
   }
 
-  spec var granted = 0
   while not @asking.is_empty() {
     invariant identical(@asking, old @asking)
     invariant every key, member in @members {
       identical((old @members).get(key)?.value, member.value)
     }
 
+    invariant if not may_give_credit or @asking.is_empty() { is_untouched(old self, self) }
     invariant every key in @asking {
-      if (old self).credit(key) > 0 { identical(@members, old @members) }
+      if (old self).credit(key) > 0 { is_untouched(old self, self) }
     }
 
-    invariant every key in @asking { gain(old self, self, key) == granted }
-    invariant every key, _ in @members { gain(old self, self, key) <= granted }
+    invariant offered(old self, self) >= 0
+    invariant every key in @asking { gain(old self, self, key) == offered(old self, self) }
+    invariant every key: K { is_carried_over(old self, self, key, cost: 0) }
 
     if last_of(@ready) is some(key) {
       if @credit(key) > -overdraft { return key }
@@ -113,7 +159,7 @@ pub fn Rota.due(edit self, overdraft: Overdraft = 0, may_give_credit: Bool = tru
       @visit(key)
     } else {
       @unvisited = Set.of(@members.keys())
-      spec granted += quantum
+      @granted = proof_only(Total { value: @granted.value + quantum })
     }
   }
 

@@ -60,6 +60,18 @@ test "a member that stays away saves nothing up, and is forgotten" {
   expect rota.members.keys() == ["steady"]
 }
 
+test "a member that stays away pays its debt off no faster than one that asks" {
+  var rota = rota_of(["steady", "absent"])
+  expect serve(edit rota, 8 * quantum) == "absent"
+  rota.pass("absent")
+  credits = List.filled_by(4, _ => {
+    expect serve(edit rota, quantum) == "steady"
+    rota.credit("absent") / quantum
+  })
+
+  expect credits == [-7, -6, -5, -4]
+}
+
 test "a stream of newcomers doesn't starve a member" {
   var rota = rota_of(["steady"]), steady_turns = 0
   for i in 0..100 {
