@@ -55,7 +55,7 @@ fn State.ask(edit self, caller: Caller, ticket: Ticket) {
 }
 
 fn State.give_turn(edit self) -> Ticket? {
-  ticket = try @turns.next(host => @ledger.class_of(host))
+  ticket = (try @turns.next(host => @ledger.class_of(host))).ticket
   @turn = ticket
   turn_given.derive(ticket.connection_id).wake_all()
   ticket

@@ -33,7 +33,12 @@ fn Ticket.cut_for(self, class: Class) -> Ticket {
 
 fn Ticket.cost(self, class: Class) -> Cost { max(@size, min_cost) * class.price }
 
-pub type Turns { networks: Rota<Net, Rota<Net, Deque<Ticket>>> = Rota() }
+// A ticket that may be sent now, and who has paid for it.
+pub data Turn { caller: Caller, ticket: Ticket }
+
+type Hosts = Rota<Net, Deque<Ticket>>
+
+pub type Turns { networks: Rota<Net, Hosts> = Rota() }
   claim every key, network in @networks.members {
     are_tickets_known(network.value)
       and (@networks.asking.has(key) or not has_ticket(network.value))
@@ -49,11 +54,11 @@ spec fn Turns.credits(self, caller: Caller) -> (Int, Int) {
   )
 }
 
-spec fn has_ticket(hosts: Rota<Net, Deque<Ticket>>) -> Bool {
+spec fn has_ticket(hosts: Hosts) -> Bool {
   any _, host in hosts.members { host.value.size > 0 }
 }
 
-spec fn are_tickets_known(hosts: Rota<Net, Deque<Ticket>>) -> Bool {
+spec fn are_tickets_known(hosts: Hosts) -> Bool {
   every key, host in hosts.members { hosts.asking.has(key) or host.value.size == 0 }
 }
 
@@ -101,7 +106,7 @@ pub fn Turns.withdraw(edit self, caller: Caller, connection_id: Int) {
 // While a caller is between two requests, its neighbor's piece can put their network a round's
 // credit in debt. So a network has an overdraft, for that piece and for what the caller has yet to
 // spend.
-pub fn Turns.next(edit self, class_of: fn(Net) -> Class) -> Ticket? {
+pub fn Turns.next(edit self, class_of: fn(Net) -> Class) -> Turn? {
   // No turn goes unused while anyone wants it, whatever their class or their debt.
   claim (result is not none) == (old self).is_anyone_waiting()
 
@@ -116,9 +121,9 @@ pub fn Turns.next(edit self, class_of: fn(Net) -> Class) -> Ticket? {
     prove @is_anyone_waiting() == (old self).is_anyone_waiting()
     has_credit = @networks.credit(network) > 0
     edit hosts = @networks.get(network) else panic("whoever is due is a member")
-    if next_in_network(edit hosts, has_credit, class_of) is some((ticket, cost)) {
+    if next_in_network(edit hosts, has_credit, class_of) is some((host, ticket, cost)) {
       @networks.charge(network, cost)
-      return ticket
+      return Turn { caller: Caller { network, host }, ticket }
     }
 
     prove @is_anyone_waiting() == (old self).is_anyone_waiting()
@@ -132,10 +137,10 @@ pub fn Turns.next(edit self, class_of: fn(Net) -> Class) -> Ticket? {
 
 // A network with no credit of its own gives its callers no more, and only lets them spend theirs.
 fn next_in_network(
-  edit hosts: Rota<Net, Deque<Ticket>>,
+  edit hosts: Hosts,
   has_credit: Bool,
   class_of: fn(Net) -> Class,
-) -> (Ticket, Cost)? {
+) -> (Net, Ticket, Cost)? {
   proved require are_tickets_known(hosts)
   claim are_tickets_known(hosts)
   claim if result is none {
@@ -143,18 +148,16 @@ fn next_in_network(
   }
 
   // No turn costs much more than a round's credit, so the overdraft covers a neighbor's piece.
-  claim if result is some((_, cost)) { cost <= rota.quantum + 1024 }
+  claim if result is some((_, _, cost)) { cost <= rota.quantum + 1024 }
 
   // The ticket was first in its caller's line, and that caller had credit, and pays for it at its
   // class's price.
-  claim if result is some((ticket, cost)) {
-    any host, member in (old hosts).members {
-      member.value.first() is some(asked)
-        and ticket == asked.cut_for(class_of(host))
-        and cost == ticket.cost(class_of(host))
-        and hosts.credit(host) + cost > 0
-        and has_paid(old hosts, hosts, host, cost)
-    }
+  claim if result is some((host, ticket, cost)) {
+    (old hosts).members.get(host)?.value.first() is some(asked)
+      and ticket == asked.cut_for(class_of(host))
+      and cost == ticket.cost(class_of(host))
+      and hosts.credit(host) + cost > 0
+      and has_paid(old hosts, hosts, host, cost)
   }
 
   while hosts.due(may_give_credit: has_credit) is some(host) {
@@ -174,7 +177,7 @@ fn next_in_network(
       hosts.charge(host, cost)
       prove (old hosts).members[host].value.first() == asked
       prove has_paid(old hosts, hosts, host, cost)
-      return (ticket, cost)
+      return (host, ticket, cost)
     }
 
     hosts.pass(host)

@@ -27,7 +27,7 @@ fn compete(clients: [Client], is_done: fn([Int]) -> Bool) -> List<Int> {
     }
 
     requests.retain(((arrival, _)) => arrival > now)
-    ticket = turns.next(host => classes[host]) else panic("someone is always waiting")
+    ticket = turns.next(host => classes[host])?.ticket else panic("someone is always waiting")
     requests.push((now + clients[ticket.connection_id].round_trip, ticket.connection_id))
     sent[ticket.connection_id] += ticket.size
     now += ticket.size
@@ -164,7 +164,7 @@ test "a slowed caller can't shed its debt by reconnecting" {
   turns.ask(honest, Ticket { connection_id: 0, size: 65_536 })
   turns.ask(hopper, Ticket { connection_id: hopper_id, size: 5120 })  // It costs 5/8 of a round.
   for _ in 0..1300 {
-    ticket = turns.next(host => if host == hopper.host { :slowed } else { :normal })
+    ticket = turns.next(host => if host == hopper.host { :slowed } else { :normal })?.ticket
       else panic("both are waiting")
     if ticket.connection_id == 0 {
       turns.ask(honest, ticket)
@@ -184,7 +184,7 @@ test "a caller's connections take turns in the order that they asked" {
     turns.ask(caller_at("10.0.0.1"), Ticket { connection_id: id, size: 1 })
   }
 
-  expect List.filled_by(4, _ => turns.next(_ => :normal)?.connection_id) == [0, 1, 2, none]
+  expect List.filled_by(4, _ => turns.next(_ => :normal)?.ticket.connection_id) == [0, 1, 2, none]
 }
 
 type Address = u8 where it < 6
@@ -202,7 +202,7 @@ test "every ticket is served once, and no turn is wasted while one waits" (steps
         if waiting.swap_remove(other) is some(caller) { turns.withdraw(caller, other) }
       }
       :next => match turns.next(_ => :normal) {
-        some(ticket) => expect waiting.swap_remove(ticket.connection_id) is not none
+        some(turn) => expect waiting.swap_remove(turn.ticket.connection_id) == turn.caller
         none => expect waiting.is_empty()
       }
     }
