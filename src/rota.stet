@@ -79,6 +79,42 @@ pub spec fn is_carried_over<K: Key + Copy + Owned, V: Owned>(
   }
 }
 
+// `payer`, if there is one, has paid `cost`, and nobody else anything. Everyone's credit or debt is
+// carried over, and those who are still asking have had all that the rounds offered.
+pub spec fn has_paid<K: Key + Copy + Owned, V: Owned>(
+  before: Rota<K, V>,
+  after: Rota<K, V>,
+  payer: K?,
+  cost: Int,
+) -> Bool {
+  opaque
+
+  offered(before, after) >= 0 and every key: K {
+    paid = if payer == key { cost } else { 0 }
+    is_carried_over(before, after, key, paid)
+      and if after.asking.has(key) {
+        before.asking.has(key) and gain(before, after, key) == offered(before, after) - paid
+      } else {
+        payer != key
+      }
+  }
+}
+
+pub proof fn nothing_is_paid<K: Key + Copy + Owned, V: Owned>(rota: Rota<K, V>) {
+  claim has_paid(rota, rota, none, 0)
+}
+
+pub proof fn steps_add_up<K: Key + Copy + Owned, V: Owned>(
+  first: Rota<K, V>,
+  second: Rota<K, V>,
+  third: Rota<K, V>,
+  payer: K?,
+  cost: Int,
+) {
+  require has_paid(first, second, none, 0), has_paid(second, third, payer, cost)
+  claim has_paid(first, third, payer, cost)
+}
+
 // No credit was given, spent or lost.
 pub spec fn is_untouched<K: Key + Copy + Owned, V: Owned>(
   before: Rota<K, V>,
@@ -121,9 +157,7 @@ pub fn Rota.due(edit self, overdraft: Overdraft = 0, may_give_credit: Bool = tru
   }
 
   // Those who are asking gain all that's offered, and the others keep their credit or their debt.
-  claim offered(old self, self) >= 0
-  claim every key in @asking { gain(old self, self, key) == offered(old self, self) }
-  claim every key: K { is_carried_over(old self, self, key, cost: 0) }
+  claim has_paid(old self, self, none, 0)
 
   // Nobody is added or changed, except that all who are asking gain the same, and others no more.
   claim every key, member in @members { identical((old @members).get(key)?.value, member.value) }

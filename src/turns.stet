@@ -3,11 +3,13 @@
 // caller's connections divide its share and add nothing to it.
 must only panic explicitly
 
+part proofs/turns
+
 import addr { Net }
 import ./callers { Caller }
 import ./protocol
 import ./ranges
-import ./rota { Cost, Rota, gain }
+import ./rota { Cost, Rota, has_paid }
 
 // Even the smallest reply takes a seek and a write, so it costs as much as this many bytes.
 const min_cost = 4 << 10
@@ -28,17 +30,25 @@ pub data Ticket { connection_id: Int, size: protocol.ReplySize }
 
 // A ticket is too large for its class if its caller was slowed while it waited.
 fn Ticket.cut_for(self, class: Class) -> Ticket {
+  claim result.connection_id == @connection_id
+  claim result.size == if class is :slowed { min(@size, 100 + 8192) } else { @size }
+
   Ticket { ..self, size: min(@size, protocol.max_reply_line_size + class.piece_size) }
 }
 
-fn Ticket.cost(self, class: Class) -> Cost { max(@size, min_cost) * class.price }
+fn Ticket.cost(self, class: Class) -> Cost {
+  claim result == max(@size, 4096) * if class is :slowed { 8 } else { 1 }
 
-// A ticket that may be sent now, and who has paid for it.
-pub data Turn { caller: Caller, ticket: Ticket }
+  max(@size, min_cost) * class.price
+}
+
+// A ticket that may be sent now, who has paid for it, and how much.
+pub data Turn { caller: Caller, ticket: Ticket, cost: Cost }
 
 type Hosts = Rota<Net, Deque<Ticket>>
+type Networks = Rota<Net, Hosts>
 
-pub type Turns { networks: Rota<Net, Hosts> = Rota() }
+pub type Turns { networks: Networks = Rota() }
   claim every key, network in @networks.members {
     are_tickets_known(network.value)
       and (@networks.asking.has(key) or not has_ticket(network.value))
@@ -66,19 +76,18 @@ spec fn Turns.is_anyone_waiting(self) -> Bool {
   any _, network in @networks.members { has_ticket(network.value) }
 }
 
-// Compared with `payer`, every other member that's asking has gained exactly `cost`, and the rest
-// no more.
-spec fn has_paid<V: Owned>(
-  before: Rota<Net, V>,
-  after: Rota<Net, V>,
-  payer: Net,
-  cost: Int,
-) -> Bool {
-  every other, _ in after.members {
-    other == payer
-      or gain(before, after, other) == gain(before, after, payer) + cost
-      or (not after.asking.has(other)
-        and gain(before, after, other) < gain(before, after, payer) + cost)
+// The payer's network has paid `cost`, and so has the payer within that network. Every other
+// network keeps its credit or its debt, and so do its callers unless the network is forgotten.
+spec fn have_paid(before: Networks, after: Networks, payer: Caller?, cost: Int) -> Bool {
+  opaque
+
+  has_paid(before, after, payer?.network, cost) and every key, network in after.members {
+    before.members.get(key) is some(was)
+      and if payer is some(caller) and caller.network == key {
+        has_paid(was.value, network.value, caller.host, cost)
+      } else {
+        has_paid(was.value, network.value, none, 0)
+      }
   }
 }
 
@@ -110,28 +119,77 @@ pub fn Turns.next(edit self, class_of: fn(Net) -> Class) -> Turn? {
   // No turn goes unused while anyone wants it, whatever their class or their debt.
   claim (result is not none) == (old self).is_anyone_waiting()
 
-  while @networks.due(rota.max_overdraft) is some(network) {
-    invariant every _, member in @networks.members { are_tickets_known(member.value) }
-    invariant every key, member in @networks.members {
-      @networks.asking.has(key) or not has_ticket(member.value)
-    }
+  // The turn is paid for at its class's price, and debts last for as long as there are turns.
+  claim if result is some(turn) {
+    turn.cost == turn.ticket.cost(class_of(turn.caller.host))
+      and have_paid(old @networks, @networks, turn.caller, turn.cost)
+  }
 
+  proof rota.nothing_is_paid(@networks)
+  proof callers_are_left_alone(@networks, @networks)
+  loop {
     invariant @is_anyone_waiting() == (old self).is_anyone_waiting()
+    invariant have_paid(old @networks, @networks, none, 0)
 
-    prove @is_anyone_waiting() == (old self).is_anyone_waiting()
-    has_credit = @networks.credit(network) > 0
-    edit hosts = @networks.get(network) else panic("whoever is due is a member")
-    if next_in_network(edit hosts, has_credit, class_of) is some((host, ticket, cost)) {
-      @networks.charge(network, cost)
-      return Turn { caller: Caller { network, host }, ticket }
+    spec before = @networks
+    network = @due_network() else break
+    proof steps_add_up(old @networks, before, @networks, none, 0)
+    spec when_due = @networks
+    if @serve(network, class_of) is some(turn) {
+      proof steps_add_up(old @networks, when_due, @networks, turn.caller, turn.cost)
+      return turn
     }
 
-    prove @is_anyone_waiting() == (old self).is_anyone_waiting()
-    if hosts.asking.is_empty() { @networks.pass(network) } else { @networks.postpone(network) }
+    proof steps_add_up(old @networks, when_due, @networks, none, 0)
   }
 
   // There's capacity to spare, so it no longer matters who has had how much.
   @networks = Rota()
+  none
+}
+
+fn Turns.due_network(edit self) -> Net? {
+  claim @is_anyone_waiting() == (old self).is_anyone_waiting()
+  claim have_paid(old @networks, @networks, none, 0)
+  claim match result {
+    some(network) =>
+      @networks.asking.has(network) and @networks.credit(network) > -rota.max_overdraft
+    none => not @is_anyone_waiting()
+  }
+
+  network = @networks.due(rota.max_overdraft)
+  proof callers_are_left_alone(old @networks, @networks)
+  network
+}
+
+// Gives a turn to one of the network's callers, or else moves on from that network.
+fn Turns.serve(edit self, network: Net, class_of: fn(Net) -> Class) -> Turn? {
+  proved require @networks.asking.has(network) and @networks.credit(network) > -rota.max_overdraft
+  claim if result is some(turn) {
+    (old self).is_anyone_waiting()
+      and turn.cost == turn.ticket.cost(class_of(turn.caller.host))
+      and have_paid(old @networks, @networks, turn.caller, turn.cost)
+  }
+
+  claim if result is none {
+    @is_anyone_waiting() == (old self).is_anyone_waiting()
+      and have_paid(old @networks, @networks, none, 0)
+  }
+
+  prove every _, member in @networks.members { has_paid(member.value, member.value, none, 0) } by {
+    rota.nothing_is_paid(member.value)
+  }
+
+  has_credit = @networks.credit(network) > 0
+  edit hosts = @networks.get(network) else panic("whoever is due is a member")
+  if next_in_network(edit hosts, has_credit, class_of) is some((host, ticket, cost)) {
+    @networks.charge(network, cost)
+    prove has_paid(old @networks, @networks, network, cost)
+    return Turn { caller: Caller { network, host }, ticket, cost }
+  }
+
+  if hosts.asking.is_empty() { @networks.pass(network) } else { @networks.postpone(network) }
+  prove has_paid(old @networks, @networks, none, 0)
   none
 }
 
@@ -146,6 +204,8 @@ fn next_in_network(
   claim if result is none {
     has_ticket(hosts) == has_ticket(old hosts) and (hosts.asking.is_empty() or not has_credit)
   }
+
+  claim if result is none { has_paid(old hosts, hosts, none, 0) }
 
   // No turn costs much more than a round's credit, so the overdraft covers a neighbor's piece.
   claim if result is some((_, _, cost)) { cost <= rota.quantum + 1024 }
@@ -166,9 +226,9 @@ fn next_in_network(
       (old hosts).members.get(key)?.value == member.value
     }
 
-    invariant every payer in hosts.asking { has_paid(old hosts, hosts, payer, 0) }
+    invariant has_paid(old hosts, hosts, none, 0)
 
-    prove has_paid(old hosts, hosts, host, 0)
+    prove has_paid(old hosts, hosts, none, 0)
     edit line = hosts.get(host) else panic("whoever is due is a member")
     if line.pop_front() is some(asked) {
       class = class_of(host)
