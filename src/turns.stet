@@ -9,7 +9,7 @@ import addr { Net }
 import ./callers { Caller }
 import ./protocol
 import ./ranges
-import ./rota { Cost, Rota, has_paid }
+import ./rota { Cost, Rota, has_paid, is_untouched }
 
 // Even the smallest reply takes a seek and a write, so it costs as much as this many bytes.
 const min_cost = 4 << 10
@@ -76,6 +76,44 @@ spec fn Turns.is_anyone_waiting(self) -> Bool {
   any _, network in @networks.members { has_ticket(network.value) }
 }
 
+spec fn line_of(hosts: Hosts, host: Net) -> [Ticket] {
+  member = hosts.members.get(host) else return []
+  member.value.items()
+}
+
+// The caller's waiting tickets, oldest first.
+spec fn Turns.line(self, caller: Caller) -> [Ticket] {
+  network = @networks.members.get(caller.network) else return []
+  line_of(network.value, caller.host)
+}
+
+// Whoever was waiting still is, with the same tickets and the same credit within their network.
+spec fn are_lines_kept(before: Turns, after: Turns) -> Bool {
+  every caller: Caller {
+    after.line(caller) == before.line(caller)
+      and (before.line(caller).size == 0 or after.credits(caller).1 == before.credits(caller).1)
+  }
+}
+
+// The turn is for the oldest ticket of its caller, and no other ticket has gone.
+spec fn is_first_in_line(before: Turns, after: Turns, turn: Turn, class: Class) -> Bool {
+  before.line(turn.caller).first() is some(asked)
+    and turn.ticket == asked.cut_for(class)
+    and every caller: Caller {
+      after.line(caller) == before.line(caller)[if caller == turn.caller { 1 } else { 0 }..]
+    }
+}
+
+// The caller had credit to pay with. So had its network, unless the caller's was from before this
+// turn was chosen, and then the network was within its overdraft.
+spec fn is_affordable(before: Turns, after: Turns, turn: Turn) -> Bool {
+  (network_left, caller_left) = after.credits(turn.caller)
+  overdraft = if before.credits(turn.caller).1 > 0 { 2 * rota.quantum } else { 0 }
+  turn.cost <= rota.quantum + 1024
+    and caller_left + turn.cost > 0
+    and network_left + turn.cost > -overdraft
+}
+
 // The payer's network has paid `cost`, and so has the payer within that network. Every other
 // network keeps its credit or its debt, and so do its callers unless the network is forgotten.
 spec fn have_paid(before: Networks, after: Networks, payer: Caller?, cost: Int) -> Bool {
@@ -95,6 +133,9 @@ pub fn Turns.ask(edit self, caller: Caller, ticket: Ticket) {
   // However many connections ask, nobody gains or loses any credit by it.
   claim every anyone: Caller { @credits(anyone) == (old self).credits(anyone) }
   claim @is_anyone_waiting()
+  claim every anyone: Caller {
+    @line(anyone) == (old self).line(anyone) + if anyone == caller { [ticket] } else { [] }
+  }
 
   @networks.join(caller.network, Rota()).join(caller.host, Deque()).push_back(ticket)
 }
@@ -102,6 +143,9 @@ pub fn Turns.ask(edit self, caller: Caller, ticket: Ticket) {
 // Withdraws a connection's ticket, if it has one. Its caller's debt stays.
 pub fn Turns.withdraw(edit self, caller: Caller, connection_id: Int) {
   claim every anyone: Caller { @credits(anyone) == (old self).credits(anyone) }
+  claim every other: Caller { other == caller or @line(other) == (old self).line(other) }
+  claim @line(caller)
+    == (old self).line(caller).filter(ticket => ticket.connection_id != connection_id)
 
   edit hosts = @networks.get(caller.network) else return
   edit line = hosts.get(caller.host) else return
@@ -125,10 +169,18 @@ pub fn Turns.next(edit self, class_of: fn(Net) -> Class) -> Turn? {
       and have_paid(old @networks, @networks, turn.caller, turn.cost)
   }
 
+  claim if result is some(turn) {
+    is_first_in_line(old self, self, turn, class_of(turn.caller.host))
+  }
+
+  // A network without credit borrows only for a caller that already holds its own.
+  claim if result is some(turn) { is_affordable(old self, self, turn) }
+
   proof rota.nothing_is_paid(@networks)
   proof callers_are_left_alone(@networks, @networks)
   loop {
     invariant @is_anyone_waiting() == (old self).is_anyone_waiting()
+    invariant are_lines_kept(old self, self)
     invariant have_paid(old @networks, @networks, none, 0)
 
     spec before = @networks
@@ -150,7 +202,7 @@ pub fn Turns.next(edit self, class_of: fn(Net) -> Class) -> Turn? {
 
 fn Turns.due_network(edit self) -> Net? {
   claim @is_anyone_waiting() == (old self).is_anyone_waiting()
-  claim have_paid(old @networks, @networks, none, 0)
+  claim have_paid(old @networks, @networks, none, 0) and are_lines_kept(old self, self)
   claim match result {
     some(network) =>
       @networks.asking.has(network) and @networks.credit(network) > -rota.max_overdraft
@@ -169,8 +221,11 @@ fn Turns.serve(edit self, network: Net, class_of: fn(Net) -> Class) -> Turn? {
     (old self).is_anyone_waiting()
       and turn.cost == turn.ticket.cost(class_of(turn.caller.host))
       and have_paid(old @networks, @networks, turn.caller, turn.cost)
+      and is_first_in_line(old self, self, turn, class_of(turn.caller.host))
+      and is_affordable(old self, self, turn)
   }
 
+  claim if result is none { are_lines_kept(old self, self) }
   claim if result is none {
     @is_anyone_waiting() == (old self).is_anyone_waiting()
       and have_paid(old @networks, @networks, none, 0)
@@ -206,6 +261,16 @@ fn next_in_network(
   }
 
   claim if result is none { has_paid(old hosts, hosts, none, 0) }
+  claim every host: Net {
+    line_of(hosts, host) == line_of(old hosts, host)[if result?.0 == host { 1 } else { 0 }..]
+  }
+
+  claim if not has_credit {
+    match result {
+      some((host, _, _)) => (old hosts).credit(host) > 0
+      none => is_untouched(old hosts, hosts)
+    }
+  }
 
   // No turn costs much more than a round's credit, so the overdraft covers a neighbor's piece.
   claim if result is some((_, _, cost)) { cost <= rota.quantum + 1024 }
@@ -226,7 +291,9 @@ fn next_in_network(
       (old hosts).members.get(key)?.value == member.value
     }
 
+    invariant every host: Net { line_of(hosts, host) == line_of(old hosts, host) }
     invariant has_paid(old hosts, hosts, none, 0)
+    invariant has_credit or is_untouched(old hosts, hosts)
 
     prove has_paid(old hosts, hosts, none, 0)
     edit line = hosts.get(host) else panic("whoever is due is a member")
