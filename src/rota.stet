@@ -6,6 +6,8 @@
 // when it asks again. So it has all the time between two visits to spend that credit in small uses.
 must only panic explicitly
 
+part proofs/rota
+
 // The credit that each round gives.
 pub const quantum = 64 << 10
 
@@ -98,21 +100,6 @@ pub spec fn has_paid<K: Key + Copy + Owned, V: Owned>(
         payer != key
       }
   }
-}
-
-pub proof fn nothing_is_paid<K: Key + Copy + Owned, V: Owned>(rota: Rota<K, V>) {
-  claim has_paid(rota, rota, none, 0)
-}
-
-pub proof fn steps_add_up<K: Key + Copy + Owned, V: Owned>(
-  first: Rota<K, V>,
-  second: Rota<K, V>,
-  third: Rota<K, V>,
-  payer: K?,
-  cost: Int,
-) {
-  require has_paid(first, second, none, 0), has_paid(second, third, payer, cost)
-  claim has_paid(first, third, payer, cost)
 }
 
 // No credit was given, spent or lost.

@@ -3,7 +3,7 @@
 // caller's connections divide its share and add nothing to it.
 must only panic explicitly
 
-part proofs/turns
+part proofs/shares, proofs/turns
 
 import addr { Net }
 import ./callers { Caller }
@@ -61,6 +61,14 @@ spec fn Turns.credits(self, caller: Caller) -> (Int, Int) {
   (
     @networks.credit(caller.network),
     @networks.members.get(caller.network)?.value.credit(caller.host) else 0,
+  )
+}
+
+// The same, with what the present rounds have yet to give.
+spec fn Turns.allowances(self, caller: Caller) -> (Int, Int) {
+  (
+    @networks.allowance(caller.network),
+    @networks.members.get(caller.network)?.value.allowance(caller.host) else 0,
   )
 }
 
@@ -132,6 +140,7 @@ spec fn have_paid(before: Networks, after: Networks, payer: Caller?, cost: Int) 
 pub fn Turns.ask(edit self, caller: Caller, ticket: Ticket) {
   // However many connections ask, nobody gains or loses any credit by it.
   claim every anyone: Caller { @credits(anyone) == (old self).credits(anyone) }
+  claim every anyone: Caller { @allowances(anyone) == (old self).allowances(anyone) }
   claim @is_anyone_waiting()
   claim every anyone: Caller {
     @line(anyone) == (old self).line(anyone) + if anyone == caller { [ticket] } else { [] }
@@ -143,6 +152,7 @@ pub fn Turns.ask(edit self, caller: Caller, ticket: Ticket) {
 // Withdraws a connection's ticket, if it has one. Its caller's debt stays.
 pub fn Turns.withdraw(edit self, caller: Caller, connection_id: Int) {
   claim every anyone: Caller { @credits(anyone) == (old self).credits(anyone) }
+  claim every anyone: Caller { @allowances(anyone) == (old self).allowances(anyone) }
   claim every other: Caller { other == caller or @line(other) == (old self).line(other) }
   claim @line(caller)
     == (old self).line(caller).filter(ticket => ticket.connection_id != connection_id)
@@ -162,6 +172,7 @@ pub fn Turns.withdraw(edit self, caller: Caller, connection_id: Int) {
 pub fn Turns.next(edit self, class_of: fn(Net) -> Class) -> Turn? {
   // No turn goes unused while anyone wants it, whatever their class or their debt.
   claim (result is not none) == (old self).is_anyone_waiting()
+  claim if result is none { @networks.members.is_empty() }
 
   // The turn is paid for at its class's price, and debts last for as long as there are turns.
   claim if result is some(turn) {
