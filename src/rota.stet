@@ -48,6 +48,15 @@ pub spec fn Rota.pending(self, key: K) -> Int {
 
 pub spec fn Rota.allowance(self, key: K) -> Int { @credit(key) + @pending(key) }
 
+// Every step of a search for a turn brings this down: a pass, a new round, a visit or a
+// postponement.
+pub spec fn Rota.search_left(self) -> (Int, Int, Int) {
+  room = if @asking.is_empty() { 0 } else { 2 * quantum - @allowance(@asking.key_at(0)) }
+  (@asking.size, room, 2 * @unvisited.size + @ready.size)
+}
+
+pub spec fn Rota.is_ready(self, key: K) -> Bool { @ready.has(key) }
+
 // What the rounds that began between two states offer to each member.
 pub spec fn offered<K: Key + Copy + Owned, V: Owned>(before: Rota<K, V>, after: Rota<K, V>) -> Int {
   after.granted.value - before.granted.value
@@ -130,12 +139,16 @@ pub fn Rota.get(self, key: K) -> edit V? {
 // Returns the member whose turn it is. That's none if nobody is asking, or if it would take new
 // credit and none may be given.
 pub fn Rota.due(edit self, overdraft: Overdraft = 0, may_give_credit: Bool = true) -> K? {
+  claim terminates
+  claim @search_left() <= (old self).search_left()
   claim identical(@asking, old @asking)
   claim if result is none {
     every key in @asking { not may_give_credit and @credit(key) <= 0 }
   }
 
-  claim if result is some(key) { @asking.has(key) and @credit(key) > -overdraft }
+  claim if result is some(key) {
+    @is_ready(key) and @asking.has(key) and @credit(key) > -overdraft
+  }
 
   // Nobody is given credit unless that's allowed, and all who are asking have spent theirs.
   claim if not may_give_credit or @asking.is_empty() { is_untouched(old self, self) }
@@ -157,6 +170,8 @@ pub fn Rota.due(edit self, overdraft: Overdraft = 0, may_give_credit: Bool = tru
   }
 
   while not @asking.is_empty() {
+    decreases (@search_left().1, @search_left().2)
+    invariant @search_left() <= (old self).search_left()
     invariant identical(@asking, old @asking)
     invariant every key, member in @members {
       identical((old @members).get(key)?.value, member.value)

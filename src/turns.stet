@@ -9,7 +9,7 @@ import addr { Net }
 import ./callers { Caller }
 import ./protocol
 import ./ranges
-import ./rota { Cost, Rota, has_paid, is_untouched }
+import ./rota { Cost, Rota, has_paid }
 
 // Even the smallest reply takes a seek and a write, so it costs as much as this many bytes.
 const min_cost = 4 << 10
@@ -170,6 +170,8 @@ pub fn Turns.withdraw(edit self, caller: Caller, connection_id: Int) {
 // credit in debt. So a network has an overdraft, for that piece and for what the caller has yet to
 // spend.
 pub fn Turns.next(edit self, class_of: fn(Net) -> Class) -> Turn? {
+  claim terminates
+
   // No turn goes unused while anyone wants it, whatever their class or their debt.
   claim (result is not none) == (old self).is_anyone_waiting()
   claim if result is none { @networks.members.is_empty() }
@@ -190,6 +192,7 @@ pub fn Turns.next(edit self, class_of: fn(Net) -> Class) -> Turn? {
   proof rota.nothing_is_paid(@networks)
   proof callers_are_left_alone(@networks, @networks)
   loop {
+    decreases (@networks.search_left().0, @networks.search_left().1, @networks.search_left().2)
     invariant @is_anyone_waiting() == (old self).is_anyone_waiting()
     invariant are_lines_kept(old self, self)
     invariant have_paid(old @networks, @networks, none, 0)
@@ -212,11 +215,11 @@ pub fn Turns.next(edit self, class_of: fn(Net) -> Class) -> Turn? {
 }
 
 fn Turns.due_network(edit self) -> Net? {
+  claim @networks.search_left() <= (old @networks).search_left()
   claim @is_anyone_waiting() == (old self).is_anyone_waiting()
   claim have_paid(old @networks, @networks, none, 0) and are_lines_kept(old self, self)
   claim match result {
-    some(network) =>
-      @networks.asking.has(network) and @networks.credit(network) > -rota.max_overdraft
+    some(network) => @networks.is_ready(network) and @networks.credit(network) > -rota.max_overdraft
     none => not @is_anyone_waiting()
   }
 
@@ -227,7 +230,7 @@ fn Turns.due_network(edit self) -> Net? {
 
 // Gives a turn to one of the network's callers, or else moves on from that network.
 fn Turns.serve(edit self, network: Net, class_of: fn(Net) -> Class) -> Turn? {
-  proved require @networks.asking.has(network) and @networks.credit(network) > -rota.max_overdraft
+  proved require @networks.is_ready(network) and @networks.credit(network) > -rota.max_overdraft
   claim if result is some(turn) {
     (old self).is_anyone_waiting()
       and turn.cost == turn.ticket.cost(class_of(turn.caller.host))
@@ -236,6 +239,7 @@ fn Turns.serve(edit self, network: Net, class_of: fn(Net) -> Class) -> Turn? {
       and is_affordable(old self, self, turn)
   }
 
+  claim if result is none { @networks.search_left() < (old @networks).search_left() }
   claim if result is none { are_lines_kept(old self, self) }
   claim if result is none {
     @is_anyone_waiting() == (old self).is_anyone_waiting()
@@ -279,7 +283,7 @@ fn next_in_network(
   claim if not has_credit {
     match result {
       some((host, _, _)) => (old hosts).credit(host) > 0
-      none => is_untouched(old hosts, hosts)
+      none => every host: Net { hosts.credit(host) == (old hosts).credit(host) }
     }
   }
 
@@ -297,6 +301,7 @@ fn next_in_network(
   }
 
   while hosts.due(may_give_credit: has_credit) is some(host) {
+    decreases hosts.asking.size
     invariant are_tickets_known(hosts) and has_ticket(hosts) == has_ticket(old hosts)
     invariant every key, member in hosts.members {
       (old hosts).members.get(key)?.value == member.value
@@ -304,7 +309,7 @@ fn next_in_network(
 
     invariant every host: Net { line_of(hosts, host) == line_of(old hosts, host) }
     invariant has_paid(old hosts, hosts, none, 0)
-    invariant has_credit or is_untouched(old hosts, hosts)
+    invariant has_credit or every host: Net { hosts.credit(host) == (old hosts).credit(host) }
 
     prove has_paid(old hosts, hosts, none, 0)
     edit line = hosts.get(host) else panic("whoever is due is a member")
