@@ -14,7 +14,11 @@ pub data Part { edition: Edition, range: Range }
 // Both are in bytes.
 pub data Count { sent: Size, allowed: Size }
 
-pub fn Count.repeated(self) -> Size { max(@sent - @allowed, 0) }
+pub fn Count.repeated(self) -> Size {
+  claim if @sent > @allowed { @allowed + result == @sent } else { result == 0 }
+
+  max(@sent - @allowed, 0)
+}
 
 // How much a count is worth keeping: first by its repetition, and then by its bytes.
 pub fn Count.weight(self) -> (Int, Int) { (@repeated(), @sent) }
@@ -27,6 +31,15 @@ pub type History {
 
 // The bytes of `part` that this caller is on record as having been sent.
 pub spec fn History.sent(self, part: Part) -> Int { @counts.get(part)?.sent else 0 }
+
+// How many of a piece's bytes count toward `part`.
+pub spec fn bytes_toward(part: Part, edition: Edition, piece: Range) -> Int {
+  start = piece.start / ranges.part_size * ranges.part_size
+  is_its_part = part.edition == edition
+    and part.range.start == start
+    and part.range.end == min(start + ranges.part_size, edition.size)
+  if is_its_part { piece.end - piece.start } else { 0 }
+}
 
 pub spec fn History.allows(self, retries: Retries) -> Bool {
   every part, count in @counts { count.allowed == (1 + retries) * part.range.size() }
@@ -47,15 +60,10 @@ pub fn History.record(edit self, edition: Edition, piece: Range, retries: Retrie
 
   // The piece's bytes are added to the part that it's in, and nothing else is added anywhere.
   claim every other: Part {
-    @sent(other)
-      == (old self).sent(other)
-        + if other == Part { edition, range: ranges.part_around(piece.start, edition.size) } {
-          piece.size()
-        } else {
-          0
-        }
+    @sent(other) == (old self).sent(other) + bytes_toward(other, edition, piece)
   }
 
+  claim old @counts.size <= @counts.size <= old @counts.size + 1
   claim if (old self).allows(retries) { @allows(retries) }
 
   part = Part { edition, range: ranges.part_around(piece.start, edition.size) }
@@ -68,7 +76,12 @@ pub fn History.record(edit self, edition: Edition, piece: Range, retries: Retrie
 
 // Halves every count, and forgets those that have fallen below a sixteenth of a fetch.
 pub fn History.fade(edit self) {
-  claim every part: Part { 2 * @sent(part) <= (old self).sent(part) }
+  claim every part: Part {
+    half = (old self).sent(part) / 2
+    @sent(part) == if 16 * half >= part.range.size() { half } else { 0 }
+  }
+
+  claim 2 * @repeated <= old @repeated and @counts.size <= old @counts.size
   claim every retries: Retries {
     if (old self).allows(retries) { @allows(retries) }
   }
@@ -80,8 +93,9 @@ pub fn History.fade(edit self) {
 }
 
 pub fn History.forget_up_to(edit self, weight: (Int, Int)) {
-  claim every part: Part { @sent(part) <= (old self).sent(part) }
+  claim every part: Part { @sent(part) == (old self).sent(part) or @sent(part) == 0 }
   claim @repeated <= old @repeated
+  claim @counts.size == (old @counts).values().count(count => count.weight() > weight)
   claim every retries: Retries {
     if (old self).allows(retries) { @allows(retries) }
   }

@@ -3,7 +3,7 @@
 import addr { Net }
 import sorted
 import ./evidence { Evidence, Standing }
-import ./history { History, Retries }
+import ./history { History, Part, Retries, bytes_toward }
 import ./ranges { Range }
 import ./shelf { Edition }
 import ./turns { Class }
@@ -22,6 +22,15 @@ pub type Ledger {
   count_total: Int = 0,
 }
   claim every _, history in @histories { history.allows(@policy.retries) }
+  claim @count_total == @histories.values().sum(history => history.counts.size)
+
+// The bytes of `part` that `host` is on record as having been sent.
+pub spec fn Ledger.sent(self, host: Net, part: Part) -> Int {
+  history = @histories.get(host) else return 0
+  history.sent(part)
+}
+
+pub spec fn Ledger.is_full(self) -> Bool { @count_total >= @policy.max_counts }
 
 pub fn Ledger.new(policy: Policy) -> Ledger { Ledger { policy } }
 
@@ -58,6 +67,18 @@ pub fn Ledger.evidence(self, host: Net, max_parts: Size) -> Evidence {
 
 // Counts a piece that's been sent. If that slows its caller, this returns the evidence.
 pub fn Ledger.record(edit self, host: Net, edition: Edition, piece: Range) -> Evidence? {
+  // The piece is added to its caller's count of its part, and to no other. Apart from that, counts
+  // stay as they were, unless the ledger is full and forgets some.
+  claim every anyone: Net {
+    every part: Part {
+      kept = @sent(anyone, part)
+        - if anyone == host { bytes_toward(part, edition, piece) } else { 0 }
+      kept == (old self).sent(anyone, part) or (kept == 0 and (old self).is_full())
+    }
+  }
+
+  claim @policy == old @policy
+
   // One caller's fetch never counts against another.
   claim every other: Net {
     other == host or @standing(other).repeated <= (old self).standing(other).repeated
@@ -83,8 +104,23 @@ pub fn Ledger.record(edit self, host: Net, edition: Edition, piece: Range) -> Ev
 pub fn Ledger.bytes_needed_to_grow(self) -> Int { 256 * @count_total }
 
 pub fn Ledger.fade(edit self) {
+  // Every count is halved, or forgotten if that leaves under a sixteenth of its part.
+  claim every host: Net {
+    every part: Part {
+      half = (old self).sent(host, part) / 2
+      @sent(host, part) == if 16 * half >= part.range.size() { half } else { 0 }
+    }
+  }
+
+  // So whoever stops repeating recovers.
+  claim every host: Net {
+    2 * @standing(host).repeated <= (old self).standing(host).repeated
+  }
+
+  claim @policy == old @policy
+
   for _, edit history in @histories { history.fade() }
-  @drop_empty_histories()
+  @count_total = drop_empty(edit @histories)
 }
 
 // Forgetting can only favor a caller. The lightest go first, so that a repeater can't push its own
@@ -92,6 +128,12 @@ pub fn Ledger.fade(edit self) {
 pub fn Ledger.forget_lighter_half(edit self) {
   claim every host: Net {
     @standing(host).repeated <= (old self).standing(host).repeated
+  }
+
+  claim every host: Net {
+    every part: Part {
+      @sent(host, part) == (old self).sent(host, part) or @sent(host, part) == 0
+    }
   }
 
   claim @policy == old @policy
@@ -105,10 +147,11 @@ pub fn Ledger.forget_lighter_half(edit self) {
   middle = (weights.size - 1) / 2
   sorted.select_nth(edit weights, middle, (a, b) => a < b)
   for _, edit history in @histories { history.forget_up_to(weights[middle]) }
-  @drop_empty_histories()
+  @count_total = drop_empty(edit @histories)
 }
 
-fn Ledger.drop_empty_histories(edit self) {
-  @histories.retain((_, history) => not history.counts.is_empty())
-  @count_total = @histories.map((_, history) => history.counts.size).sum()
+// Returns how many counts are left.
+fn drop_empty(edit histories: Map<Net, History>) -> Int {
+  histories.retain((_, history) => not history.counts.is_empty())
+  histories.map((_, history) => history.counts.size).sum()
 }
