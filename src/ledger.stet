@@ -1,10 +1,12 @@
 // Every caller's history, and the rule for who is slowed. A caller's class isn't stored. It's
 // worked out from the counts each time, so it can't outlast them.
+part proofs/honesty
+
 import addr { Net }
 import sorted
 import ./evidence { Evidence, Standing }
 import ./history { History, Part, Retries, bytes_toward }
-import ./ranges { Range }
+import ./ranges { Range, part_size }
 import ./shelf { Edition }
 import ./turns { Class }
 
