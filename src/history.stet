@@ -109,10 +109,40 @@ fn total_repeated(counts: Map<Part, Count>) -> Int {
   counts.values().sum(count => count.repeated())
 }
 
+// `worst` has the most repeated parts, each once and with its real count, worst first. It leaves
+// out a repeated part only if it already has `limit` that are as bad.
+pub spec fn History.has_as_worst(self, worst: [(Part, Count)], limit: Int) -> Bool {
+  worst.size <= limit
+    and (every (part, count) in worst { @counts.get(part) == count and count.sent > count.allowed })
+    and (every j in 0..worst.size {
+      every i in 0..j {
+        worst[i].0 != worst[j].0 and worst[i].1.repeated() >= worst[j].1.repeated()
+      }
+    })
+    and every part, count in @counts {
+      count.sent <= count.allowed
+        or worst.has((part, count))
+        or (worst.size == limit
+          and every (_, listed) in worst { listed.repeated() >= count.repeated() })
+    }
+}
+
 // Returns up to `limit` of the parts that were repeated, worst first.
 pub fn History.worst_parts(self, limit: Size) -> List<(Part, Count)> {
+  claim @has_as_worst(result, limit)
+
   var positions = List<Int>()
   for at in 0..@counts.size {
+    invariant every earlier in positions {
+      0 <= earlier < at and @counts.value_at(earlier).repeated() > 0
+    }
+
+    invariant every earlier in 0..at {
+      @counts.value_at(earlier).repeated() == 0 or positions.has(earlier)
+    }
+
+    invariant positions.all_distinct(earlier => earlier)
+
     if @counts.value_at(at).repeated() > 0 { positions.push(at) }
   }
 

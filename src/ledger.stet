@@ -34,15 +34,44 @@ pub spec fn Ledger.sent(self, host: Net, part: Part) -> Int {
 
 pub spec fn Ledger.is_full(self) -> Bool { @count_total >= @policy.max_counts }
 
+// The bytes that `host` is on record as having been sent beyond its retries, in all parts.
+pub spec fn Ledger.excess(self, host: Net) -> Int {
+  history = @histories.get(host) else return 0
+  history.counts.entry_list()
+    .sum(entry => max(entry.value.sent - (1 + @policy.retries) * entry.key.range.size(), 0))
+}
+
+pub spec fn Ledger.is_standing_of(self, host: Net, standing: Standing) -> Bool {
+  standing.host == host
+    and standing.repeated == @excess(host)
+    and standing.threshold == @policy.slow_after
+    and (standing.class is :slowed) == (@excess(host) >= @policy.slow_after)
+}
+
+// The evidence has the caller's real standing and its worst parts. If it's slowed, there's at least
+// one of those.
+pub spec fn Ledger.is_evidence_on(self, host: Net, evidence: Evidence, max_parts: Int) -> Bool {
+  @is_standing_of(host, evidence.standing)
+    and (evidence.standing.class is :normal or max_parts == 0 or evidence.worst.size > 0)
+    and match @histories.get(host) {
+      some(history) => history.has_as_worst(evidence.worst, max_parts)
+      none => evidence.worst.is_empty()
+    }
+}
+
 pub fn Ledger.new(policy: Policy) -> Ledger { Ledger { policy } }
 
 pub fn Ledger.standing(self, host: Net) -> Standing {
+  claim @is_standing_of(host, result)
+
   repeated = @histories.get(host)?.repeated else 0
   class: Class = if repeated >= @policy.slow_after { :slowed } else { :normal }
   Standing { host, class, repeated, threshold: @policy.slow_after }
 }
 
 pub fn Ledger.class_of(self, host: Net) -> Class {
+  claim (result is :slowed) == (@excess(host) >= @policy.slow_after)
+
   // Nobody is slowed without a part on record that they were sent more often than is allowed.
   claim if result is :slowed {
     @histories.get(host) is some(history) and any part, count in history.counts {
@@ -55,12 +84,22 @@ pub fn Ledger.class_of(self, host: Net) -> Class {
 
 // Returns every slowed caller, worst first.
 pub fn Ledger.slowed(self) -> List<Standing> {
+  claim every standing in result {
+    @is_standing_of(standing.host, standing) and standing.class is :slowed
+  }
+
+  claim every host: Net {
+    @excess(host) < @policy.slow_after or any standing in result { standing.host == host }
+  }
+
   @histories
     .filter_map((host, _) => if @class_of(host) is :slowed { @standing(host) } else { none })
     .sorted_by(standing => -standing.repeated)
 }
 
 pub fn Ledger.evidence(self, host: Net, max_parts: Size) -> Evidence {
+  claim @is_evidence_on(host, result, max_parts)
+
   Evidence {
     standing: @standing(host),
     worst: @histories.get(host)?.worst_parts(max_parts) else [],
@@ -89,6 +128,10 @@ pub fn Ledger.record(edit self, host: Net, edition: Edition, piece: Range) -> Ev
   // No slowdown begins without evidence.
   claim if (old self).class_of(host) is :normal and @class_of(host) is :slowed {
     result is not none
+  }
+
+  claim if result is some(evidence) {
+    @is_evidence_on(host, evidence, 5) and evidence.standing.class is :slowed
   }
 
   if @count_total >= @policy.max_counts { @forget_lighter_half() }
