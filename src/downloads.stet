@@ -5,7 +5,7 @@ import server/listener
 import ./callers
 import ./protocol { Refusal, Request }
 import ./ranges { Range }
-import ./sharing { Seat }
+import ./sharing { Hub, Seat }
 import ./shelf { OpenFile }
 
 pub const options: listener.Options = listener.Options {
@@ -20,6 +20,10 @@ pub fn handle_connection(
   root: Path,
   networks: [callers.ListedNetwork],
 ) {
+  // Turns and pieces are both put down to whoever this connection's address belongs to.
+  claim before Hub.ask(caller, _) { is_peer(caller, networks) }
+  claim before Hub.record(caller, _, _) { is_peer(caller, networks) }
+
   address = connection.address() else fail listener.EndReason.closed
   seat = Seat(callers.identify(address, networks))
   loop {
@@ -34,7 +38,26 @@ pub fn handle_connection(
   }
 }
 
+spec fn is_peer(caller: callers.Caller, networks: [callers.ListedNetwork]) -> Bool {
+  last listener.Connection.address(_) returned some(address)
+    and last callers.identify(address, networks) returned caller
+}
+
 fn answer(edit connection: listener.Connection, seat: Seat, root: Path, request: Request) {
+  claim never uses listener.Connection.send except [send_line, send_range]
+
+  // A GET sends the range that it asked for, once, from the version that it named.
+  claim before send_range(_, _, file, range) {
+    request is :get(name, version, offset, length)
+      and file.edition.name == name
+      and file.edition.version == version
+      and range.start == offset
+      and range.end == offset + length
+  }
+
+  claim send_range.calls.size <= 1
+  claim if succeeds and request is :get(_, _, _, _) { send_range returned _ }
+
   match request {
     :stat(name) => {
       file = shelf.open(root, name)
@@ -51,14 +74,46 @@ fn answer(edit connection: listener.Connection, seat: Seat, root: Path, request:
 
 // Short replies wait their turn too, or a flood of them would be a way around the shares.
 fn send_line(edit connection: listener.Connection, seat: Seat, line: Str) {
+  claim before listener.Connection.send(_, _) { Seat.wait_for_turn returned _ }
+
   _ = seat.wait_for_turn(edit connection, protocol.max_reply_line_size)
   connection.send(line)
   connection.flush()
 }
 
 fn send_range(edit connection: listener.Connection, seat: Seat, file: OpenFile, range: Range) {
+  // The pieces that are counted make up the range, in order and once each, and each is in one part.
+  claim before Hub.record(caller, edition, piece) {
+    caller == seat.caller
+      and edition == file.edition
+      and piece.start == range.start + bytes_recorded()
+      and piece.end <= range.end
+      and piece.start / ranges.part_size == (piece.end - 1) / ranges.part_size
+  }
+
+  claim if succeeds { bytes_recorded() == range.size() }
+
+  // Each piece has a turn of its own, and is then counted, and then sent.
+  claim before Hub.record(_, _, _) {
+    Seat.wait_for_turn.calls.size == Hub.record.calls.size + 1
+      and listener.Connection.send.calls.size == Hub.record.calls.size
+  }
+
+  claim before listener.Connection.send(_, reply) {
+    Hub.record.calls.size == listener.Connection.send.calls.size + 1
+      and last Hub.record(_, _, piece) returned _
+      and last OpenFile.read(_, piece) returned bytes
+      and last protocol.data_reply(piece.start, bytes) returned reply
+  }
+
+  claim if succeeds { listener.Connection.send.calls.size == Hub.record.calls.size }
+
   var unsent = range
   loop {
+    invariant unsent.start == range.start + bytes_recorded() and unsent.end == range.end
+    invariant Seat.wait_for_turn.calls.size == Hub.record.calls.size
+    invariant listener.Connection.send.calls.size == Hub.record.calls.size
+
     var piece_size = seat.class().piece_size
     wanted = protocol.max_reply_line_size + unsent.split_piece(piece_size).0.size()
     if seat.wait_for_turn(edit connection, wanted) < wanted { piece_size = ranges.small_piece_size }
@@ -72,6 +127,10 @@ fn send_range(edit connection: listener.Connection, seat: Seat, file: OpenFile, 
     connection.flush()
     unsent = rest else return
   }
+}
+
+spec fn bytes_recorded() -> Int {
+  Hub.record.calls.sum(call => call.args.piece.end - call.args.piece.start)
 }
 
 pub fn send_goodbye(socket: net.Conn, reason: listener.EndReason) {

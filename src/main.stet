@@ -25,6 +25,9 @@ data Options is cli.Cli {
   max_counts: ledger.Capacity = 1_000_000,  // how many counts of parts to keep, for all callers
 } where half_life >= 1s, "--half-life is under a second"
 
+// Only a download adds to the counts, so the claims on it cover all that's counted.
+claim never uses Hub.record except [downloads.send_range]
+
 // The exit code is 2 for a bad option, and 1 for any other failure.
 fn main() {
   options = cli.read<Options>("mirror")

@@ -9,6 +9,7 @@ import server/config
 import server/listener
 import ./callers { Caller }
 import ./evidence { Evidence, Standing }
+import ./history { Part, bytes_toward }
 import ./ledger { Ledger, Policy }
 import ./protocol { ReplySize }
 import ./ranges { Range }
@@ -75,6 +76,22 @@ fn State.leave(edit self, caller: Caller, connection_id: Int) {
 }
 
 fn State.record(edit self, caller: Caller, edition: Edition, piece: Range) -> Evidence? {
+  // The piece is added to this caller's count of its part, and no other count rises.
+  claim every host: Net {
+    every part: Part {
+      added = if host == caller.host { bytes_toward(part, edition, piece) } else { 0 }
+      @ledger.sent(host, part) == (old @ledger).sent(host, part) + added
+        or @ledger.sent(host, part) == added
+    }
+  }
+
+  claim if (old @ledger).class_of(caller.host) is :normal
+      and @ledger.class_of(caller.host) is :slowed {
+    result is not none
+  }
+
+  claim if result is some(evidence) { @ledger.is_evidence_on(caller.host, evidence, 5) }
+
   // Under a tight memory limit, it's better to lose light counts than to end downloads.
   if not config.has_memory_for_growth(@ledger.bytes_needed_to_grow()) {
     @ledger.forget_lighter_half()
@@ -94,7 +111,8 @@ fn State.evidence(self, host: Net, max_parts: Size) -> Evidence {
 }
 
 // A connection's right to ask for turns. However the connection ends, it leaves no turn behind.
-pub unique type Seat { caller: Caller, connection_id: Int } cleanup Hub.leave(caller, connection_id)
+pub unique type Seat { pub readonly caller: Caller, connection_id: Int }
+  cleanup Hub.leave(caller, connection_id)
 
 pub fn Seat.new(caller: Caller) -> Seat { Seat { caller, connection_id: Hub.new_connection_id() } }
 

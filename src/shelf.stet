@@ -13,6 +13,8 @@ pub type OpenFile { pub readonly edition: Edition, file: io.File }
 // A Folder follows no link and no `..`, so no name leads out of `root`. It's opened for each
 // request, so that the operator can swap in a new one.
 pub fn open(root: Path, name: Str) -> OpenFile fails Refusal {
+  claim if succeeds { result.edition.name == name }
+
   if is_hidden(name) { fail :not_found }
 
   // A missing root isn't `not_found`, which could make another mirror delete its copies.
