@@ -14,6 +14,8 @@ pub fn Standing.summary(self) -> LogLine {
 
 // The repetition in the lines after the first adds up to the first one's.
 pub fn Evidence.lines(self) -> List<LogLine> {
+  claim result.size > @worst.size
+
   var lines: List<LogLine> = [@standing.summary()]
   for (part, count) in @worst {
     var line: LogLine = "PART {@standing.host} repeated={count.repeated()} sent={count.sent}"

@@ -11,6 +11,7 @@ import ./history
 import ./ledger
 import ./operator
 import ./sharing { Hub }
+import ./shelf
 
 // Serves a folder's files, and shares the bandwidth by network and caller.
 data Options is cli.Cli {
@@ -27,6 +28,15 @@ data Options is cli.Cli {
 
 // Only a download adds to the counts, so the claims on it cover all that's counted.
 claim never uses Hub.record except [downloads.send_range]
+
+// The evidence goes only to the log, and to a connection that has shown an operator's token.
+claim never uses Hub.record except [sharing.Seat.record]
+claim never uses Hub.evidence except [operator.answer]
+claim never uses Hub.slowed except [operator.answer]
+claim never uses operator.answer except [operator.handle_connection]
+
+// Only the shelf reads files.
+claim never uses files except [shelf.open, shelf.OpenFile.read, io.Folder.open_to_read]
 
 // The exit code is 2 for a bad option, and 1 for any other failure.
 fn main() {

@@ -36,6 +36,8 @@ pub fn handle_connection(edit connection: listener.Connection, tokens: config.To
 }
 
 fn is_operator(socket: net.Conn, greeting: Str, tokens: config.Tokens) -> Bool {
+  claim result == auth_throttle.verify_token_text(_, _, tokens) returned :valid(_)
+
   token = greeting.strip_prefix("AUTH ") else return false
   auth_throttle.verify_token_text(socket, token, tokens) is :valid(_)
 }

@@ -137,6 +137,9 @@ pub fn Seat.wait_for_turn(
 
 // The counts will fade, so the log keeps the evidence as it stood when the slowdown began.
 pub fn Seat.record(self, edition: Edition, piece: Range) {
+  claim never uses network.io
+  claim after Hub.record(_, _, _) returned some(_) { Log.line called }
+
   evidence = Hub.record(@caller, edition, piece) else return
   for line in evidence.lines() { Log.line(line) }
 }

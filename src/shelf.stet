@@ -15,6 +15,18 @@ pub type OpenFile { pub readonly edition: Edition, file: io.File }
 pub fn open(root: Path, name: Str) -> OpenFile fails Refusal {
   claim if succeeds { result.edition.name == name }
 
+  // A file is only ever reached through the root folder, and never by a hidden name.
+  claim never uses files except [
+    io.Folder.open_to_read,
+    io.Folder.stat,
+    io.Folder.open,
+    io.File.stat,
+  ]
+  claim before io.Folder.open_to_read(path) { path == root }
+  claim before io.Folder.open(_, opened) {
+    opened == name and not name.starts_with(".") and not name.contains("/.")
+  }
+
   if is_hidden(name) { fail :not_found }
 
   // A missing root isn't `not_found`, which could make another mirror delete its copies.
@@ -35,6 +47,16 @@ pub fn open(root: Path, name: Str) -> OpenFile fails Refusal {
 // can still be read. If it has been written in place they can't, and this fails.
 pub fn OpenFile.read(self, range: Range) -> List<u8> fails Refusal {
   claim if succeeds { result.size == range.size() }
+
+  // The bytes are from that place in the file, and it was still this edition after they were read.
+  claim if succeeds {
+    last io.File.read_exact(_, range.start, _) returned some(bytes)
+      and bytes == result
+      and last io.File.stat(_) returned stat
+      and version_of(stat) == @edition.version
+  }
+
+  claim before io.File.read_exact(_, _, _) { not io.File.stat called }
 
   {
     bytes = @file.read_exact(range.start, range.size()) else fail Refusal.changed
