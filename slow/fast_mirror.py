@@ -1,7 +1,7 @@
 #!/usr/bin/env python3
 """Checks that a fast server answers a prompt caller between its rival's pieces.
 
-It measures fractions of a millisecond, and so needs a quiet machine:
+It counts every stall against the server, and so needs a core each for it and its two callers:
 
     stet build && slow/fast_mirror.py tmp/main
 """
@@ -13,6 +13,8 @@ import time
 
 RATE = 250_000_000
 SECONDS = 3
+SIZE = 32 << 20
+RETRIES = 100  # The rival fetches the file again and again, and mustn't be slowed for it.
 
 
 def connect(port, source):
@@ -24,10 +26,10 @@ def replies_per_piece(port):
     replies = me.makefile("rb")
 
     def stat():
-        me.sendall(b"STAT huge\n")
+        me.sendall(b"STAT image\n")
         return replies.readline().decode().split()[2]
 
-    rival.sendall(f"GET {stat()} 0 {1 << 40} huge\n".encode())
+    rival.sendall(f"GET {stat()} 0 {SIZE} image\n".encode() * RETRIES)
     rival.setblocking(True)  # cat expects that.
     reader = subprocess.Popen(["cat"], stdin=rival, stdout=subprocess.DEVNULL)
     try:
@@ -41,9 +43,11 @@ def replies_per_piece(port):
 
 
 with tempfile.TemporaryDirectory() as root:
-    with open(f"{root}/huge", "wb") as file:
-        file.truncate(1 << 40)  # It's sparse, and takes no room.
+    # The file has to be in the page cache, or the server stalls each time the kernel reads ahead.
+    with open(f"{root}/image", "wb") as file:
+        file.write(bytes(SIZE))
     command = [sys.argv[1], "--root", root, "--listen", "127.0.0.1:0", "--rate", str(RATE)]
+    command += ["--retries", str(RETRIES)]
     server = subprocess.Popen(command, stdout=subprocess.PIPE)
     try:
         ratio = replies_per_piece(int(server.stdout.readline().split(b":")[-1]))
