@@ -191,6 +191,31 @@ def the_rate_is_kept():
         assert time.monotonic() - began >= 1
 
 
+def a_fast_server_leaves_a_gap_after_each_piece():
+    """A prompt caller's replies should come one piece apart, which is half a millisecond here.
+
+    A busy machine makes some of them late, and a stalled rival makes some early. But a server that
+    sends its pieces in a row gives hardly any at that interval, so most of them have to be.
+    """
+    rate = 125_000_000
+    piece_time = 65_536 / rate
+    with server("--rate", rate):
+        me, rival = Client("127.0.1.1"), Client("127.0.2.1")
+        rival.send(f"GET {me.version('huge')} 0 {1 << 40} huge")
+        rival.socket.setblocking(True)  # cat expects that.
+        reader = subprocess.Popen(["cat"], stdin=rival.socket, stdout=subprocess.DEVNULL)
+        try:
+            deadline, on_time = time.monotonic() + 30, 0
+            while on_time <= 250:
+                assert time.monotonic() < deadline, f"{on_time} of 500 came one piece apart"
+                times = [me.version("huge") and time.monotonic() for _ in range(501)]
+                on_time = sum(0.75 < (b - a) / piece_time < 1.25 for a, b in zip(times, times[1:]))
+        finally:
+            reader.kill()
+            reader.wait()
+            rival.close()
+
+
 def a_range_never_mixes_versions():
     # The file is far larger than a socket's buffers, so most of it is read after the change.
     size = 128 * MIB
@@ -246,6 +271,7 @@ for check in [
     a_repeater_is_slowed_with_evidence,
     a_flood_of_counts_fits_in_memory_and_hides_nothing,
     the_rate_is_kept,
+    a_fast_server_leaves_a_gap_after_each_piece,
     a_range_never_mixes_versions,
     links_and_pipes_are_not_served,
     a_missing_root_is_unavailable,
