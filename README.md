@@ -10,6 +10,10 @@ A caller that asks again promptly gets its share on a busy mirror, whether or no
 
 Sending requests ahead, or asking for larger ranges, lifts both limits. More connections lift them too, but never past the share.
 
+Slowing a caller takes nothing from its neighbor's share, nor from its short requests if it asks again within the time that 8 KiB takes to send. A neighbor that takes longer, and waits for each reply, can get fewer replies than before:
+- It misses the gap after each slowed piece. With one other rival, it gets 8 replies in place of 9.
+- The rounds get shorter, and a caller that pauses for a whole round has to wait for the next. That cost 24% of its replies in the worst crowd that was tried.
+
 Keep `--rate` under what one core can send, which was about 1.2 GB/s. A server that can't keep up with its rate looks for new requests only once a millisecond.
 
 ## Running it

@@ -159,7 +159,7 @@ test "a repeater is slowed, gets spare capacity, and recovers when it stops" {
 }
 
 // Asks one short question at a time, and returns how many were answered.
-fn count_answers(machine: Str, time: Duration) -> Int {
+fn count_answers(machine: Str, time: Duration, pause: Duration) -> Int {
   server = net.any_host(main_host().address())
   host(machine).run_function(() => {
     socket = net.connect(server, 8090)
@@ -169,16 +169,26 @@ fn count_answers(machine: Str, time: Duration) -> Int {
       socket.add("STAT image\n")
       _ = socket.next() else panic("the server hung up")
       answers += 1
-      _ = tasks.sleep(20ms)  // Its next question takes a while to arrive.
+      _ = tasks.sleep(pause)  // Its next question takes a while to arrive.
     }
 
     answers
   })
 }
 
-fn neighbor_answers(connections: Int = 1) -> Int {
+fn neighbor_answers(connections: Int = 1, pause: Duration = 20ms) -> Int {
   clients = [Client { machine: "elsewhere" }, Client { machine: "repeater", connections }]
-  tasks.all(() => count_answers("neighbor", 1500ms), () => compete(clients, 1500ms)).0
+  tasks.all(() => count_answers("neighbor", 1500ms, pause), () => compete(clients, 1500ms)).0
+}
+
+test "slowing a caller takes nothing from the short requests of a prompt neighbor" {
+  with_server(["--slow-after", "1", "--network", "10.0.0.2/32"], () => {
+    expect host("elsewhere").address() == "10.0.0.2"
+    pause = each(1ms, 5ms)  // A slowed piece takes 8 ms.
+    answers_before = neighbor_answers(pause: pause)
+    fetch_often("repeater", file_size, times: 4)
+    expect neighbor_answers(pause: pause) >= answers_before
+  })
 }
 
 test "a slowed caller doesn't hold up its neighbor's short requests" {

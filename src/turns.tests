@@ -146,6 +146,35 @@ test "slowing a caller takes nothing from its neighbor" {
   expect shares(others + [Client { address: "10.0.1.2", class: :slowed }]) == [64, 32, 4]
 }
 
+// Returns how long a caller takes over 320 short requests before its neighbor is slowed, and after.
+fn times_beside(repeater: Client, round_trip: Size, crowd: [Client]) -> (Int, Int) {
+  me = Client { address: "10.0.0.1", size: 100, round_trip }
+  times = [repeater, Client { ..repeater, class: :slowed }].map(
+    neighbor => compete([me, neighbor] + crowd, sent => sent[0] >= 320 * me.size).sum()
+  )
+  (times[0], times[1])
+}
+
+test "nor from the short requests of a neighbor that asks again within a slowed piece's time" {
+  repeater = Client { address: "10.0.0.99", connections: each(1, 16) }
+  crowd = busy_crowd(neighbors: each(0, 3))[..each(0, 1, 4, 12, 20)]
+  (before, after) = times_beside(repeater, round_trip: each(0, 1, 8192), crowd)
+  expect after <= before
+}
+
+// These are the limits that README.md gives.
+test "a neighbor that takes longer to ask again can get fewer replies" {
+  repeater = Client { address: "10.0.0.99" }
+
+  // It misses the gap after each slowed piece.
+  (before, after) = times_beside(repeater, round_trip: 20_000, busy_crowd(neighbors: 0)[..1])
+  expect 100 * before / after == 89
+
+  // The rounds are now shorter than its pause, so it's forgotten, and has to wait as a newcomer.
+  (usual, forgotten) = times_beside(repeater, round_trip: 936_000, busy_crowd(neighbors: 3)[..4])
+  expect 100 * usual / forgotten == 76
+}
+
 test "in a crowd, being slowed is still slower" {
   crowd = List.filled_by(11, i => Client { address: "10.0.{i}.1" })
   percentages = shares(crowd + [Client { address: "10.1.0.1", class: :slowed }])
