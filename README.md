@@ -72,6 +72,8 @@ Send `AUTH token`, which is answered by `OK`, or by `ERR denied` and a close. Th
     PART 192.0.2.7/32 repeated=67108864 sent=70254592 allowed=3145728 offset=0 length=1048576 version=799e9fcffc243d99 name=index
     END
 
+A name is shown as it is only if it's at most 63 ASCII letters, digits and `- _ . : /`. Any other is put in double quotes, as in `name="g++ notes"`. Inside them, quotes, backslashes, control characters, line separators and text direction marks are written as `\xhh`, and other characters are left alone. A name of over 1,000 bytes is cut there, and ends in `...`.
+
 The same lines, for the five worst parts, go to the log when a slowdown begins.
 
 ## How sure it is

@@ -73,6 +73,30 @@ test "the evidence has the worst parts first, and adds up" {
   expect ledger.evidence(ann, max_parts: 9).worst.size == 3
 }
 
+fn name_in_evidence(name: Str) -> Text {
+  var ledger = Ledger(policy)
+  ledger.fetch(ann, name, 1, times: 4)
+  [_, line] = ledger.evidence(ann, max_parts: 1).lines() else panic("there's one part")
+  "{line}".cut_text(" name=").1 else panic("the part has no name")
+}
+
+test name_in_evidence {
+  "pool/a-b_1:2.deb" => "pool/a-b_1:2.deb"
+  "g++.deb"          => `"g++.deb"`
+  "a repeated=0"     => `"a repeated=0"`
+  "café"             => `"café"`
+  `a"b\c`            => `"a\x22b\x5cc"`
+  "a\nEND"           => `"a\x0aEND"`
+}
+
+test "a long name is quoted, and a very long one is cut short" {
+  name = "x".repeat(1000)
+  expect name_in_evidence(name[..63]) == name[..63]
+  expect name_in_evidence(name[..64]) == "\"{name[..64]}\""
+  expect name_in_evidence(name) == "\"{name}\""
+  expect name_in_evidence(name + "y") == "\"{name}...\""
+}
+
 test "a full ledger stays in bounds, and a repeater can't flush its counts out" {
   var ledger = Ledger(policy)
   ledger.fetch(ann, "a", 10, times: 200)

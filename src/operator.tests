@@ -11,7 +11,7 @@ fn with_server(scenario: fn()) {
   scenarios.run(
     main.main,
     settings: settings.words().list(),
-    files: [("files/a", "0123456789")],
+    files: [("files/a", "0123456789"), ("files/a \rEND", "0123456789")],
     () => {
       connect_to("operator", 9000)
       scenario()
@@ -38,6 +38,15 @@ test "the operator sees who is slowed, and why" {
     expect send("operator", "WHY 2001:db8::7\n")
       == "CALLER 2001:db8::/64 normal repeated=0 threshold=20\nEND\n"
     expect send("operator", "WHY nobody\n") == "ERR bad_request\n"
+  })
+}
+
+test "a file's name can't pass for more of the evidence" {
+  with_server(() => {
+    ["FILE", _, version] = send("caller", "STAT a \rEND\n").words().list() else panic("no file")
+    _ = send("caller", "GET {version} 0 10 a \rEND\n".repeat(4))
+    expect send("operator", "AUTH {token}\nWHY 127.0.0.1\n")
+      .ends_with("version={version} name=\"a \\x0dEND\"\nEND\n")
   })
 }
 
