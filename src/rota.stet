@@ -24,6 +24,7 @@ pub type Credit = Int where -max_overdraft - max_cost < it <= quantum
 
 pub data Member<V> { credit: Credit = 0, value: V }
 
+// A number with no limit, for proofs.
 pub spec data Total { value: Int }
 
 pub type Rota<K: Key + Copy + Owned, V: Owned> {

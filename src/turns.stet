@@ -189,12 +189,12 @@ pub fn Turns.next(edit self, class_of: fn(Net) -> Class) -> Turn? {
   // A network without credit borrows only for a caller that already holds its own.
   claim if result is some(turn) { is_affordable(old self, self, turn) }
 
-  proof rota.nothing_is_paid(@networks)
-  proof callers_are_left_alone(@networks, @networks)
   loop {
     decreases (@networks.search_left().0, @networks.search_left().1, @networks.search_left().2)
     invariant @is_anyone_waiting() == (old self).is_anyone_waiting()
     invariant are_lines_kept(old self, self)
+
+    // Nobody pays until the turn is found, so the steps of the search add up to that one payment.
     invariant have_paid(old @networks, @networks, none, 0)
 
     spec before = @networks

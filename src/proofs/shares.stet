@@ -20,7 +20,6 @@ pub fn networks_keep_pace(
   spec head_start = turns.network_gap(mine, rival)
   prove turns.credits(Caller { network: mine, host: mine }).0 > -(193 << 10)
   for event in events {
-    invariant turns.are_debts_bounded()
     invariant if has_waited { lead + turns.network_gap(mine, rival) <= head_start }
 
     spec has_waited = has_waited and (event is not :next(_) or turns.is_network_waiting(mine))
@@ -28,7 +27,6 @@ pub fn networks_keep_pace(
     spec lead += network_lead(turn, mine, rival)
   }
 
-  prove turns.credits(Caller { network: mine, host: mine }).0 > -(193 << 10)
   prove turns.credits(Caller { network: rival, host: rival }).0 > -(193 << 10)
   proof_only(not has_waited or lead < 642 << 10)
 }
@@ -74,15 +72,11 @@ fn Turns.after(events: [Event]) -> Turns {
   claim result.are_debts_bounded()
 
   var turns = Turns()
-  for event in events {
-    invariant turns.are_debts_bounded()
-
-    _ = turns.play(event)
-  }
-
+  for event in events { _ = turns.play(event) }
   turns
 }
 
+// While someone is waiting, whatever lead a rival takes comes out of what it had left to spend.
 fn Turns.play(edit self, event: Event) -> Turn? {
   proved require @are_debts_bounded()
   claim @are_debts_bounded()

@@ -41,8 +41,4 @@ proof fn callers_are_left_alone(before: Networks, after: Networks) {
   }
 
   claim have_paid(before, after, none, 0)
-
-  prove every _, network in after.members { has_paid(network.value, network.value, none, 0) } by {
-    rota.nothing_is_paid(network.value)
-  }
 }
