@@ -192,15 +192,20 @@ def the_rate_is_kept():
 
 
 def a_fast_server_leaves_a_gap_after_each_piece():
-    """A prompt caller's replies should come one piece apart, which is half a millisecond here.
+    """A prompt caller's replies should come one piece apart, which is under half a millisecond.
+
+    The rival is slowed to make its pieces small. Full ones would need a rate that a development
+    build can't keep up with, and then it would leave no gaps.
 
     A busy machine makes some of them late, and a stalled rival makes some early. But a server that
     sends its pieces in a row gives hardly any at that interval, so most of them have to be.
     """
-    rate = 125_000_000
-    piece_time = 65_536 / rate
-    with server("--rate", rate):
+    rate = 20_000_000
+    piece_time = 8192 / rate
+    with server("--rate", rate, "--retries", 0, "--slow-after", 1):
         me, rival = Client("127.0.1.1"), Client("127.0.2.1")
+        for _ in range(2):
+            rival.get("huge", 0, MIB)
         rival.send(f"GET {me.version('huge')} 0 {1 << 40} huge")
         rival.socket.setblocking(True)  # cat expects that.
         reader = subprocess.Popen(["cat"], stdin=rival.socket, stdout=subprocess.DEVNULL)
