@@ -106,6 +106,13 @@ fn send_range(edit connection: listener.Connection, seat: Seat, file: OpenFile, 
       and last protocol.data_reply(piece.start, bytes) returned reply
   }
 
+  // The turn was asked for all of the piece and its line. If it was cut, the piece is a small one.
+  claim before Hub.record(_, _, piece) {
+    last Seat.wait_for_turn(_, _, asked) returned given
+      and protocol.max_reply_line_size + piece.size() <= asked
+      and (given >= asked or piece.size() <= ranges.small_piece_size)
+  }
+
   claim if succeeds { listener.Connection.send.calls.size == Hub.record.calls.size }
 
   var unsent = range

@@ -71,17 +71,23 @@ fn State.take_turn(edit self, connection_id: Int) -> Ticket? {
 }
 
 fn State.leave(edit self, caller: Caller, connection_id: Int) {
+  // The dispatcher would wait for ever on a turn that was left behind.
+  claim not @has_turn(connection_id)
+  claim every ticket in @turns.line(caller) { ticket.connection_id != connection_id }
+
   @turns.withdraw(caller, connection_id)
   _ = @take_turn(connection_id)
 }
 
 fn State.record(edit self, caller: Caller, edition: Edition, piece: Range) -> Evidence? {
-  // The piece is added to this caller's count of its part, and no other count rises.
+  // The piece is added to this caller's count of its part, and no other count rises. None is lost
+  // unless the ledger is full or memory is short.
   claim every host: Net {
     every part: Part {
       added = if host == caller.host { bytes_toward(part, edition, piece) } else { 0 }
       @ledger.sent(host, part) == (old @ledger).sent(host, part) + added
-        or @ledger.sent(host, part) == added
+        or (@ledger.sent(host, part) == added
+          and ((old @ledger).is_full() or config.has_memory_for_growth(_) returned false))
     }
   }
 

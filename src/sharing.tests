@@ -4,6 +4,7 @@ import tasks
 import server/scenarios {
   checkpoint, close, host, main_host, send_sigterm, server_log, wait, write_bytes,
 }
+import ./helpers { caller_at }
 import ./main
 
 with scenarios
@@ -214,6 +215,23 @@ test "nor does a caller that's slowed while many of its connections are waiting"
     // The one full piece that slowed it may cost an answer.
     expect answers_at_first >= neighbor_answers() - 1
   })
+}
+
+test "a connection that ends as it's given a turn doesn't hold up the next"
+    with Hub = State(Policy { retries: 2, slow_after: 1, max_counts: 1 }) {
+  caller = caller_at("10.0.0.1")
+  _ = tasks.cancel_when(
+    () => {
+      for id in 1..=2 { Hub.ask(caller, Ticket { connection_id: id, size: 100 }) }
+      _ = tasks.sleep(1s)
+      expect Hub.has_turn(1)
+
+      Hub.leave(caller, 1)
+      _ = tasks.sleep(1s)
+      expect Hub.has_turn(2)
+    },
+    () => dispatch(rate),
+  )
 }
 
 // `simulate` tries many orders of the server's tasks.

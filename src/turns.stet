@@ -90,7 +90,7 @@ spec fn line_of(hosts: Hosts, host: Net) -> [Ticket] {
 }
 
 // The caller's waiting tickets, oldest first.
-spec fn Turns.line(self, caller: Caller) -> [Ticket] {
+pub spec fn Turns.line(self, caller: Caller) -> [Ticket] {
   network = @networks.members.get(caller.network) else return []
   line_of(network.value, caller.host)
 }

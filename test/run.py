@@ -125,6 +125,20 @@ def assert_shares(callers, expected):
     assert all(abs(a - b) < 0.03 for a, b in zip(found, expected)), (found, expected)
 
 
+@contextlib.contextmanager
+def downloading(client):
+    """Has the client fetch all that it's given, in a process of its own."""
+    client.send(f"GET {client.version('huge')} 0 {1 << 40} huge")
+    client.socket.setblocking(True)  # cat expects that.
+    reader = subprocess.Popen(["cat"], stdin=client.socket, stdout=subprocess.DEVNULL)
+    try:
+        yield
+    finally:
+        reader.kill()
+        reader.wait()
+        client.close()
+
+
 def hundreds_of_connections_gain_nothing():
     with server("--rate", 20 * MIB):
         assert_shares([("127.0.1.1", 1), ("127.0.1.2", 500), ("127.0.2.1", 1)], [0.25, 0.25, 0.5])
@@ -206,19 +220,23 @@ def a_fast_server_leaves_a_gap_after_each_piece():
         me, rival = Client("127.0.1.1"), Client("127.0.2.1")
         for _ in range(2):
             rival.get("huge", 0, MIB)
-        rival.send(f"GET {me.version('huge')} 0 {1 << 40} huge")
-        rival.socket.setblocking(True)  # cat expects that.
-        reader = subprocess.Popen(["cat"], stdin=rival.socket, stdout=subprocess.DEVNULL)
-        try:
+        with downloading(rival):
             deadline, on_time = time.monotonic() + 30, 0
             while on_time <= 250:
                 assert time.monotonic() < deadline, f"{on_time} of 500 came one piece apart"
                 times = [me.version("huge") and time.monotonic() for _ in range(501)]
                 on_time = sum(0.75 < (b - a) / piece_time < 1.25 for a, b in zip(times, times[1:]))
-        finally:
-            reader.kill()
-            reader.wait()
-            rival.close()
+
+
+def short_replies_and_refusals_pay_for_their_turns():
+    """Sixteen go with each of a rival's pieces, so 160 have to wait for at least eight of those."""
+    with server("--rate", MIB), downloading(Client("127.0.2.1")):
+        time.sleep(0.5)  # The rival uses up the burst.
+        for request in ["STAT huge", "STAT nothing", "GET stale 0 1 huge"]:
+            flooder, began = Client("127.0.1.1"), time.monotonic()
+            flooder.send("\n".join([request] * 160))
+            assert all(flooder.input.readline() for _ in range(160))
+            assert time.monotonic() - began >= 8 * 65_536 / MIB, request
 
 
 def a_range_never_mixes_versions():
@@ -277,6 +295,7 @@ for check in [
     a_flood_of_counts_fits_in_memory_and_hides_nothing,
     the_rate_is_kept,
     a_fast_server_leaves_a_gap_after_each_piece,
+    short_replies_and_refusals_pay_for_their_turns,
     a_range_never_mixes_versions,
     links_and_pipes_are_not_served,
     a_missing_root_is_unavailable,
