@@ -23,7 +23,7 @@ None.
 - The allowance is for a whole part, so a small range can be repeated until its part has used 1 + retries times its size.
 - Each name and each version of a file is counted apart.
 - A caller is slowed only while its repetition is at the threshold or over, so it recovers at a halving. A count that has faded below a sixteenth of its part is forgotten.
-- When the counts reach `--max-counts`, or memory is short, the lighter half is forgotten. Counts with repetition go last.
+- When the counts reach `--max-counts`, or memory is short, the lighter half is forgotten, with any that tie with it. Counts with repetition go last.
 - Counts are kept only in memory, so a restart forgives everyone.
 - An IPv4 address inside an IPv6 one (mapped, NAT64 or 6to4) is that IPv4 caller. A listed network can't be narrower than a /64.
 - Someone who moves among the addresses of a network is a new caller at each, and is held only by that network's share.

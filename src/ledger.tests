@@ -110,6 +110,16 @@ test "a full ledger stays in bounds, and a repeater can't flush its counts out" 
   expect ledger.standing(ann).repeated == 1970
 }
 
+test "a full ledger forgets just the lighter half, and those that tie with it" {
+  var ledger = Ledger(policy)
+  ledger.fetch(bob, "repeated", 1, times: 4)
+  for i, size in [7, 2, 9, 5, 3, 8, 6, 4, 10, each(1, 6)] { ledger.fetch(ann, "file {i}", size) }
+
+  ledger.forget_lighter_half()
+  kept = ledger.histories[ann].counts.values().map(count => count.sent)
+  expect kept == [7, 9, 8, 10] and ledger.standing(bob).repeated == 1
+}
+
 type Few = u8 where it < 3
 type Step = fetch(caller: Few, file: Few, times: Few) | fade
 

@@ -1,4 +1,4 @@
-import server/scenarios { connect_to, run_command, write_bytes }
+import server/scenarios { connect_to, run_command, wait, write_bytes }
 import ./main
 
 with scenarios
@@ -38,6 +38,18 @@ test "the operator sees who is slowed, and why" {
     expect send("operator", "WHY 2001:db8::7\n")
       == "CALLER 2001:db8::/64 normal repeated=0 threshold=20\nEND\n"
     expect send("operator", "WHY nobody\n") == "ERR bad_request\n"
+  })
+}
+
+test "the counts are halved once in each half-life" {
+  with_server(() => {
+    ["FILE", _, version] = send("caller", "STAT a\n").words().list() else panic("no file")
+    _ = send("caller", "GET {version} 0 10 a\n".repeat(32))
+    for i, (pause, sent) in [(5h, 320), (2h, 160), (4h, 160), (2h, 80)] {
+      wait(pause)
+      connect_to("visit {i}", 9000)
+      expect send("visit {i}", "AUTH {token}\nWHY 127.0.0.1\n").contains(" sent={sent} ")
+    }
   })
 }
 

@@ -258,6 +258,21 @@ def a_range_never_mixes_versions():
         assert refusal(lambda: list(pieces)) == "changed"
 
 
+def a_change_that_keeps_the_time_is_noticed():
+    def version_once_backdated():
+        os.utime("files/synced", (0, 0))
+        return Client().version("synced")
+
+    with server("--rate", MIB):
+        write("synced", b"old")
+        first = version_once_backdated()
+        write("new", b"new")
+        os.rename("files/new", "files/synced")
+        replaced = version_once_backdated()
+        write("synced", b"longer")
+        assert len({first, replaced, version_once_backdated()}) == 3
+
+
 def links_and_pipes_are_not_served():
     open("secret", "w").close()
     os.symlink("../secret", "files/link")
@@ -297,6 +312,7 @@ for check in [
     a_fast_server_leaves_a_gap_after_each_piece,
     short_replies_and_refusals_pay_for_their_turns,
     a_range_never_mixes_versions,
+    a_change_that_keeps_the_time_is_noticed,
     links_and_pipes_are_not_served,
     a_missing_root_is_unavailable,
     the_largest_offsets_and_names_work,
