@@ -78,22 +78,54 @@ The same lines, for the five worst parts, go to the log when a slowdown begins.
 
 ## How sure it is
 
-Proved:
-- Asking for a turn or hanging up changes no caller's or network's credit, however many connections do it, and nor does being passed over between two requests. Nobody holds more than one round's credit.
-- A round gives the same credit to every network that's asking, or to every caller in a network that's asking, and no more to the others. None of them is given more while one that's asking has credit to spend.
-- Within a network, each turn is charged to the caller that got it, at its class's price, and only if it had some credit. No turn costs more than 65 KiB, and a network is charged only while it owes less than two rounds' credit.
-- When the scheduler is asked for the next turn, it never says that there's none while a connection is waiting, slowed or not.
-- Recording a piece adds just its bytes to just its part, and fading and forgetting never raise a count. Nobody is slowed without a part on record that they were sent more often than the retries allow. One caller's fetch never adds to another's repetition.
-- The call that slows a caller returns evidence. The operator's port answers no query before the token check has passed.
-- A range is accepted exactly when it isn't empty and is inside the file. Each piece and what's left after it make up the range, and no piece crosses from one part into the next.
+### Shares
+
+Proved of the scheduler. A turn's charge is its size, or 4 KiB if that's more, and eight times that for a slowed caller.
+- Over any number of turns, a network that has a reply waiting at each of them never falls 642 KiB behind another in what it's charged for. Nor does such a caller fall 386 KiB behind a neighbor. That holds however many connections ask or hang up, and whoever is slowed meanwhile.
+- Asking for a turn or hanging up changes nobody's credit. A turn is for its caller's oldest waiting reply, and is charged in full to that caller and its network, and to nobody else. No charge is over 65 KiB.
+- A caller pays only if it has some credit. A network with none borrows only for a caller that already held its own, and only while it owes less than 128 KiB.
+- A round gives the same credit to every network that's asking, or to every caller in a network that's asking. None of them is given more while one that's asking has credit to spend.
+- Whoever isn't asking keeps their credit, up to one round's worth, and pays off a debt no faster than the others. They're forgotten only if they're offered more while they hold a full round's credit, and a network's callers are forgotten with it. Everyone is forgotten when nobody at all is waiting.
+- The search for the next turn always ends, and finds one whenever a reply is waiting, slowed or not.
+
+Proved of a connection: it asks for turns as the caller that its address was identified as, and each piece waits for a turn of its own, which was asked for at the piece's full size. Giving up its place leaves no turn behind.
 
 Only tested:
-- The shares that callers really get, including one that asks for one thing at a time, the charge to a network, the pace, and that the scheduler's loops end.
-- That the server records each piece once, against the right caller, so that a whole download in any order is never repetition.
-- That repeaters are slowed and recover, what the evidence says, and the bound on the counts' memory.
-- The bytes and checksums that are sent, noticing a changed file, staying inside the root, and refusing a wrong token.
+- Which caller and network an address is, that the scheduler is told each caller's real class, that a refusal waits for a turn, and that a turn wakes its connection.
+- The shares that callers really get. The bounds above say nothing of a caller that has no reply waiting between its requests, so all of "One connection is enough" is only tested.
+- The rate, and the gap after each piece.
 
-Overflow of the byte counts is checked at run time. `test/run.py` and `test/busy.py` run the built server on real sockets, and need Python and Linux. `slow/fast_mirror.py` checks the pace at a high rate, and is run by hand on a quiet machine.
+### Repetition
+
+Proved:
+- A caller that was sent no byte of a file's version more than 1 + retries times has no repetition and isn't slowed, however its ranges were cut and ordered, and whatever anyone else fetched.
+- A download counts each piece once, just before it sends it, against the connection's caller. Nothing else adds to the counts.
+- Counting a piece adds just its bytes to that caller's count of its part. No count is lost by it, unless `--max-counts` is reached or memory is short. Forgetting never raises a count.
+- A caller is slowed exactly while its counts' excess over the retries is at the threshold or over. Fading halves every count, and at least halves that excess.
+
+Only tested: that counts fade once in each half-life, which ones are forgotten, and the bound on their memory. Repetition that's forgotten goes unnoticed, as it can when a caller goes round more parts than `--max-counts`.
+
+### Evidence
+
+Proved:
+- The piece that slows a caller yields evidence, and something is then logged.
+- Evidence has the caller's real total, and its most repeated parts with their real counts, worst first and none twice. A slowed caller has at least one. The list behind `SLOWED` has every slowed caller, and no other.
+- Evidence and that list are read only for the log, and for an operator's connection whose token the library's check has accepted.
+
+Only tested: the text of the lines, that `WHY` looks up the caller that it names, and the library's check of a token.
+
+### Files
+
+Proved:
+- A range is accepted exactly when it isn't empty and is inside the file. A `GET` that ends without an error has sent that range's pieces, once each and in order, from a file of the version that it named.
+- Each piece's reply is made from the bytes that were read at its offset, and the file's version was checked after they were read.
+- Files are opened only through the root folder, and never by a name that has a part beginning with a dot.
+
+Only tested: parsing a request, a reply's text and checksum, that a changed file gets a new version, and that the library's folder follows no link out of the root.
+
+### Running the checks
+
+Overflow of the byte counts is checked at run time. The gate is `stet prove --thorough` and `stet test --thorough --scripts`. `test/run.py` and `test/busy.py` run the built server on real sockets, and need Python and Linux. `slow/fast_mirror.py` checks the gaps again at 250 MB/s, and is run by hand with three cores free.
 
 ## The code
 
@@ -104,3 +136,4 @@ Overflow of the byte counts is checked at run time. `test/run.py` and `test/busy
 | rota, turns | Who sends next |
 | history, ledger, evidence | The counts, and who is slowed |
 | sharing | The state that connections share, and the task that paces the turns |
+| proofs/ | The claims about whole runs of the scheduler and the ledger, and lemmas |
