@@ -125,7 +125,7 @@ Only tested: parsing a request, a reply's text and checksum, that a changed file
 
 ### Running the checks
 
-Overflow of the byte counts is checked at run time. The gate is `stet prove --thorough` and `stet test --thorough --scripts`. `test/run.py` and `test/busy.py` run the built server on real sockets, and need Python and Linux. `slow/fast_mirror.py` checks the gaps again at 250 MB/s, and is run by hand with three cores free.
+Overflow of the byte counts is checked at run time. The gate is `stet prove --thorough` and `stet test --thorough --scripts`. `test/run.py` and `test/busy.py` run the built server on real sockets, and need Python and Linux. `slow/fast_mirror.py` checks the gaps again at 250 MB/s, and is run by hand with three cores free. On a virtual machine whose host is busy, it says that it can't tell.
 
 ## The code
 

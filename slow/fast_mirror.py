@@ -5,6 +5,7 @@ It counts every stall against the server, and so needs a core each for it and it
 
     stet build && slow/fast_mirror.py tmp/main
 """
+import os
 import socket
 import subprocess
 import sys
@@ -19,6 +20,12 @@ RETRIES = 100  # The rival fetches the file again and again, and mustn't be slow
 
 def connect(port, source):
     return socket.create_connection(("127.0.0.1", port), 60, (source, 0))
+
+
+def stolen_seconds():
+    """Returns the CPU time that a virtual machine's host has taken from it so far."""
+    with open("/proc/stat") as stat:
+        return int(stat.readline().split()[8]) / os.sysconf("SC_CLK_TCK")
 
 
 def replies_per_piece(port):
@@ -42,17 +49,27 @@ def replies_per_piece(port):
         reader.kill()
 
 
-with tempfile.TemporaryDirectory() as root:
-    # The file has to be in the page cache, or the server stalls each time the kernel reads ahead.
-    with open(f"{root}/image", "wb") as file:
-        file.write(bytes(SIZE))
-    command = [sys.argv[1], "--root", root, "--listen", "127.0.0.1:0", "--rate", str(RATE)]
-    command += ["--retries", str(RETRIES)]
-    server = subprocess.Popen(command, stdout=subprocess.PIPE)
-    try:
-        ratio = replies_per_piece(int(server.stdout.readline().split(b":")[-1]))
-    finally:
-        server.kill()
+def measure():
+    with tempfile.TemporaryDirectory() as root:
+        # The file has to be in the page cache, or the server stalls as the kernel reads ahead.
+        with open(f"{root}/image", "wb") as file:
+            file.write(bytes(SIZE))
+        command = [sys.argv[1], "--root", root, "--listen", "127.0.0.1:0", "--rate", str(RATE)]
+        command += ["--retries", str(RETRIES)]
+        server = subprocess.Popen(command, stdout=subprocess.PIPE)
+        try:
+            return replies_per_piece(int(server.stdout.readline().split(b":")[-1]))
+        finally:
+            server.kill()
 
-print(f"{ratio:.2f} replies for each piece")
-assert ratio >= 0.8
+
+# A miss is measured again only if the host took enough time away to explain it.
+for _ in range(15):
+    stolen_before = stolen_seconds()
+    ratio = measure()
+    stolen = stolen_seconds() - stolen_before
+    print(f"{ratio:.2f} replies for each piece, and the host took {stolen:.1f} s", flush=True)
+    if ratio >= 0.8:
+        sys.exit()
+    assert stolen >= (0.8 - ratio) * SECONDS
+sys.exit("The host was too busy to tell.")
