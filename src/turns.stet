@@ -202,10 +202,12 @@ pub fn Turns.next(edit self, class_of: fn(Net) -> Class) -> Turn? {
     proof steps_add_up(old @networks, before, @networks, none, 0)
     spec when_due = @networks
     if @serve(network, class_of) is some(turn) {
+      // The search so far and this payment are one step.
       proof steps_add_up(old @networks, when_due, @networks, turn.caller, turn.cost)
       return turn
     }
 
+    // Moving on from a network costs nobody anything either.
     proof steps_add_up(old @networks, when_due, @networks, none, 0)
   }
 
