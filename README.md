@@ -101,7 +101,7 @@ Proved:
 - A caller that was sent no byte of a file's version more than 1 + retries times has no repetition and isn't slowed, however its ranges were cut and ordered, and whatever anyone else fetched.
 - A download counts each piece once, just before it sends it, against the connection's caller. Nothing else adds to the counts.
 - Counting a piece adds just its bytes to that caller's count of its part. No count is lost by it, unless `--max-counts` is reached or memory is short. Forgetting never raises a count.
-- A caller is slowed exactly while its counts' excess over the retries is at the threshold or over. Fading halves every count, and at least halves that excess.
+- A caller is slowed exactly while its counts' excess over the retries is at the threshold or over. Fading halves every count or forgets it, and at least halves that excess.
 
 Only tested: that counts fade once in each half-life, which ones are forgotten, and the bound on their memory. Repetition that's forgotten goes unnoticed, as it can when a caller goes round more parts than `--max-counts`.
 
