@@ -139,9 +139,37 @@ def downloading(client):
         client.close()
 
 
+def connections_let_in(address, wanted):
+    """Opens connections until one is refused, and returns those that were answered."""
+    clients = []
+    for _ in range(wanted):
+        client = Client(address)
+        if reason := refusal(lambda: client.version("huge")):
+            assert reason == "full"
+            client.close()
+            break
+        clients.append(client)
+    return clients
+
+
+def small_server():
+    """Its memory has room for a little over 200 connections."""
+    return server("--rate", MIB, STET_MEMORY="128M")
+
+
 def hundreds_of_connections_gain_nothing():
     with server("--rate", 20 * MIB):
         assert_shares([("127.0.1.1", 1), ("127.0.1.2", 500), ("127.0.2.1", 1)], [0.25, 0.25, 0.5])
+
+
+def one_caller_cannot_take_every_place():
+    with small_server():
+        held = connections_let_in("127.0.1.1", 300)
+        assert 100 <= len(held) < 300
+        for i in range(2, 12):
+            for address in [f"127.0.1.{i}", f"127.0.{i}.1"]:
+                held.append(Client(address))
+                assert held[-1].get("huge", 0, 1) == b"\0"
 
 
 def parallel_ranges_and_resumes_are_not_repetition():
@@ -305,6 +333,7 @@ os.mkdir("files")
 write("huge", size=1 << 40)  # It's sparse, and takes no room.
 for check in [
     hundreds_of_connections_gain_nothing,
+    one_caller_cannot_take_every_place,
     parallel_ranges_and_resumes_are_not_repetition,
     a_repeater_is_slowed_with_evidence,
     a_flood_of_counts_fits_in_memory_and_hides_nothing,
