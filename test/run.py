@@ -172,6 +172,23 @@ def one_caller_cannot_take_every_place():
                 assert held[-1].get("huge", 0, 1) == b"\0"
 
 
+def in_any_crowd_only_many_callers_can_keep_one_out():
+    """Connections alone never do, and a few networks can't keep another out with their callers."""
+    for seed in range(12):
+        rng, held = random.Random(seed), {}
+        networks, hosts, greed = 1 + seed % 3, [3, 254][seed % 2], [1, 300][seed // 6]
+        crowd = [(rng.randrange(networks), rng.randint(1, hosts)) for _ in range(400)]
+        with small_server():
+            for network, host in crowd + [(network, 1) for network in range(3, 7)]:
+                wanted = rng.choice([1, greed, rng.randint(1, 40)])
+                clients = connections_let_in(f"127.1.{network}.{host}", wanted)
+                if clients or (network, host) in held:
+                    held.setdefault((network, host), []).extend(clients)
+                else:
+                    assert len(held) >= 25, (seed, f"{len(held)} callers kept one out")
+                    assert any(network == other for other, _ in held), (seed, "a network is out")
+
+
 def parallel_ranges_and_resumes_are_not_repetition():
     contents = os.urandom(24 * MIB + 123)
     write("image", contents)
@@ -334,6 +351,7 @@ write("huge", size=1 << 40)  # It's sparse, and takes no room.
 for check in [
     hundreds_of_connections_gain_nothing,
     one_caller_cannot_take_every_place,
+    in_any_crowd_only_many_callers_can_keep_one_out,
     parallel_ranges_and_resumes_are_not_repetition,
     a_repeater_is_slowed_with_evidence,
     a_flood_of_counts_fits_in_memory_and_hides_nothing,
