@@ -4,7 +4,7 @@
 None.
 
 ## Rules that must always hold
-1. Opening more connections never increases my share, even if I ask for one small thing at a time, and nor does reconnecting. More callers never increase a network's share.
+1. Opening more connections never increases my share, even if I ask for one small thing at a time, and nor does reconnecting. More callers never increase a network's share. Nobody can keep me out by opening connections.
 2. Fetching a file once, in any order and with the allowed retries, never counts as repetition.
 3. Capacity that others leave unused is offered to me, even if I'm slowed. The server never sits idle for a caller that hasn't asked, and nobody saves up a share by staying away.
 4. Someone who fetches the same bytes without end is slowed, but never cut off, and recovers after stopping.

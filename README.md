@@ -16,6 +16,14 @@ Slowing a caller takes nothing from its neighbor's share, nor from its short req
 
 Keep `--rate` under what one core can send, which was about 1.2 GB/s. A server that can't keep up with its rate looks for new requests only once a millisecond.
 
+## When it's crowded
+
+The server has places for as many connections as its memory and file descriptors allow, which was about 6,600 with 20,000 descriptors. While under half of them are taken, everyone is let in. After that, those who hold the most are the first to get `ERR full`:
+- A caller that has no connection is let in if more places are free than its network holds.
+- A caller that has some must also leave a quarter of the places free, and as many more as it holds itself.
+
+Neither the network's connections nor the caller's count for more than an eighth of the places. So one caller can have about half of them, and one network all but an eighth.
+
 ## Running it
 
     stet build
@@ -133,6 +141,7 @@ Overflow of the byte counts is checked at run time. The gate is `stet prove --th
 |-|-|
 | main, downloads, operator | The options, and the loops for the two kinds of connection |
 | protocol, ranges, shelf, callers | Requests and replies, pieces and parts, files, and who an address is |
+| places | Who may connect when it's crowded |
 | rota, turns | Who sends next |
 | history, ledger, evidence | The counts, and who is slowed |
 | sharing | The state that connections share, and the task that paces the turns |

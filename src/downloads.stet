@@ -3,16 +3,30 @@ import net
 import tasks
 import server/listener
 import ./callers
+import ./operator
 import ./protocol { Refusal, Request }
 import ./ranges { Range }
 import ./sharing { Hub, Seat }
 import ./shelf { OpenFile }
 
-pub const options: listener.Options = listener.Options {
+const connection_options: listener.Options = listener.Options {
   shutdown_timeout: 4s,
   files_per_connection: 2,                       // a file, and its folder while it's being opened
   memory_per_connection: 4 * ranges.piece_size,  // a piece, its reply, and requests that wait
   limits: tasks.Limits { cpu: :per_slice(10s), memory: 2 << 20 },
+}
+
+// How many connections there's room for. The operator's listener takes up to half of what fits.
+pub fn max_connections() -> Size {
+  fitting = connection_options.effective_max_connections()
+  fitting - min(operator.max_connections, fitting / 2)
+}
+
+// A connection that's been refused has no place in the Hub, but can keep its slot in the listener
+// for some seconds while it closes. The listener's own limit for an address covers those, and by
+// default leaves out private addresses.
+pub fn options() -> listener.Options {
+  listener.Options { ..connection_options, max_per_address: max(max_connections() / 2, 1) }
 }
 
 pub fn handle_connection(
@@ -25,7 +39,7 @@ pub fn handle_connection(
   claim before Hub.record(caller, _, _) { is_peer(caller, networks) }
 
   address = connection.address() else fail listener.EndReason.closed
-  seat = Seat(callers.identify(address, networks))
+  seat = Hub.admit(callers.identify(address, networks)) else fail listener.EndReason.full
   loop {
     connection.mark_idle()
     line = connection.read_line(protocol.max_request_size)

@@ -56,7 +56,7 @@ fn main() {
     max_counts: options.max_counts,
   }
 
-  with Hub = sharing.State(policy) {
+  with Hub = sharing.State(policy, downloads.max_connections()) {
     _ = tasks.all(
       () => serve_callers(options, root),
       () => {
@@ -70,7 +70,7 @@ fn serve_callers(options: Options, root: Path) {
   has_listened = listener.serve(
     options.listen.host,
     options.listen.port,
-    downloads.options,
+    downloads.options(),
     port => Console.line("listening on {options.listen.line_with_port(port)}"),
     connection => downloads.handle_connection(edit connection, root, options.network),
     downloads.send_goodbye,

@@ -8,11 +8,13 @@ import server/listener
 import ./callers
 import ./sharing { Hub }
 
+pub const max_connections = 32
+
 const max_line_size = 512
 const max_parts_shown = 100
 
 pub const options: listener.Options = listener.Options {
-  max_connections: 32,
+  max_connections,
   files_per_connection: 0,
   shutdown_timeout: 4s,
 }

@@ -11,6 +11,7 @@ import ./callers { Caller }
 import ./evidence { Evidence, Standing }
 import ./history { Part, bytes_toward }
 import ./ledger { Ledger, Policy }
+import ./places { Places }
 import ./protocol { ReplySize }
 import ./ranges { Range }
 import ./shelf { Edition }
@@ -23,7 +24,7 @@ const dispatcher_needed = tasks.Notify.new()
 const turn_given = tasks.Notify.new()
 
 pub shared port Hub = State {
-  new_connection_id,
+  admit,
   ask,
   give_turn,
   has_turn,
@@ -38,16 +39,20 @@ pub shared port Hub = State {
 
 pub type State {
   ledger: Ledger,
+  places: Places,
   turns: Turns = Turns(),
   last_connection_id: Int = 0,
   turn: Ticket? = none,  // the turn that has been given, until its connection wakes
 }
 
-pub fn State.new(policy: Policy) -> State { State { ledger: Ledger(policy) } }
+pub fn State.new(policy: Policy, max_connections: Size) -> State {
+  State { ledger: Ledger(policy), places: Places(max_connections) }
+}
 
-fn State.new_connection_id(edit self) -> Int {
+fn State.admit(edit self, caller: Caller) -> Seat? {
   @last_connection_id += 1
-  @last_connection_id
+  if not @places.admit(caller, @last_connection_id) { return none }
+  Seat { caller, connection_id: @last_connection_id }
 }
 
 fn State.ask(edit self, caller: Caller, ticket: Ticket) {
@@ -75,6 +80,7 @@ fn State.leave(edit self, caller: Caller, connection_id: Int) {
   claim not @has_turn(connection_id)
   claim every ticket in @turns.line(caller) { ticket.connection_id != connection_id }
 
+  @places.release(connection_id)
   @turns.withdraw(caller, connection_id)
   _ = @take_turn(connection_id)
 }
@@ -116,11 +122,10 @@ fn State.evidence(self, host: Net, max_parts: Size) -> Evidence {
   @ledger.evidence(host, max_parts)
 }
 
-// A connection's right to ask for turns. However the connection ends, it leaves no turn behind.
+// A connection's place, and its right to ask for turns. However the connection ends, it frees the
+// place and leaves no turn behind.
 pub unique type Seat { pub readonly caller: Caller, connection_id: Int }
   cleanup Hub.leave(caller, connection_id)
-
-pub fn Seat.new(caller: Caller) -> Seat { Seat { caller, connection_id: Hub.new_connection_id() } }
 
 pub fn Seat.class(self) -> Class { Hub.class_of(@caller.host) }
 

@@ -218,7 +218,7 @@ test "nor does a caller that's slowed while many of its connections are waiting"
 }
 
 test "a connection that ends as it's given a turn doesn't hold up the next"
-    with Hub = State(Policy { retries: 2, slow_after: 1, max_counts: 1 }) {
+    with Hub = State(Policy { retries: 2, slow_after: 1, max_counts: 1 }, max_connections: 2) {
   caller = caller_at("10.0.0.1")
   _ = tasks.cancel_when(
     () => {

@@ -172,6 +172,28 @@ def one_caller_cannot_take_every_place():
                 assert held[-1].get("huge", 0, 1) == b"\0"
 
 
+def nor_can_its_connections_that_are_closing():
+    """The server waits for a refused connection to stop sending before it closes it."""
+    with small_server():
+        held = []
+        for _ in range(300):
+            held.append(Client("127.0.1.1"))
+            for client in held:
+                with contextlib.suppress(OSError):
+                    client.send("nonsense")
+        newcomers = [connections_let_in(f"127.0.{i}.1", 1) for i in range(2, 22)]
+        assert all(newcomers)
+
+
+def a_connection_that_ends_frees_its_place():
+    with small_server():
+        for client in connections_let_in("127.0.1.1", 300):
+            client.close()
+        deadline = time.monotonic() + 30
+        while len(connections_let_in("127.0.1.1", 100)) < 100:
+            assert time.monotonic() < deadline
+
+
 def in_any_crowd_only_many_callers_can_keep_one_out():
     """Connections alone never do, and a few networks can't keep another out with their callers."""
     for seed in range(12):
@@ -351,6 +373,8 @@ write("huge", size=1 << 40)  # It's sparse, and takes no room.
 for check in [
     hundreds_of_connections_gain_nothing,
     one_caller_cannot_take_every_place,
+    nor_can_its_connections_that_are_closing,
+    a_connection_that_ends_frees_its_place,
     in_any_crowd_only_many_callers_can_keep_one_out,
     parallel_ranges_and_resumes_are_not_repetition,
     a_repeater_is_slowed_with_evidence,
