@@ -103,6 +103,14 @@ Only tested:
 - The shares that callers really get. The bounds above say nothing of a caller that has no reply waiting between its requests, so all of "One connection is enough" is only tested.
 - The rate, and the gap after each piece.
 
+### Places
+
+Proved of the rule that lets connections in:
+- It refuses nobody while under half of the places are taken, and never a network's first connection.
+- It refuses a caller that has no connection only if other callers are connected who number an eighth of the places, and its own network holds as many places as are free.
+
+Only tested: the other limits in "When it's crowded", the number of places, that a connection which ends frees its place, and the listener's own limits. The listener refuses anyone once every place is taken, and when three quarters are, it also limits an IPv4 address or a whole IPv6 /48.
+
 ### Repetition
 
 Proved:

@@ -39,7 +39,7 @@ pub fn handle_connection(
   claim before Hub.record(caller, _, _) { is_peer(caller, networks) }
 
   address = connection.address() else fail listener.EndReason.closed
-  seat = Hub.admit(callers.identify(address, networks)) else fail listener.EndReason.full
+  seat = Seat(callers.identify(address, networks)) else fail listener.EndReason.full
   loop {
     connection.mark_idle()
     line = connection.read_line(protocol.max_request_size)

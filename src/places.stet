@@ -8,23 +8,51 @@ import ./callers { Caller }
 
 pub type Places {
   capacity: Size,
+  last_connection_id: Int = 0,
   holders: Map<Int, Caller> = Map(),  // by connection id
   by_caller: Map<Caller, Int> = Map(),
   by_network: Map<Net, Int> = Map(),
 }
+  claim every id, _ in @holders { id <= @last_connection_id }
+  claim every caller: Caller { (@by_caller.get(caller) else 0) == @held_by(caller) }
+  claim every network: Net { (@by_network.get(network) else 0) == @held_in(network) }
+  claim every _, held in @by_caller { held >= 1 }
+  claim every _, held in @by_network { held >= 1 }
+  claim @holders.size - @by_caller.size <= @capacity - 2 * (@capacity / 8)
+
+spec fn Places.held_by(self, caller: Caller) -> Int {
+  @holders.values().count(holder => holder == caller)
+}
+
+spec fn Places.held_in(self, network: Net) -> Int {
+  @holders.values().count(holder => holder.network == network)
+}
 
 pub fn Places.new(capacity: Size) -> Places { Places { capacity } }
 
-// Gives the connection a place, unless that would leave too few for others.
-pub fn Places.admit(edit self, caller: Caller, connection_id: Int) -> Bool {
-  // A network's first connection is left to the listener, which may be able to make room for it.
-  kept = @kept_from(caller)
-  if kept > 0 and @capacity - @holders.size <= kept { return false }
+// Gives a new connection a place and returns its id, unless that would leave too few for others.
+pub fn Places.admit(edit self, caller: Caller) -> Int? {
+  claim match result {
+    some(id) => not (old @holders).has(id) and @holders.get(id) == caller
+    none => identical(self, old self) and 2 * @holders.size >= @capacity
+  }
 
-  @holders[connection_id] = caller
+  // No number of connections keeps out a caller that has none. That takes many other callers, and
+  // its own network has to hold as many places as are free.
+  claim if result is none and @held_by(caller) == 0 {
+    @by_caller.size >= @capacity / 8
+      and @held_in(caller.network) >= max(@capacity - @holders.size, 1)
+  }
+
+  // A network's first connection is left to the listener, which may be able to make room for it.
+  free = @capacity - @holders.size
+  if @by_network.has(caller.network) and free <= @kept_from(caller) { return none }
+
+  @last_connection_id += 1
+  @holders[@last_connection_id] = caller
   @by_caller.increment(caller)
   @by_network.increment(caller.network)
-  true
+  @last_connection_id
 }
 
 // How many of the last places the caller can't have. One connection is enough for a caller's share,
@@ -38,11 +66,15 @@ fn Places.kept_from(self, caller: Caller) -> Int {
 
 // Frees the connection's place, if it has one.
 pub fn Places.release(edit self, connection_id: Int) {
+  claim not @holders.has(connection_id)
+
   caller = @holders.swap_remove(connection_id) else return
   count_down(edit @by_caller, caller)
   count_down(edit @by_network, caller.network)
 }
 
 fn count_down<K: Key + Copy + Owned>(edit counts: Map<K, Int>, key: K) {
+  proved require counts.has(key)
+
   if counts[key] == 1 { counts.swap_remove(key) } else { counts[key] -= 1 }
 }

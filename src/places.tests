@@ -3,7 +3,7 @@ import ./helpers { caller_at }
 // Opens connections until one is refused, and returns how many were let in.
 fn Places.fill_from(edit self, address: Str, wanted: Int = 1000) -> Int {
   for opened in 0..wanted {
-    if not @admit(caller_at(address), connection_id: @holders.size) { return opened }
+    if @admit(caller_at(address)) is none { return opened }
   }
 
   wanted
@@ -39,14 +39,11 @@ type Step = open(Address, times: u8) | close(u8)
 test "a connection that has ended leaves no trace, even if it's released twice" (
   steps: List<Step>,
 ) {
-  var places = Places(32), open = List<Int>(), next_id = 0
+  var places = Places(32), open = List<Int>()
   for step in steps {
     match step {
       :open(address, times) => for _ in 0..times % 20 {
-        next_id += 1
-        if places.admit(caller_at("10.0.{address / 2}.{address % 2}"), next_id) {
-          open.push(next_id)
-        }
+        if places.admit(caller_at("10.0.{address / 2}.{address % 2}")) is some(id) { open.push(id) }
       }
       :close(id) => {
         places.release(id)
@@ -58,5 +55,5 @@ test "a connection that has ended leaves no trace, even if it's released twice" 
   }
 
   for id in open + open { places.release(id) }
-  expect places == Places(32)
+  expect places.holders.is_empty() and places.by_caller.is_empty() and places.by_network.is_empty()
 }

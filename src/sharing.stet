@@ -41,7 +41,6 @@ pub type State {
   ledger: Ledger,
   places: Places,
   turns: Turns = Turns(),
-  last_connection_id: Int = 0,
   turn: Ticket? = none,  // the turn that has been given, until its connection wakes
 }
 
@@ -49,11 +48,7 @@ pub fn State.new(policy: Policy, max_connections: Size) -> State {
   State { ledger: Ledger(policy), places: Places(max_connections) }
 }
 
-fn State.admit(edit self, caller: Caller) -> Seat? {
-  @last_connection_id += 1
-  if not @places.admit(caller, @last_connection_id) { return none }
-  Seat { caller, connection_id: @last_connection_id }
-}
+fn State.admit(edit self, caller: Caller) -> Int? { @places.admit(caller) }
 
 fn State.ask(edit self, caller: Caller, ticket: Ticket) {
   @turns.ask(caller, ticket)
@@ -126,6 +121,9 @@ fn State.evidence(self, host: Net, max_parts: Size) -> Evidence {
 // place and leaves no turn behind.
 pub unique type Seat { pub readonly caller: Caller, connection_id: Int }
   cleanup Hub.leave(caller, connection_id)
+
+// Returns none if there's no place for this caller.
+pub fn Seat.new(caller: Caller) -> Seat? { Seat { caller, connection_id: try Hub.admit(caller) } }
 
 pub fn Seat.class(self) -> Class { Hub.class_of(@caller.host) }
 
