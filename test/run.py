@@ -139,6 +139,24 @@ def downloading(client):
         client.close()
 
 
+@contextlib.contextmanager
+def cores_kept_awake():
+    """Spins on whatever time is spare, since a busy host is slow to wake a virtual core."""
+    def at_lowest_priority():
+        os.sched_setscheduler(0, os.SCHED_IDLE, os.sched_param(0))
+
+    command = ["timeout", "60", "sh", "-c", "while :; do :; done"]
+    cores = os.sched_getaffinity(0)
+    spinners = [subprocess.Popen(command, preexec_fn=at_lowest_priority) for _ in cores]
+    try:
+        yield
+    finally:
+        for spinner in spinners:
+            spinner.terminate()
+        for spinner in spinners:
+            spinner.wait()
+
+
 def connections_let_in(address, wanted):
     """Opens connections until one is refused, and returns those that were answered."""
     clients = []
@@ -287,7 +305,7 @@ def a_fast_server_leaves_a_gap_after_each_piece():
         me, rival = Client("127.0.1.1"), Client("127.0.2.1")
         for _ in range(2):
             rival.get("huge", 0, MIB)
-        with downloading(rival):
+        with downloading(rival), cores_kept_awake():
             deadline, on_time = time.monotonic() + 30, 0
             while on_time <= 250:
                 assert time.monotonic() < deadline, f"{on_time} of 500 came one piece apart"
