@@ -159,6 +159,31 @@ test "a repeater is slowed, gets spare capacity, and recovers when it stops" {
   })
 }
 
+// Reads the file at a steady pace, and returns how much of it came before the server hung up. A
+// client's system only tells the server of its progress in steps, which can be 360 KB.
+fn fetch_slowly(bytes_per_second: Int, step: Int) -> Int {
+  request = get_request(0, file_size)
+  server = net.any_host(main_host().address())
+  host("slow reader").run_function(() => {
+    socket = net.connect(server, 8090)
+    socket.add(request)
+    var received = 0, read_so_far = 0
+    while received < file_size and (socket.next() catch _ { none }) is some(bytes) {
+      received += bytes.count(byte => byte == 7)
+      while received - read_so_far >= step {
+        _ = tasks.sleep(1s * step / bytes_per_second)
+        read_so_far += step
+      }
+    }
+
+    received
+  })
+}
+
+test "a caller that reads a kilobyte a second isn't cut off" {
+  with_server([], () => { expect fetch_slowly(1000, step: 128_000) == file_size })
+}
+
 // Asks one short question at a time, and returns how many were answered.
 fn count_answers(machine: Str, time: Duration, pause: Duration) -> Int {
   server = net.any_host(main_host().address())
