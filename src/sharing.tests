@@ -184,6 +184,16 @@ test "a caller that reads a kilobyte a second isn't cut off" {
   with_server([], () => { expect fetch_slowly(1000, step: 128_000) == file_size })
 }
 
+type ReadingPace = Int where 128 <= it <= 10_000
+type ReportedStep = Int where 16_000 <= it <= 360_000
+
+test "a steady reader gets the whole file on one connection, in whatever steps it's seen to read" (
+  bytes_per_second: ReadingPace,
+  step: ReportedStep,
+) {
+  with_server([], () => { expect fetch_slowly(bytes_per_second, step) == file_size })
+}
+
 // Asks one short question at a time, and returns how many were answered.
 fn count_answers(machine: Str, time: Duration, pause: Duration) -> Int {
   server = net.any_host(main_host().address())
