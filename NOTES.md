@@ -30,4 +30,4 @@ None.
 - Symbolic links, names with a part that begins with a dot, files that the server may not read, and anything that isn't a plain file are `not_found`.
 - A version comes from a file's inode, size and modification time, so a write in place that keeps all three isn't noticed. A range that has begun is finished from the old file if a rename replaces it.
 - Files are read one piece at a time on one core, so a disk that hangs holds up the whole server.
-- A request can be 4,200 bytes long. A connection is closed after a minute without a request, or without reading. At SIGTERM, downloads have under four seconds to finish.
+- A request can be 4,200 bytes long. A connection is closed after a minute without a request, or after an hour in which it isn't seen to read, which can happen to a steady reader under 100 bytes a second. At SIGTERM, downloads have under four seconds to finish.

@@ -194,6 +194,10 @@ test "a steady reader gets the whole file on one connection, in whatever steps i
   with_server([], () => { expect fetch_slowly(bytes_per_second, step) == file_size })
 }
 
+test "a caller that reads nothing for over an hour is cut off" {
+  with_server([], () => { expect fetch_slowly(1, step: 3700) < file_size })
+}
+
 // Asks one short question at a time, and returns how many were answered.
 fn count_answers(machine: Str, time: Duration, pause: Duration) -> Int {
   server = net.any_host(main_host().address())
