@@ -21,6 +21,7 @@ fn with_server(scenario: fn(), settings: [Str] = []) {
       ("files/image", image),
       ("files/pool/empty", ""),
       ("files/pool/.partial", "x"),
+      ("files/about HTTP/2", "x"),
       ("secret", "x"),
     ],
     scenario,
@@ -117,6 +118,19 @@ test "only the plain, visible files below the root are found" {
     for name in names {
       expect send("a", "STAT {name}\nGET v 0 1 {name}\n") == "ERR not_found\nERR not_found\n"
     }
+  })
+}
+
+test "a connection's first request is answered, even if it looks like HTTP" {
+  with_server(() => {
+    expect send("a", "STAT about HTTP/2\n").starts_with("FILE 1 ")
+  })
+}
+
+test "a browser is told that its line isn't a request, and nothing after it is acted on" {
+  with_server(() => {
+    reply = write_bytes("a", "{each("GET", "POST")} / HTTP/1.1\r\n\r\nSTAT a song\n", 1s)
+    expect reply.bytes() == "ERR bad_request\n" and reply.is_closed()
   })
 }
 
