@@ -13,6 +13,8 @@ const connection_options: listener.Options = listener.Options {
   // A client's system reports its reading in steps of up to 360 KB, so a slow reader looks stalled
   // for a long time. Cutting it off would use up its retries.
   write_timeout: 1h,
+  // A request can look like HTTP. A browser still gets no further than its first bad line.
+  http: true,
   shutdown_timeout: 4s,
   files_per_connection: 2,                       // a file, and its folder while it's being opened
   memory_per_connection: 4 * ranges.piece_size,  // a piece, its reply, and requests that wait
