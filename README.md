@@ -96,10 +96,10 @@ Proved of the scheduler. A turn's charge is its size, or 4 KiB if that's more, a
 - Whoever isn't asking keeps their credit, up to one round's worth, and pays off a debt no faster than the others. They're forgotten only if they're offered more while they hold a full round's credit, and a network's callers are forgotten with it. Everyone is forgotten when nobody at all is waiting.
 - The search for the next turn always ends, and finds one whenever a reply is waiting, slowed or not.
 
-Proved of a connection: it asks for turns as the caller that its address was identified as, and each piece waits for a turn of its own, which was asked for at the piece's full size. Giving up its place leaves no turn behind.
+Proved of a connection: it asks for turns as the caller that its address was identified as, and each piece waits for a turn of its own, which was asked for at the piece's full size. A short reply's turn covers all of its line. Giving up its place leaves no turn behind.
 
 Only tested:
-- Which caller and network an address is, that the scheduler is told each caller's real class, that a refusal waits for a turn, and that a turn wakes its connection.
+- Which caller and network an address is, that the scheduler is told each caller's real class, that a refusal waits for a turn, that the turn which the scheduler chose is the one that's given, and that it wakes its connection.
 - The shares that callers really get. The bounds above say nothing of a caller that has no reply waiting between its requests, so all of "One connection is enough" is only tested.
 - The rate, and the gap after each piece.
 

@@ -93,7 +93,10 @@ fn answer(edit connection: listener.Connection, seat: Seat, root: Path, request:
 
 // Short replies wait their turn too, or a flood of them would be a way around the shares.
 fn send_line(edit connection: listener.Connection, seat: Seat, line: Str) {
-  claim before listener.Connection.send(_, _) { Seat.wait_for_turn returned _ }
+  require line.size <= protocol.max_reply_line_size
+  claim before listener.Connection.send(_, reply) {
+    last Seat.wait_for_turn(_, _, asked) returned _ and reply.size <= asked
+  }
 
   _ = seat.wait_for_turn(edit connection, protocol.max_reply_line_size)
   connection.send(line)

@@ -51,6 +51,8 @@ pub fn State.new(policy: Policy, max_connections: Size) -> State {
 fn State.admit(edit self, caller: Caller) -> Int? { @places.admit(caller) }
 
 fn State.ask(edit self, caller: Caller, ticket: Ticket) {
+  claim @turns.line(caller) == (old @turns).line(caller) + [ticket]
+
   @turns.ask(caller, ticket)
   dispatcher_needed.wake_all()
 }
@@ -65,6 +67,11 @@ fn State.give_turn(edit self) -> Ticket? {
 fn State.has_turn(self, connection_id: Int) -> Bool { @turn?.connection_id == connection_id }
 
 fn State.take_turn(edit self, connection_id: Int) -> Ticket? {
+  // A connection takes only the turn that was given to it, and only once.
+  claim if result is some(ticket) {
+    old @turn == ticket and ticket.connection_id == connection_id and @turn is none
+  }
+
   if not @has_turn(connection_id) { return none }
   dispatcher_needed.wake_all()
   @turn.take()
@@ -134,6 +141,17 @@ pub fn Seat.wait_for_turn(
   edit connection: listener.Connection,
   size: ReplySize,
 ) -> ReplySize {
+  // It asks once, for all of the reply, and returns only when it has taken this connection's turn.
+  claim before Hub.ask(caller, ticket) {
+    caller == @caller and ticket == Ticket { connection_id: @connection_id, size }
+  }
+
+  claim if succeeds {
+    Hub.ask.calls.size == 1
+      and last Hub.take_turn(@connection_id) returned some(ticket)
+      and result == ticket.size
+  }
+
   id = @connection_id
   Hub.ask(@caller, Ticket { connection_id: id, size })
 
