@@ -120,6 +120,14 @@ test "a full ledger forgets just the lighter half, and those that tie with it" {
   expect kept == [7, 9, 8, 10] and ledger.standing(bob).repeated == 1
 }
 
+test "of an even number of counts, exactly the heavier half is kept" {
+  var ledger = Ledger(policy)
+  for i, size in [3, 6, 1, 5, 2, 4] { ledger.fetch(ann, "file {i}", size) }
+
+  ledger.forget_lighter_half()
+  expect ledger.histories[ann].counts.values().map(count => count.sent) == [6, 5, 4]
+}
+
 type Few = u8 where it < 3
 type Step = fetch(caller: Few, file: Few, times: Few) | fade
 

@@ -105,6 +105,23 @@ test "the share of a caller that stops reading goes to the others" {
   })
 }
 
+// A reply that was left unsent would be written during the next wait, and block it with a turn due.
+test "nor does anyone wait for a caller that asks for many small things, and reads none" {
+  with_server([], () => {
+    requests = each(get_request(0, 8000).repeat(100), "STAT image\n".repeat(4000))
+    server = net.any_host(main_host().address())
+    _ = tasks.cancel_when(
+      () => {
+        _ = tasks.sleep(10s)
+        expect is_about(compete([Client { machine: "a" }], 2s)[0], 2 * rate)
+      },
+      () => {
+        _ = host("b").run_function(() => fetch_until_canceled(server, requests, :stalls))
+      },
+    )
+  })
+}
+
 test "a listed network has its own share" {
   with_server(["--network", "10.0.0.2/32"], () => {
     expect host("a").address() == "10.0.0.2"
