@@ -18,11 +18,13 @@ Keep `--rate` under what one core can send, which was about 1.2 GB/s. A server t
 
 ## When it's crowded
 
-The server has places for as many connections as its memory and file descriptors allow, which was about 6,600 with 20,000 descriptors. While under half of them are taken, everyone is let in. After that, those who hold the most are the first to get `ERR full`:
+The server has places for as many connections as its memory and file descriptors allow, which was about 1,300 with 4,096 descriptors. While under half of them are taken, everyone is let in. After that, those who hold the most are the first to get `ERR full`:
 - A caller that has no connection is let in if more places are free than its network holds.
 - A caller that has some must also leave a quarter of the places free, and as many more as it holds itself.
 
 Neither the network's connections nor the caller's count for more than an eighth of the places. So one caller can have about half of them, and one network all but an eighth.
+
+Stet's listener has limits of its own, which take an IPv6 /48 for one address. It refuses an address that holds half of the places once three quarters are taken, one that holds eight once seven eighths are, and nearly everyone once all are.
 
 ## Running it
 
@@ -96,7 +98,7 @@ Proved of the scheduler. A turn's charge is its size, or 4 KiB if that's more, a
 - Whoever isn't asking keeps their credit, up to one round's worth, and pays off a debt no faster than the others. They're forgotten only if they're offered more while they hold a full round's credit, and a network's callers are forgotten with it. Everyone is forgotten when nobody at all is waiting.
 - The search for the next turn always ends, and finds one whenever a reply is waiting, slowed or not.
 
-Proved of a connection: it asks for turns as the caller that its address was identified as, and each piece waits for a turn of its own, which was asked for at the piece's full size. A short reply's turn covers all of its line. Giving up its place leaves no turn behind.
+Proved of a connection: it asks for turns as the caller that its address was identified as, and each piece waits for a turn of its own, which was asked for at the piece's full size. A short reply's turn covers its line, whose length is checked on every call. Giving up its place leaves no turn behind.
 
 Only tested:
 - Which caller and network an address is, that the scheduler is told each caller's real class, that a refusal waits for a turn, that the turn which the scheduler chose is the one that's given, and that it wakes its connection.
@@ -107,9 +109,9 @@ Only tested:
 
 Proved of the rule that lets connections in:
 - It refuses nobody while under half of the places are taken, and never a network's first connection.
-- It refuses a caller that has no connection only if other callers are connected who number an eighth of the places, and its own network holds as many places as are free.
+- It refuses a caller that has no connection only if there are at least an eighth as many callers as places, and its own network holds as many places as are free.
 
-Only tested: the other limits in "When it's crowded", the number of places, that a connection which ends frees its place, and the listener's own limits. The listener refuses anyone once every place is taken, and when three quarters are, it also limits an IPv4 address or a whole IPv6 /48.
+Only tested: the other limits in "When it's crowded", the number of places, that a connection which ends frees its place, and the listener's own limits.
 
 ### Repetition
 
