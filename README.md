@@ -111,7 +111,7 @@ Proved of the rule that lets connections in:
 - It refuses nobody while under half of the places are taken, and never a network's first connection.
 - It refuses a caller that has no connection only if there are at least an eighth as many callers as places, and its own network holds as many places as are free.
 
-Only tested: the other limits in "When it's crowded", the number of places, that a connection which ends frees its place, and the listener's own limits.
+Only tested: the other limits in "When it's crowded", the number of places, and that a connection which ends frees its place. The listener's own limits are as its documentation gives them, and haven't been tried with IPv6.
 
 ### Repetition
 
