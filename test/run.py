@@ -1,99 +1,16 @@
 #!/usr/bin/env python3
-"""Checks the built server on real sockets and a real disk.
-
-Each caller connects from its own address in 127.0.0.0/8, which Linux treats as local.
-"""
+"""Checks the built server on real sockets and a real disk."""
 import contextlib
-import hashlib
 import os
 import random
 import selectors
-import socket
 import subprocess
 import time
 from concurrent.futures import ThreadPoolExecutor
 
-PORT = int(os.environ["PORT"])
-TOKEN = os.urandom(16).hex()
-MIB = 1 << 20
-
-
-class Refused(Exception):
-    pass
-
-
-class Client:
-    def __init__(self, source="127.0.0.1", port=PORT):
-        self.socket = socket.create_connection(("127.0.0.1", port), 60, (source, 0))
-        self.input = self.socket.makefile("rb")
-
-    def close(self):
-        self.input.close()
-        self.socket.close()
-
-    def send(self, line):
-        self.socket.sendall(f"{line}\n".encode())
-
-    def reply(self):
-        words = self.input.readline().decode().split()
-        if words[0] == "ERR":
-            raise Refused(words[1])
-        return words
-
-    def version(self, name):
-        self.send(f"STAT {name}")
-        return self.reply()[2]
-
-    def pieces(self, name, offset, length):
-        """Asks for a range, and yields its pieces as they're checked."""
-        self.send(f"GET {self.version(name)} {offset} {length} {name}")
-        end = offset + length
-        while offset < end:
-            word, start, size, checksum = self.reply()
-            piece = self.input.read(int(size))
-            assert (word, int(start)) == ("DATA", offset)
-            assert hashlib.sha256(piece).hexdigest() == checksum
-            offset += len(piece)
-            yield piece
-
-    def get(self, name, offset, length):
-        return b"".join(self.pieces(name, offset, length))
-
-
-@contextlib.contextmanager
-def server(*flags, **settings):
-    command = [os.environ["PROGRAM"], "--root", "files", "--listen", f"127.0.0.1:{PORT}"]
-    command += ["--operator", f"127.0.0.1:{PORT + 1}", *map(str, flags)]
-    environment = {**os.environ, **settings, "OPERATORS": f"olga:{TOKEN}"}
-    process = subprocess.Popen(command, env=environment, stdout=subprocess.PIPE)
-    try:
-        for _ in range(2):
-            assert process.stdout.readline().startswith(b"listening")
-        yield
-        process.terminate()
-        assert process.wait(20) == 0
-    finally:
-        process.kill()
-
-
-def ask_operator(request):
-    client = Client(port=PORT + 1)
-    client.send(f"AUTH {TOKEN}\n{request}")
-    assert client.reply() == ["OK"]
-    return list(iter(client.reply, ["END"]))
-
-
-def write(name, contents=b"", size=None):
-    with open(f"files/{name}", "wb") as file:
-        file.write(contents)
-        file.truncate(size)
-
-
-def refusal(action):
-    try:
-        action()
-    except Refused as reason:
-        return str(reason)
+from harness import (
+    MIB, Client, ask_operator, connections_let_in, refusal, server, small_server, write,
+)
 
 
 def shares(callers, total=80 * MIB):
@@ -155,24 +72,6 @@ def cores_kept_awake():
             spinner.terminate()
         for spinner in spinners:
             spinner.wait()
-
-
-def connections_let_in(address, wanted):
-    """Opens connections until one is refused, and returns those that were answered."""
-    clients = []
-    for _ in range(wanted):
-        client = Client(address)
-        if reason := refusal(lambda: client.version("huge")):
-            assert reason == "full"
-            client.close()
-            break
-        clients.append(client)
-    return clients
-
-
-def small_server():
-    """Its memory has room for a little over 200 connections."""
-    return server("--rate", MIB, STET_MEMORY="128M")
 
 
 def hundreds_of_connections_gain_nothing():

@@ -1,0 +1,112 @@
+"""Starts the built server, and calls it as a client would.
+
+Each caller connects from its own address in 127.0.0.0/8, which Linux treats as local.
+"""
+import contextlib
+import hashlib
+import os
+import socket
+import subprocess
+
+TOKEN = os.urandom(16).hex()
+MIB = 1 << 20
+
+ports = {}  # those of the server that this process is running
+
+
+class Refused(Exception):
+    pass
+
+
+class Client:
+    def __init__(self, source="127.0.0.1", to="callers"):
+        self.socket = socket.create_connection(("127.0.0.1", ports[to]), 60, (source, 0))
+        self.input = self.socket.makefile("rb")
+
+    def close(self):
+        self.input.close()
+        self.socket.close()
+
+    def send(self, line):
+        self.socket.sendall(f"{line}\n".encode())
+
+    def reply(self):
+        words = self.input.readline().decode().split()
+        if words[0] == "ERR":
+            raise Refused(words[1])
+        return words
+
+    def version(self, name):
+        self.send(f"STAT {name}")
+        return self.reply()[2]
+
+    def pieces(self, name, offset, length):
+        """Asks for a range, and yields its pieces as they're checked."""
+        self.send(f"GET {self.version(name)} {offset} {length} {name}")
+        end = offset + length
+        while offset < end:
+            word, start, size, checksum = self.reply()
+            piece = self.input.read(int(size))
+            assert (word, int(start)) == ("DATA", offset)
+            assert hashlib.sha256(piece).hexdigest() == checksum
+            offset += len(piece)
+            yield piece
+
+    def get(self, name, offset, length):
+        return b"".join(self.pieces(name, offset, length))
+
+
+@contextlib.contextmanager
+def server(*flags, **settings):
+    command = [os.environ["PROGRAM"], "--root", "files", "--listen", "127.0.0.1:0"]
+    command += ["--operator", "127.0.0.1:0", *map(str, flags)]
+    environment = {**os.environ, **settings, "OPERATORS": f"olga:{TOKEN}"}
+    process = subprocess.Popen(command, env=environment, stdout=subprocess.PIPE)
+    try:
+        for _ in range(2):
+            line = process.stdout.readline().decode()
+            assert line.startswith("listening")
+            ports["operators" if "operators" in line else "callers"] = int(line.split(":")[-1])
+        yield
+        process.terminate()
+        assert process.wait(20) == 0
+    finally:
+        process.kill()
+
+
+def ask_operator(request):
+    client = Client(to="operators")
+    client.send(f"AUTH {TOKEN}\n{request}")
+    assert client.reply() == ["OK"]
+    return list(iter(client.reply, ["END"]))
+
+
+def write(name, contents=b"", size=None):
+    with open(f"files/{name}", "wb") as file:
+        file.write(contents)
+        file.truncate(size)
+
+
+def refusal(action):
+    try:
+        action()
+    except Refused as reason:
+        return str(reason)
+
+
+def connections_let_in(address, wanted):
+    """Opens connections until one is refused, and returns those that were answered."""
+    clients = []
+    for _ in range(wanted):
+        client = Client(address)
+        if reason := refusal(lambda: client.version("huge")):
+            assert reason == "full"
+            client.close()
+            break
+        clients.append(client)
+    return clients
+
+
+def small_server():
+    """Its memory has room for a little over 200 connections."""
+    return server("--rate", MIB, STET_MEMORY="128M")
