@@ -5,6 +5,7 @@ Each caller connects from its own address in 127.0.0.0/8, which Linux treats as 
 import contextlib
 import hashlib
 import os
+import resource
 import socket
 import subprocess
 
@@ -57,11 +58,17 @@ class Client:
 
 
 @contextlib.contextmanager
-def server(*flags, **settings):
+def server(*flags, descriptors=None, **settings):
+    def limit_descriptors():
+        if descriptors:
+            resource.setrlimit(resource.RLIMIT_NOFILE, (descriptors, descriptors))
+
     command = [os.environ["PROGRAM"], "--root", "files", "--listen", "127.0.0.1:0"]
     command += ["--operator", "127.0.0.1:0", *map(str, flags)]
     environment = {**os.environ, **settings, "OPERATORS": f"olga:{TOKEN}"}
-    process = subprocess.Popen(command, env=environment, stdout=subprocess.PIPE)
+    process = subprocess.Popen(
+        command, env=environment, stdout=subprocess.PIPE, preexec_fn=limit_descriptors
+    )
     try:
         for _ in range(2):
             line = process.stdout.readline().decode()

@@ -1,0 +1,142 @@
+#!/usr/bin/env python3
+"""Checks who is let in, and who is put out, when the built server is crowded.
+
+Newcomers come at 20 a second, so the checks run side by side, each with its own server.
+"""
+import itertools
+import os
+import resource
+import select
+import time
+from concurrent.futures import ProcessPoolExecutor, ThreadPoolExecutor
+
+from harness import MIB, Client, connections_let_in, refusal, server, write
+
+PLACES = 1269
+GREEDY = [f"127.1.{i}.1" for i in range(24)]
+NEWCOMERS = [f"127.{2 + i // 250}.{i % 250}.1" for i in range(1500)]
+
+
+def mirror(*flags):
+    return server("--rate", 20 * MIB, *flags, descriptors=4096)
+
+
+def greedy_callers():
+    callers = [connections_let_in(address, 48) for address in GREEDY]
+    assert sum(map(len, callers)) == 946
+    return callers
+
+
+def welcome(addresses, before_crowding=0):
+    """Returns a connection from each address, once they've all been answered in time."""
+    def arrive(address):
+        began, client = time.monotonic(), Client(address)
+        assert refusal(lambda: client.version("huge")) is None, f"{address} was kept out"
+        assert time.monotonic() - began < 5
+        return client
+
+    with ThreadPoolExecutor(100) as pool:
+        arrivals = []
+        for number, address in enumerate(addresses):
+            time.sleep(0.002 if number < before_crowding else 0.05)
+            arrivals.append(pool.submit(arrive, address))
+        return [arrival.result() for arrival in arrivals]
+
+
+def has_input(client):
+    poller = select.poll()
+    poller.register(client.socket, select.POLLIN)
+    return bool(poller.poll(0))
+
+
+def survivors(clients):
+    """Returns the idle connections that still work. The others must have been told why not."""
+    working = []
+    for client in clients:
+        if has_input(client):
+            assert client.input.read() == b"ERR full\n"
+        else:
+            assert client.version("huge")
+            working.append(client)
+    return working
+
+
+def idle_spare_connections_keep_nobody_out():
+    with mirror():
+        callers = greedy_callers()
+        newcomers = welcome(NEWCOMERS[:1000], before_crowding=200)
+        held = [len(survivors(clients)) for clients in callers]
+        assert min(held) >= 1 and 1000 + sum(held) >= PLACES - PLACES // 16, held
+        assert survivors(newcomers) == newcomers
+
+
+def nor_do_stalled_ones():
+    with mirror():
+        callers = greedy_callers()
+        version = callers[0][0].version("huge")
+        for place, client in enumerate(itertools.chain(*callers)):
+            client.send(f"GET {version} {place << 30} {1 << 30} huge")
+        newcomers = welcome(NEWCOMERS[:1000], before_crowding=200)
+        assert survivors(newcomers) == newcomers
+
+
+def a_second_connection_takes_one_from_whoever_has_most():
+    with mirror():
+        callers = greedy_callers()
+        newcomers = welcome(NEWCOMERS[:100], before_crowding=100) + welcome(NEWCOMERS[:1])
+        left = [survivors(clients) for clients in callers]
+        [loser] = [i for i in range(24) if left[i] != callers[i]]
+        assert len(left[loser]) + 1 == len(callers[loser]) == max(map(len, callers))
+
+        assert connections_let_in(GREEDY[loser], 1) == []
+        assert all(survivors(clients) == clients for clients in [*left, newcomers])
+
+
+def one_caller_cannot_keep_its_own_network_out():
+    with mirror("--network", "127.0.0.0/8"):
+        held = connections_let_in(GREEDY[0], PLACES)
+        newcomers = welcome(NEWCOMERS[:900], before_crowding=450)
+        assert survivors(held) and survivors(newcomers) == newcomers
+
+
+def nobody_loses_their_only_connection(are_silent=False):
+    with mirror():
+        if are_silent:
+            held = [Client(address) for address in NEWCOMERS[:PLACES]]
+            time.sleep(6)  # A listener takes a connection for unused after five seconds.
+        else:
+            held = welcome(NEWCOMERS[:PLACES], before_crowding=PLACES)
+        assert connections_let_in(NEWCOMERS[PLACES], 1) == []
+        assert survivors(held) == held
+
+
+def not_even_one_that_has_yet_to_ask():
+    nobody_loses_their_only_connection(are_silent=True)
+
+
+CHECKS = [
+    idle_spare_connections_keep_nobody_out,
+    nor_do_stalled_ones,
+    a_second_connection_takes_one_from_whoever_has_most,
+    one_caller_cannot_keep_its_own_network_out,
+    nobody_loses_their_only_connection,
+    not_even_one_that_has_yet_to_ask,
+]
+
+
+def run(check):
+    try:
+        check()
+    except AssertionError as error:
+        print(f"FAILED: {check.__name__}: {error}", flush=True)
+        raise
+    print(f"ok: {check.__name__}", flush=True)
+
+
+if __name__ == "__main__":
+    _, most = resource.getrlimit(resource.RLIMIT_NOFILE)
+    resource.setrlimit(resource.RLIMIT_NOFILE, (most, most))
+    os.mkdir("files")
+    write("huge", size=1 << 40)  # It's sparse, and takes no room.
+    with ProcessPoolExecutor(len(CHECKS)) as pool:
+        list(pool.map(run, CHECKS))
