@@ -44,6 +44,11 @@ pub fn Places.admit(edit self, caller: Caller) -> Int? {
       and @held_in(caller.network) >= max(@capacity - @holders.size, 1)
   }
 
+  // Nor do others' spare connections keep out a caller that has few.
+  claim if result is none and @held_by(caller) < 8 {
+    every other: Caller { @held_by(other) < @held_by(caller) + 2 }
+  }
+
   // A network's first connection is left to the listener, which may be able to make room for it.
   free = @capacity - @holders.size
   if @by_network.has(caller.network) and free <= @kept_from(caller) { return none }

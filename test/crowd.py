@@ -3,14 +3,16 @@
 
 Newcomers come at 20 a second, so the checks run side by side, each with its own server.
 """
+import collections
 import itertools
 import os
+import random
 import resource
 import select
 import time
 from concurrent.futures import ProcessPoolExecutor, ThreadPoolExecutor
 
-from harness import MIB, Client, connections_let_in, refusal, server, write
+from harness import MIB, Client, connections_let_in, refusal, server, small_server, write
 
 PLACES = 1269
 GREEDY = [f"127.1.{i}.1" for i in range(24)]
@@ -114,6 +116,28 @@ def not_even_one_that_has_yet_to_ask():
     nobody_loses_their_only_connection(are_silent=True)
 
 
+def in_any_crowd_only_spare_connections_are_lost_and_they_keep_nobody_out():
+    for seed in range(6):
+        rng, held = random.Random(seed), collections.defaultdict(list)
+        networks, hosts = [(250, 1), (3, 100), (30, 3)][seed % 3]
+        with small_server():
+            for _ in range(250):
+                address = f"127.1.{rng.randrange(networks)}.{rng.randint(1, hosts)}"
+                for _ in range(rng.choice([1, 1, 2, rng.randint(1, 40)])):
+                    mine, most = len(held[address]), max(map(len, held.values()))
+                    clients = connections_let_in(address, 1)
+                    assert clients or mine >= 8 or most < mine + 2, (seed, mine, most)
+                    for others in held.values():
+                        for client in filter(has_input, others[:]):
+                            assert clients and len(others) == most >= mine + 2, (seed, mine, most)
+                            assert client.input.read() == b"ERR full\n"
+                            client.close()
+                            others.remove(client)
+                    held[address] += clients
+                    if not clients:
+                        break
+
+
 CHECKS = [
     idle_spare_connections_keep_nobody_out,
     nor_do_stalled_ones,
@@ -121,6 +145,7 @@ CHECKS = [
     one_caller_cannot_keep_its_own_network_out,
     nobody_loses_their_only_connection,
     not_even_one_that_has_yet_to_ask,
+    in_any_crowd_only_spare_connections_are_lost_and_they_keep_nobody_out,
 ]
 
 
