@@ -18,13 +18,20 @@ Keep `--rate` under what one core can send, which was about 1.2 GB/s. A server t
 
 ## When it's crowded
 
-The server has places for as many connections as its memory and file descriptors allow, which was about 1,300 with 4,096 descriptors. While under half of them are taken, everyone is let in. After that, those who hold the most are the first to get `ERR full`:
-- A caller that has no connection is let in if more places are free than its network holds.
+The server has places for as many connections as its memory and file descriptors allow, which was 1,269 with 4,096 descriptors. While under half of them are taken, everyone is let in. After that, those who hold the most are the first to be denied a free place:
+- A caller that has no connection gets one if more places are free than its network holds.
 - A caller that has some must also leave a quarter of the places free, and as many more as it holds itself.
 
 Neither the network's connections nor the caller's count for more than an eighth of the places. So one caller can have about half of them, and one network all but an eighth.
 
-Stet's listener has limits of its own, which take an IPv6 /48 for one address. It refuses an address that holds half of the places once three quarters are taken, one that holds eight once seven eighths are, and nearly everyone once all are.
+A caller that's denied a free place gets `ERR full`, unless it holds fewer than eight connections and another caller holds at least two more than it does. Then it's let in, and whoever holds the most has one connection put out, which is one that's waiting for a request if there is one. So nobody loses their last. The last sixteenth of the places is for connections that are closing, and is only given out when nobody can be put out instead.
+
+A connection that's put out gets `ERR full` in place of its next piece or reply, and is closed. Its client has two seconds to read what it was sent. If it does, it has every piece that was counted, and fetching the rest uses none of its retries.
+
+These limits remain:
+- A connection that's put out takes those two seconds to close if its client keeps sending, or has stopped reading. So with 1,269 places, a crowded server can only be sure to take about 30 newcomers a second, or 79 at once. Any more can get `ERR full`, and a smaller server takes fewer in proportion.
+- Stet's listener has limits of its own, which come first and put nobody out. It refuses an address that holds half of the places once three quarters are taken, one that holds eight once seven eighths are, and everyone once all are. It counts connections that are closing.
+- The listener takes an IPv6 /48 for one address. So once seven eighths of the places are taken, a /48 with eight connections gets no more, even for a caller that has none. One caller with half of the places keeps its /48 out from three quarters.
 
 ## Running it
 
@@ -71,7 +78,7 @@ To resume, or to fetch in parallel, ask for the missing ranges with the same ver
 | `bad_range` | The range is empty, or isn't all inside the file. |
 | `changed` | The file is no longer that version. Start again with `STAT`. |
 | `unavailable` | The server couldn't read its disk. Try later. |
-| `bad_request`, `full` | The line wasn't a request, or there's no room for the connection. The server hangs up. |
+| `bad_request`, `full` | The line wasn't a request, or there's no room for the connection, or it has been put out to make room. The server hangs up. |
 
 ## The operator's protocol
 
@@ -151,8 +158,8 @@ Overflow of the byte counts is checked at run time. The gate is `stet prove --th
 |-|-|
 | main, downloads, operator | The options, and the loops for the two kinds of connection |
 | protocol, ranges, shelf, callers | Requests and replies, pieces and parts, files, and who an address is |
-| places | Who may connect when it's crowded |
+| places | Who may connect when it's crowded, and who is put out |
 | rota, turns | Who sends next |
 | history, ledger, evidence | The counts, and who is slowed |
-| sharing | The state that connections share, and the task that paces the turns |
+| sharing | The state that connections share, and the tasks that pace the turns and close what was put out |
 | proofs/ | The claims about whole runs of the scheduler and the ledger, and lemmas |

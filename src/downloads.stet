@@ -15,6 +15,8 @@ const connection_options: listener.Options = listener.Options {
   write_timeout: 1h,
   // A request can look like HTTP. A browser still gets no further than its first bad line.
   http: true,
+  // The listener would end a silent connection even if it's its caller's only one.
+  evict_when_full: :never,
   shutdown_timeout: 4s,
   files_per_connection: 2,                       // a file, and its folder while it's being opened
   memory_per_connection: 4 * ranges.piece_size,  // a piece, its reply, and requests that wait
@@ -44,10 +46,11 @@ pub fn handle_connection(
   claim before Hub.record(caller, _, _) { is_peer(caller, networks) }
 
   address = connection.address() else fail listener.EndReason.closed
-  seat = Seat(callers.identify(address, networks)) else fail listener.EndReason.full
+  seat =
+    Seat(callers.identify(address, networks), connection.socket) else fail listener.EndReason.full
   loop {
     connection.mark_idle()
-    line = connection.read_line(protocol.max_request_size)
+    line = seat.wait_for_request(edit connection)
 
     // A bad line closes the connection, since the client may be speaking some other protocol.
     request = protocol.parse_request(line) else return connection.send(Refusal.bad_request.reply())

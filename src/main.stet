@@ -77,6 +77,7 @@ fn serve_callers(options: Options, root: Path) {
     background: () => {
       _ = tasks.all(
         () => sharing.dispatch(options.rate),
+        () => sharing.close_leavers(),
         () => sharing.fade_counts(options.half_life),
       )
     },

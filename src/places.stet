@@ -1,15 +1,24 @@
 // Shares out the places for connections. Turns are only shared among those who are connected, so a
 // caller that could take every place would have the mirror to itself.
 //
-// Nobody is put out to make room. Instead, the more that a caller and its network already hold, the
-// more places they have to leave free.
+// The more that a caller and its network already hold, the more places they have to leave free. A
+// caller with few connections that can't have a free place takes one from whoever holds the most.
 import addr { Net }
 import ./callers { Caller }
+
+// A caller that holds this many connections takes no place from another.
+const plenty = 8
+
+pub data Place { caller: Caller, connection_id: Int }
+
+// A new connection's id, and the place that was taken away to make room for it.
+pub data Admission { connection_id: Int, put_out: Place? }
 
 pub type Places {
   capacity: Size,
   last_connection_id: Int = 0,
   holders: Map<Int, Caller> = Map(),  // by connection id
+  busy: Set<Int> = Set(),             // the connections that aren't waiting for a request
   by_caller: Map<Caller, Int> = Map(),
   by_network: Map<Net, Int> = Map(),
 }
@@ -30,10 +39,11 @@ spec fn Places.held_in(self, network: Net) -> Int {
 
 pub fn Places.new(capacity: Size) -> Places { Places { capacity } }
 
-// Gives a new connection a place and returns its id, unless that would leave too few for others.
-pub fn Places.admit(edit self, caller: Caller) -> Int? {
+// Gives a new connection a free place or someone's spare one, or else returns none.
+pub fn Places.admit(edit self, caller: Caller) -> Admission? {
   claim match result {
-    some(id) => not (old @holders).has(id) and @holders.get(id) == caller
+    some(new) =>
+      not (old @holders).has(new.connection_id) and @holders.get(new.connection_id) == caller
     none => identical(self, old self) and 2 * @holders.size >= @capacity
   }
 
@@ -49,15 +59,47 @@ pub fn Places.admit(edit self, caller: Caller) -> Int? {
     every other: Caller { @held_by(other) < @held_by(caller) + 2 }
   }
 
-  // A network's first connection is left to the listener, which may be able to make room for it.
+  // A network's first connection is left to the listener, which refuses it if there's no slot.
   free = @capacity - @holders.size
-  if @by_network.has(caller.network) and free <= @kept_from(caller) { return none }
+  is_kept_out = @by_network.has(caller.network) and free <= @kept_from(caller)
+
+  // A connection that's put out keeps its slot in the listener while it closes. So that begins
+  // while a sixteenth of the places are still free.
+  put_out = if is_kept_out or free <= @capacity / 16 { @spare_place_for(caller) } else { none }
+  if put_out is some(place) { @release(place.connection_id) } else if is_kept_out { return none }
 
   @last_connection_id += 1
   @holders[@last_connection_id] = caller
   @by_caller.increment(caller)
   @by_network.increment(caller.network)
-  @last_connection_id
+  Admission { connection_id: @last_connection_id, put_out }
+}
+
+// Returns the place that the caller may take from another, if there is one.
+fn Places.spare_place_for(self, caller: Caller) -> Place? {
+  held = @by_caller.get(caller) else 0
+  if held >= plenty { return none }
+
+  var richest = caller, most = held
+  for other, count in @by_caller {
+    if count > most { (richest, most) = (other, count) }
+  }
+
+  if most < held + 2 { return none }
+  Place { caller: richest, connection_id: try @least_missed(richest) }
+}
+
+// Returns one of the caller's connections that's waiting for a request, or else any of them. It's
+// the oldest of those, since a caller may have opened a newer one to replace it.
+fn Places.least_missed(self, caller: Caller) -> Int? {
+  var chosen: Int? = none
+  for id, holder in @holders {
+    if holder != caller { continue }
+    if chosen is some(best) and (@busy.has(best), best) < (@busy.has(id), id) { continue }
+    chosen = id
+  }
+
+  chosen
 }
 
 // How many of the last places the caller can't have. One connection is enough for a caller's share,
@@ -69,10 +111,17 @@ fn Places.kept_from(self, caller: Caller) -> Int {
   for_other_networks + 2 * eighth + min(held, eighth)
 }
 
+pub fn Places.has(self, connection_id: Int) -> Bool { @holders.has(connection_id) }
+
+pub fn Places.set_busy(edit self, connection_id: Int, is_busy: Bool) {
+  if is_busy { @busy.add(connection_id) } else { @busy.swap_remove(connection_id) }
+}
+
 // Frees the connection's place, if it has one.
 pub fn Places.release(edit self, connection_id: Int) {
   claim not @holders.has(connection_id)
 
+  @busy.swap_remove(connection_id)
   caller = @holders.swap_remove(connection_id) else return
   count_down(edit @by_caller, caller)
   count_down(edit @by_network, caller.network)

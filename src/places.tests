@@ -30,7 +30,8 @@ test "a network's callers can have all but an eighth of the places" {
 test "callers that open dozens of connections leave room for hundreds more callers" {
   var places = Places(800)
   opened = List.filled_by(200, i => places.fill_from("10.0.{i}.1", wanted: 48))
-  expect opened.all(count => count >= 1) and opened.sum() <= 800
+  expect opened.all(count => count >= 1)
+  expect places.by_caller.size == 200 and places.holders.size <= 800
 }
 
 type Address = u8 where it < 6
@@ -43,7 +44,9 @@ test "a connection that has ended leaves no trace, even if it's released twice" 
   for step in steps {
     match step {
       :open(address, times) => for _ in 0..times % 20 {
-        if places.admit(caller_at("10.0.{address / 2}.{address % 2}")) is some(id) { open.push(id) }
+        new = places.admit(caller_at("10.0.{address / 2}.{address % 2}")) else continue
+        open.retain(id => id != new.put_out?.connection_id)
+        open.push(new.connection_id)
       }
       :close(id) => {
         places.release(id)

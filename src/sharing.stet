@@ -4,6 +4,7 @@
 // turn reads, sends and asks again before the next one is chosen. That's what lets one connection
 // take all of its caller's share. If its socket is full it waits instead, and the others go on.
 import addr { Net }
+import net
 import tasks
 import server/config
 import server/listener
@@ -21,15 +22,25 @@ import ./turns { Class, Ticket, Turns }
 pub type Rate = Int where 1 <= it <= 2_000_000_000
 
 const dispatcher_needed = tasks.Notify.new()
-const turn_given = tasks.Notify.new()
+const news = tasks.Notify.new()  // A connection has been given its turn, or has been put out.
+const someone_left = tasks.Notify.new()
+
+// How long a connection that has been put out may keep its slot in the listener. Few slots are set
+// aside for those, so this limits how fast newcomers can come.
+const time_to_leave = 2s
+
+data Leaver { socket: net.ConnId, deadline: MonotonicTime }
 
 pub shared port Hub = State {
   admit,
+  has_place,
+  set_busy,
   ask,
   give_turn,
   has_turn,
   take_turn,
   leave,
+  next_leaver,
   record,
   fade,
   class_of,
@@ -40,6 +51,8 @@ pub shared port Hub = State {
 pub type State {
   ledger: Ledger,
   places: Places,
+  sockets: Map<Int, net.ConnId> = Map(),  // of the connections that have a place
+  leavers: Deque<Leaver> = Deque(),
   turns: Turns = Turns(),
   turn: Ticket? = none,  // the turn that has been given, until its connection wakes
 }
@@ -48,7 +61,30 @@ pub fn State.new(policy: Policy, max_connections: Size) -> State {
   State { ledger: Ledger(policy), places: Places(max_connections) }
 }
 
-fn State.admit(edit self, caller: Caller) -> Int? { @places.admit(caller) }
+fn State.admit(edit self, caller: Caller, socket: net.ConnId) -> Int? {
+  admission = try @places.admit(caller)
+  @sockets[admission.connection_id] = socket
+  if admission.put_out is some(place) {
+    @close_soon(@sockets[place.connection_id])
+    @leave(place.caller, place.connection_id)
+    news.derive(place.connection_id).wake_all()
+  }
+
+  admission.connection_id
+}
+
+fn State.close_soon(edit self, socket: net.ConnId) {
+  @leavers.push_back(Leaver { socket, deadline: Clock.monotonic() + time_to_leave })
+  someone_left.wake_all()
+}
+
+fn State.next_leaver(edit self) -> Leaver? { @leavers.pop_front() }
+
+fn State.has_place(self, connection_id: Int) -> Bool { @places.has(connection_id) }
+
+fn State.set_busy(edit self, connection_id: Int, is_busy: Bool) {
+  @places.set_busy(connection_id, is_busy)
+}
 
 fn State.ask(edit self, caller: Caller, ticket: Ticket) {
   claim @turns.line(caller) == (old @turns).line(caller) + [ticket]
@@ -60,7 +96,7 @@ fn State.ask(edit self, caller: Caller, ticket: Ticket) {
 fn State.give_turn(edit self) -> Ticket? {
   ticket = (try @turns.next(host => @ledger.class_of(host))).ticket
   @turn = ticket
-  turn_given.derive(ticket.connection_id).wake_all()
+  news.derive(ticket.connection_id).wake_all()
   ticket
 }
 
@@ -83,6 +119,7 @@ fn State.leave(edit self, caller: Caller, connection_id: Int) {
   claim every ticket in @turns.line(caller) { ticket.connection_id != connection_id }
 
   @places.release(connection_id)
+  @sockets.swap_remove(connection_id)
   @turns.withdraw(caller, connection_id)
   _ = @take_turn(connection_id)
 }
@@ -130,9 +167,37 @@ pub unique type Seat { pub readonly caller: Caller, connection_id: Int }
   cleanup Hub.leave(caller, connection_id)
 
 // Returns none if there's no place for this caller.
-pub fn Seat.new(caller: Caller) -> Seat? { Seat { caller, connection_id: try Hub.admit(caller) } }
+pub fn Seat.new(caller: Caller, socket: net.ConnId) -> Seat? {
+  Seat { caller, connection_id: try Hub.admit(caller, socket) }
+}
 
 pub fn Seat.class(self) -> Class { Hub.class_of(@caller.host) }
+
+fn Seat.is_lost(self) -> Bool { not Hub.has_place(@connection_id) }
+
+// Ends a connection that has been put out. The listener would reset one that seemed to be partway
+// through a reply, and lose pieces that have been counted.
+fn Seat.leave_if_lost(self, edit connection: listener.Connection) {
+  if not @is_lost() { return }
+  connection.mark_idle()
+  fail listener.EndReason.full
+}
+
+// `read_line_or` won't do here, since it counts the time of a download as silence.
+pub fn Seat.wait_for_request(self, edit connection: listener.Connection) -> List<u8> {
+  @leave_if_lost(edit connection)
+  Hub.set_busy(@connection_id, false)
+  line = tasks.cancel_on_wake(news.derive(@connection_id), () => {
+    connection.read_line(protocol.max_request_size)
+  }) catch reason {
+    @leave_if_lost(edit connection)
+    fail reason
+  }
+
+  @leave_if_lost(edit connection)
+  Hub.set_busy(@connection_id, true)
+  line
+}
 
 // Waits until the connection may send a reply, and returns how large that may be. It's `size`, or
 // enough for a small piece if the caller has been slowed meanwhile.
@@ -153,12 +218,14 @@ pub fn Seat.wait_for_turn(
   }
 
   id = @connection_id
+  @leave_if_lost(edit connection)
   Hub.ask(@caller, Ticket { connection_id: id, size })
 
   // A client that has closed its sending side may still be reading. A reset fails the wait.
   loop {
     if Hub.take_turn(id) is some(ticket) { return ticket.size }
-    _ = connection.wait_for(turn_given.derive(id), forever, () => Hub.has_turn(id))
+    _ = connection.wait_for(news.derive(id), forever, () => Hub.has_turn(id) or @is_lost())
+    @leave_if_lost(edit connection)
   }
 }
 
@@ -169,6 +236,15 @@ pub fn Seat.record(self, edition: Edition, piece: Range) {
 
   evidence = Hub.record(@caller, edition, piece) else return
   for line in evidence.lines() { Log.line(line) }
+}
+
+// A client that stops reading, or keeps sending, could otherwise hold on to its slot for longer.
+// Most of these sockets have been closed already.
+pub fn close_leavers() {
+  while someone_left.wait_for_item(() => Hub.next_leaver()) is :ok(leaver) {
+    if tasks.sleep(leaver.deadline - Clock.monotonic()) is not :woke { return }
+    net.Net.close(leaver.socket)
+  }
 }
 
 pub fn fade_counts(half_life: Duration) {

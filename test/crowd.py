@@ -24,7 +24,9 @@ def mirror(*flags):
 
 
 def greedy_callers():
+    """The last to come take their first few places from the others."""
     callers = [connections_let_in(address, 48) for address in GREEDY]
+    callers = [survivors(clients) for clients in callers]
     assert sum(map(len, callers)) == 946
     return callers
 
