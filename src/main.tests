@@ -2,7 +2,9 @@
 import codec
 import sha256
 import tasks
-import server/scenarios { checkpoint, run_command, send_sigterm, write_bytes, write_file }
+import server/scenarios {
+  checkpoint, host, main_host, run_command, send_sigterm, server_log, wait, write_bytes, write_file,
+}
 
 with scenarios
 
@@ -155,5 +157,137 @@ test "a shutdown doesn't wait for an idle caller" {
     send_sigterm()
     expect since.exit_codes() == [0]
     expect checkpoint().at - since.at < 1000
+  })
+}
+
+fn main_with_four_places() -> u8 {
+  options = cli.read<Options>("mirror") catch _ { return 2 }
+  policy = ledger.Policy { retries: 0, slow_after: 1, max_counts: 100 }
+  with Hub = sharing.State(policy, max_connections: 4) {
+    serve_callers(options, options.root.path())
+  }
+
+  0
+}
+
+// One caller has every place, and its connections are named "0" to "3". It's given the version.
+fn with_full_server(rate: Int, scenario: fn(Str)) {
+  scenarios.run(
+    main_with_four_places,
+    settings: ["--listen", "0.0.0.0:8090", "--root", "files", "--rate", "{rate}"],
+    files: [("files/image", image)],
+    () => {
+      replies = List.filled_by(4, i => send("{i}", "STAT image\n"))
+      scenario(replies[0].words().last() else panic("STAT wasn't answered"))
+    },
+  )
+}
+
+// Asks from another machine, which then stays connected for a while.
+fn newcomer_is_answered(machine: Str = "newcomer", stay: Duration = 0s) -> Bool {
+  server = net.any_host(main_host().address())
+  host(machine).run_function(() => {
+    socket = net.connect(server, 8090)
+    socket.add("STAT image\n")
+    reply = socket.next()
+    _ = tasks.sleep(stay)
+    reply is some(bytes) and bytes.starts_with("FILE 400000 ")
+  })
+}
+
+// Reads until the server hangs up or has nothing more to send.
+fn read_rest(connection: Str, offset: Int) -> Download {
+  var replies = List<u8>()
+  loop {
+    reply = write_bytes(connection, "", 5s)
+    replies.extend(reply.bytes())
+    if reply.is_closed() or reply.bytes().is_empty() { return unpack(replies, offset) }
+  }
+}
+
+test "a connection that's waiting for a request is put out before a download is" {
+  with_full_server(100_000, version => {
+    idle = each(0..4)
+    for i in 0..4 {
+      request = "GET {version} {i * 100_000} 100000 image\n"
+      _ = write_bytes("{i}", if i == idle { request[..each(0, 9)] } else { request }, 0s)
+    }
+
+    wait(10ms)
+    expect newcomer_is_answered()
+    reply = write_bytes("{idle}", "", 1ms)
+    expect reply.bytes() == "ERR full\n" and reply.is_closed()
+    for i in 0..4 {
+      if i != idle { expect read_rest("{i}", i * 100_000).bytes.size == 100_000 }
+    }
+  })
+}
+
+type ArrivalTime = Int where 1 <= it <= 1500  // in milliseconds
+
+test "whenever downloads are put out, each piece that was counted arrives whole" (
+  arrivals: [ArrivalTime; 2],
+) {
+  with_full_server(100_000, version => {
+    for i in 0..4 {
+      requests = [0, 50_000].map(offset => "GET {version} {i * 100_000 + offset} 50000 image\n")
+      _ = write_bytes("{i}", requests.join(""), 0s)
+    }
+
+    (downloads, _) = tasks.all(
+      () => tasks.map_index(4, i => read_rest("{i}", i * 100_000)),
+      () => tasks.map_index(2, i => {
+        _ = tasks.sleep(arrivals[i] * 1ms)
+        expect newcomer_is_answered("newcomer {i}", stay: 5s)
+      }),
+    )
+    expect downloads.count(download => download.afterward == "ERR full\n") == 2
+
+    for i, download in downloads {
+      (start, end) = (i * 100_000 + download.bytes.size, (i + 1) * 100_000)
+      if start < end {
+        _ = write_bytes("resume", "GET {version} {start} {end - start} image\n", 0s)
+      }
+
+      expect download.bytes + read_rest("resume", start).bytes == image[i * 100_000..end]
+    }
+
+    expect server_log(0).all(line => not line.contains("slowed"))
+  })
+}
+
+test "a connection that has stopped reading has two seconds to take what it was sent" {
+  with_full_server(10_000_000, version => {
+    for i in 0..4 { _ = write_bytes("{i}", "GET {version} 0 400000 image\n", 0s) }
+    wait(1s)
+    expect newcomer_is_answered()
+
+    pause = each(1900ms, 2100ms)
+    wait(pause)
+    expect write_bytes("0", "", 1s).bytes().ends_with("ERR full\n") == (pause < 2s)
+  })
+}
+
+test "newcomers that come at once take all but the last of a caller's places" {
+  with_full_server(10_000_000, _ => {
+    answered = simulate(only: [], () => {
+      tasks.map_index(4, i => newcomer_is_answered("newcomer {i}", stay: 1s))
+    })
+
+    expect answered.count(is_answered => is_answered) == 3
+    replies = List.filled_by(4, i => send("{i}", "STAT image\n"))
+    expect replies.count(reply => reply == "ERR full\n") == 3 and replies[3].starts_with("FILE ")
+  })
+}
+
+test "the minute in which a caller has to ask again begins when its download ends" {
+  with_full_server(4000, version => {
+    _ = write_bytes("0", "GET {version} 0 400000 image\n", 0s)
+    var replies = List<u8>()
+    while replies.size < 400_000 { replies.extend(write_bytes("0", "", 20s).bytes()) }
+
+    pause = each(50s, 70s)
+    wait(pause)
+    expect send("0", "STAT image\n").starts_with("FILE ") == (pause < 1m)
   })
 }

@@ -4,15 +4,17 @@
 Newcomers come at 20 a second, so the checks run side by side, each with its own server.
 """
 import collections
+import contextlib
 import itertools
 import os
 import random
 import resource
 import select
+import threading
 import time
 from concurrent.futures import ProcessPoolExecutor, ThreadPoolExecutor
 
-from harness import MIB, Client, connections_let_in, refusal, server, small_server, write
+from harness import MIB, Client, ask_operator, connections_let_in, refusal, server, small_server, write
 
 PLACES = 1269
 GREEDY = [f"127.1.{i}.1" for i in range(24)]
@@ -63,6 +65,23 @@ def survivors(clients):
             assert client.version("huge")
             working.append(client)
     return working
+
+
+@contextlib.contextmanager
+def sending_a_byte_now_and_then(clients):
+    is_over = threading.Event()
+
+    def send():
+        while not is_over.wait(0.2):
+            for client in clients:
+                with contextlib.suppress(OSError):
+                    client.socket.send(b"x")
+
+    threading.Thread(target=send).start()
+    try:
+        yield
+    finally:
+        is_over.set()
 
 
 def idle_spare_connections_keep_nobody_out():
@@ -140,6 +159,54 @@ def in_any_crowd_only_spare_connections_are_lost_and_they_keep_nobody_out():
                         break
 
 
+def being_put_out_uses_no_retries():
+    contents = os.urandom(48 * MIB)
+    write("image", contents)
+    copy = bytearray(len(contents))
+
+    def fetch(client, ranges):
+        """Keeps four requests ahead of its reading. Returns the ranges that didn't come."""
+        requests = (f"GET {version} {start} {end - start} image" for start, end in ranges)
+        for done, (start, end) in enumerate(ranges):
+            for request in itertools.islice(requests, 1 if done else 4):
+                client.send(request)
+            while start < end:
+                line = client.input.readline()
+                if line == b"ERR full\n":
+                    assert client.input.read() == b""
+                    return [(start, end), *ranges[done + 1 :]]
+                word, offset, size, _ = line.split()
+                assert (word, int(offset)) == (b"DATA", start)
+                copy[start : start + int(size)] = client.input.read(int(size))
+                start += int(size)
+        return []
+
+    flags = ["--rate", 8 * MIB, "--retries", 0, "--slow-after", 1]
+    with server(*flags, descriptors=4096), ThreadPoolExecutor(48) as pool:
+        clients = connections_let_in(GREEDY[0], 48)
+        version = clients[0].version("image")
+        room = PLACES - PLACES // 16 - 48
+        crowd = welcome(NEWCOMERS[:room], before_crowding=room)
+
+        ranges = [(start, start + MIB // 8) for start in range(0, len(contents), MIB // 8)]
+        fetches = pool.map(fetch, clients, [ranges[8 * i : 8 * i + 8] for i in range(48)])
+        crowd += welcome(NEWCOMERS[room : room + 30])
+        missing = list(fetches)
+        working = survivors(client for client, rest in zip(clients, missing) if not rest)
+        assert len(working) == 18 and any(missing)
+
+        assert fetch(working[0], list(itertools.chain(*missing))) == [] and copy == contents
+        assert ask_operator(f"WHY {GREEDY[0]}")[0][2:4] == ["normal", "repeated=0"]
+
+
+def connections_that_were_put_out_cannot_linger_by_sending():
+    with mirror():
+        talkers = list(itertools.chain(*greedy_callers()))
+        crowd = welcome(NEWCOMERS[:240], before_crowding=240)
+        with sending_a_byte_now_and_then(talkers):
+            crowd += welcome(NEWCOMERS[240:440])
+
+
 CHECKS = [
     idle_spare_connections_keep_nobody_out,
     nor_do_stalled_ones,
@@ -148,6 +215,8 @@ CHECKS = [
     nobody_loses_their_only_connection,
     not_even_one_that_has_yet_to_ask,
     in_any_crowd_only_spare_connections_are_lost_and_they_keep_nobody_out,
+    being_put_out_uses_no_retries,
+    connections_that_were_put_out_cannot_linger_by_sending,
 ]
 
 
