@@ -207,6 +207,26 @@ def connections_that_were_put_out_cannot_linger_by_sending():
             crowd += welcome(NEWCOMERS[240:440])
 
 
+def nor_can_those_that_were_refused(addresses=NEWCOMERS[:150], line="STAT huge"):
+    """Each of these callers holds too few for the listener to stop it."""
+    with mirror():
+        crowd = welcome(NEWCOMERS[:470] * 2 + NEWCOMERS[470:720], before_crowding=PLACES)
+        talkers = []
+        with sending_a_byte_now_and_then(talkers):
+            for address in addresses:
+                time.sleep(0.05)
+                client = Client(address)
+                client.send(line)
+                assert refusal(client.reply)
+                talkers.append(client)
+            crowd += welcome(NEWCOMERS[1000:1020], before_crowding=20)
+
+
+def nor_those_that_sent_a_bad_line():
+    for line in ["nonsense", "x" * 5000]:
+        nor_can_those_that_were_refused(NEWCOMERS[720:870], line)
+
+
 CHECKS = [
     idle_spare_connections_keep_nobody_out,
     nor_do_stalled_ones,
@@ -217,6 +237,8 @@ CHECKS = [
     in_any_crowd_only_spare_connections_are_lost_and_they_keep_nobody_out,
     being_put_out_uses_no_retries,
     connections_that_were_put_out_cannot_linger_by_sending,
+    nor_can_those_that_were_refused,
+    nor_those_that_sent_a_bad_line,
 ]
 
 
