@@ -21,6 +21,7 @@
 ## Other rules
 - A caller is an IPv4 address or an IPv6 /64. People behind one NAT divide one share, and can be slowed together.
 - Of the connections that could be put out, the caller's oldest goes. One that has been put out no longer counts as held, even while it's closing.
+- After `ERR full` or `ERR bad_request`, the server reads on for at most two seconds. A client that sends after that may lose what it hasn't read.
 - A checked range means its bounds, its version and a SHA-256 of the bytes that were read. A file that is already wrong on the disk is served as it is.
 - Shares are given in rounds, 64 KiB at a time. A caller keeps what's left between its requests, but never more than 64 KiB, and is forgotten after a whole round of not touching that. A newcomer waits for the next round.
 - A network can borrow 128 KiB from its next rounds, so that a caller can spend what it was given after a neighbor's large piece.

@@ -29,7 +29,7 @@ A caller that's denied a free place gets `ERR full`, unless it holds fewer than 
 A connection that's put out gets `ERR full` in place of its next piece or reply, and is closed. Its client has two seconds to read what it was sent. If it does, it has every piece that was counted, and fetching the rest uses none of its retries.
 
 These limits remain:
-- A connection that's put out takes those two seconds to close if its client keeps sending, or has stopped reading. So with 1,269 places, a crowded server can only be sure to take about 30 newcomers a second, or 79 at once. Any more can get `ERR full`, and a smaller server takes fewer in proportion.
+- A connection that's put out or refused takes two seconds to close if its client keeps sending, or has stopped reading. So with 1,269 places, a crowded server can only be sure to handle about 30 new connections a second, or 79 at once. Beyond that a newcomer can get `ERR full`, and a smaller server handles fewer in proportion.
 - Stet's listener has limits of its own, which come first and put nobody out. It refuses an address that holds half of the places once three quarters are taken, one that holds eight once seven eighths are, and everyone once all are. It counts connections that are closing.
 - The listener takes an IPv6 /48 for one address. So once seven eighths of the places are taken, a /48 with eight connections gets no more, even for a caller that has none. One caller with half of the places keeps its /48 out from three quarters.
 
@@ -161,5 +161,5 @@ Overflow of the byte counts is checked at run time. The gate is `stet prove --th
 | places | Who may connect when it's crowded, and who is put out |
 | rota, turns | Who sends next |
 | history, ledger, evidence | The counts, and who is slowed |
-| sharing | The state that connections share, and the tasks that pace the turns and close what was put out |
+| sharing | The state that connections share, and the tasks that pace the turns and close the sockets that have no place |
 | proofs/ | The claims about whole runs of the scheduler and the ledger, and lemmas |

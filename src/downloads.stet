@@ -30,7 +30,7 @@ pub fn max_connections() -> Size {
 }
 
 // A connection that's been refused has no place in the Hub, but can keep its slot in the listener
-// for some seconds while it closes. The listener's own limit for an address covers those, and by
+// for two seconds while it closes. The listener's own limit for an address covers those, and by
 // default leaves out private addresses.
 pub fn options() -> listener.Options {
   listener.Options { ..connection_options, max_per_address: max(max_connections() / 2, 1) }
@@ -53,7 +53,11 @@ pub fn handle_connection(
     line = seat.wait_for_request(edit connection)
 
     // A bad line closes the connection, since the client may be speaking some other protocol.
-    request = protocol.parse_request(line) else return connection.send(Refusal.bad_request.reply())
+    request = protocol.parse_request(line) else {
+      connection.send(Refusal.bad_request.reply())
+      return connection.flush()
+    }
+
     answer(edit connection, seat, root, request) catch Refusal(refusal) {
       send_line(edit connection, seat, refusal.reply())
     }

@@ -25,8 +25,8 @@ const dispatcher_needed = tasks.Notify.new()
 const news = tasks.Notify.new()  // A connection has been given its turn, or has been put out.
 const someone_left = tasks.Notify.new()
 
-// How long a connection that has been put out may keep its slot in the listener. Few slots are set
-// aside for those, so this limits how fast newcomers can come.
+// How long a connection without a place may keep its slot in the listener. Few slots are set aside
+// for those, so this limits how fast newcomers can come.
 const time_to_leave = 2s
 
 data Leaver { socket: net.ConnId, deadline: MonotonicTime }
@@ -62,10 +62,13 @@ pub fn State.new(policy: Policy, max_connections: Size) -> State {
 }
 
 fn State.admit(edit self, caller: Caller, socket: net.ConnId) -> Int? {
-  admission = try @places.admit(caller)
+  admission = @places.admit(caller) else {
+    @close_soon(socket)
+    return none
+  }
+
   @sockets[admission.connection_id] = socket
   if admission.put_out is some(place) {
-    @close_soon(@sockets[place.connection_id])
     @leave(place.caller, place.connection_id)
     news.derive(place.connection_id).wake_all()
   }
@@ -119,7 +122,7 @@ fn State.leave(edit self, caller: Caller, connection_id: Int) {
   claim every ticket in @turns.line(caller) { ticket.connection_id != connection_id }
 
   @places.release(connection_id)
-  @sockets.swap_remove(connection_id)
+  if @sockets.swap_remove(connection_id) is some(socket) { @close_soon(socket) }
   @turns.withdraw(caller, connection_id)
   _ = @take_turn(connection_id)
 }
