@@ -52,7 +52,7 @@ Once it's listening, in the same bash:
 | Option | Meaning |
 |-|-|
 | `--listen HOST:PORT` | Where callers connect. Don't put a proxy in front, or they all become one caller. |
-| `--root FOLDER` | The files to serve. They may be changed while the server runs. |
+| `--root FOLDER` | The files to serve. They may be changed while the server runs, and the folder may be a link. |
 | `--rate BYTES` | Bytes per second in all. Set it a little under what the link carries, or the link does the sharing, by connection. |
 | `--operator HOST:PORT` | Where operators connect, if anywhere. It needs `OPERATORS=name:token,…`. It has no TLS, so keep it on a private address. |
 | `--network CIDR` | A block that counts as one network. It can be repeated, and the narrowest match wins. Other networks are /24s and /48s. |
@@ -69,6 +69,8 @@ Requests are lines, and are answered in order. A client can send several without
 |-|-|
 | `STAT name` | `FILE size version` |
 | `GET version offset length name` | For each piece of the range in order, the line `DATA offset length sha256` and then that many bytes. A piece is at most 64 KiB, and the reply ends with the range's last byte. |
+
+Symbolic links are followed, to files or folders, if they end at a plain file inside the root. The size and version are that file's own, so pointing a link at another file is like replacing it. Bytes are counted under the file's real name, which is its path below the root with no links in it, and that's the name in the evidence. A file is hidden if that name, or the one asked for, has a part that begins with a dot.
 
 To resume, or to fetch in parallel, ask for the missing ranges with the same version. In place of a reply, or of the next piece, a client may get `ERR` and one of these:
 

@@ -75,10 +75,12 @@ fn answer(edit connection: listener.Connection, seat: Seat, root: Path, request:
   // A GET sends the range that it asked for, once, from the version that it named.
   claim before send_range(_, _, file, range) {
     request is :get(name, version, offset, length)
-      and file.edition.name == name
       and file.edition.version == version
       and range.start == offset
       and range.end == offset + length
+      and any shelf.open(folder, asked) returned opened {
+        folder == root and asked == name and opened.edition == file.edition
+      }
   }
 
   claim send_range.calls.size <= 1

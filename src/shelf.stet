@@ -5,28 +5,50 @@ import sha256
 import ./protocol { Refusal }
 import ./ranges { Range }
 
-// One version of one file.
+// One version of one file, under its real name.
 pub data Edition { name: Text, version: Text, size: Size }
 
 pub type OpenFile { pub readonly edition: Edition, file: io.File }
 
-// A Folder follows no link and no `..`, so no name leads out of `root`. It's opened for each
-// request, so that the operator can swap in a new one.
+// Opens the file that `name` leads to, once its links have been followed.
 pub fn open(root: Path, name: Str) -> OpenFile fails Refusal {
-  claim if succeeds { result.edition.name == name }
-
   // A file is only ever reached through the root folder, and never by a hidden name.
   claim never uses files except [
     io.Folder.open_to_read,
     io.Folder.stat,
     io.Folder.open,
     io.File.stat,
+    io.real_path,
   ]
   claim before io.Folder.open_to_read(path) { path == root }
   claim before io.Folder.open(_, opened) {
-    opened == name and not name.starts_with(".") and not name.contains("/.")
+    not name.starts_with(".")
+      and not name.contains("/.")
+      and not opened.starts_with(".")
+      and not opened.contains("/.")
+      and (opened == name or last real_name(root, name) returned opened)
   }
 
+  // A Folder follows no link, so the name that's counted has none in it.
+  claim if succeeds { last io.Folder.open(_, result.edition.name) returned _ }
+
+  if open_without_links(root, name) is some(file) { return file }
+
+  // A sync may point a link elsewhere, or swap the root, between finding a file and opening it.
+  // That mustn't make a name that's there before and after look missing.
+  for _ in 0..3 {
+    {
+      if open_without_links(root, real_name(root, name)) is some(file) { return file }
+    } catch :not_found {}
+  }
+
+  fail :not_found
+}
+
+// Returns none if `name` has a link in it. A Folder follows no link and no `..`, so nothing leads
+// out of `root`, whatever changes meanwhile. It's opened for each request, so that the operator can
+// swap in a new one.
+fn open_without_links(root: Path, name: Str) -> OpenFile? fails Refusal {
   if is_hidden(name) { fail :not_found }
 
   // A missing root isn't `not_found`, which could make another mirror delete its copies.
@@ -34,14 +56,34 @@ pub fn open(root: Path, name: Str) -> OpenFile fails Refusal {
 
   {
     // Look before opening, because opening a device or a pipe can block or have an effect.
-    if folder.stat(name)?.kind != :file { fail Refusal.not_found }
+    kind = folder.stat(name)?.kind
+    if kind == :link { return none }
+    if kind != :file { fail Refusal.not_found }
     file = folder.open(name)
     stat = file.stat()
     OpenFile { edition: Edition { name, version: version_of(stat), size: stat.size }, file }
   } catch io.Error(error) {
+    if error.reason is :link { return none }
     fail refusal_for(error)
   }
 }
+
+// Returns the path below `root` that `name` leads to. Its links may leave the root and come back,
+// which takes `any_links`. That path is only resolved, and must never be opened.
+fn real_name(root: Path, name: Str) -> Text fails Refusal {
+  path = root.inside(name) else fail :not_found
+  real_root = io.real_path(root) catch error { fail log_as_unavailable(error) }
+  target = io.real_path(path.any_links()) catch error { fail refusal_for(error) }
+  below(real_root, target) else fail :not_found
+}
+
+// Returns the rest of `path`, if it's inside `folder`. Both are real paths.
+fn below(folder: Str, path: Str) -> Text? {
+  try path.strip_prefix(if folder == "/" { "/" } else { "{folder}/" })
+}
+
+expect below("/srv/pub", "/srv/pub/a/b") == "a/b" and below("/", "/a/b") == "a/b"
+expect below("/srv/pub", each("/srv/pub", "/srv/pub-old/a", "/srv", "/x/srv/pub/a")) is none
 
 // Returns bytes of the edition that was opened. If the file has been replaced by a rename, they
 // can still be read. If it has been written in place they can't, and this fails.

@@ -58,12 +58,12 @@ class Client:
 
 
 @contextlib.contextmanager
-def server(*flags, descriptors=None, **settings):
+def server(*flags, root="files", descriptors=None, **settings):
     def limit_descriptors():
         if descriptors:
             resource.setrlimit(resource.RLIMIT_NOFILE, (descriptors, descriptors))
 
-    command = [os.environ["PROGRAM"], "--root", "files", "--listen", "127.0.0.1:0"]
+    command = [os.environ["PROGRAM"], "--root", root, "--listen", "127.0.0.1:0"]
     command += ["--operator", "127.0.0.1:0", *map(str, flags)]
     environment = {**os.environ, **settings, "OPERATORS": f"olga:{TOKEN}"}
     process = subprocess.Popen(

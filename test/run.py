@@ -257,7 +257,7 @@ def a_change_that_keeps_the_time_is_noticed():
         assert len({first, replaced, version_once_backdated()}) == 3
 
 
-def links_and_pipes_are_not_served():
+def outside_links_and_pipes_are_not_served():
     open("secret", "w").close()
     os.symlink("../secret", "files/link")
     os.symlink("..", "files/up")
@@ -301,7 +301,7 @@ for check in [
     short_replies_and_refusals_pay_for_their_turns,
     a_range_never_mixes_versions,
     a_change_that_keeps_the_time_is_noticed,
-    links_and_pipes_are_not_served,
+    outside_links_and_pipes_are_not_served,
     a_missing_root_is_unavailable,
     the_largest_offsets_and_names_work,
 ]:
