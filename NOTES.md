@@ -34,6 +34,7 @@ None.
 - There's no limit on what a caller leaves unread, since its share has paid for it.
 - Links that dangle, loop or end outside the root, files that the server may not read, and anything that isn't a plain file are `not_found`. So is a file if its real name, or the name asked for, has a part that begins with a dot.
 - Only where a name's links end matters. On the way they may leave the root, or pass through a hidden link.
+- A name with links is looked up three times before it's `not_found`, in case the sync was changing them.
 - A name with links has the system's limits: over 40 links count as a loop, and its whole path has to fit in 4,095 bytes.
 - A version comes from a file's inode, size and modification time, so a write in place that keeps all three isn't noticed. The sync replaces files by rename. A range that has begun is finished from the old file if a rename replaces it, or its link is pointed elsewhere.
 - Files are read one piece at a time on one core, so the disk has to be local. One that hangs holds up the whole server.

@@ -58,7 +58,7 @@ class Client:
 
 
 @contextlib.contextmanager
-def server(*flags, root="files", descriptors=None, **settings):
+def server(*flags, root="files", descriptors=None, log=None, **settings):
     def limit_descriptors():
         if descriptors:
             resource.setrlimit(resource.RLIMIT_NOFILE, (descriptors, descriptors))
@@ -67,7 +67,7 @@ def server(*flags, root="files", descriptors=None, **settings):
     command += ["--operator", "127.0.0.1:0", *map(str, flags)]
     environment = {**os.environ, **settings, "OPERATORS": f"olga:{TOKEN}"}
     process = subprocess.Popen(
-        command, env=environment, stdout=subprocess.PIPE, preexec_fn=limit_descriptors
+        command, env=environment, stdout=subprocess.PIPE, stderr=log, preexec_fn=limit_descriptors
     )
     try:
         for _ in range(2):

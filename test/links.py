@@ -1,7 +1,12 @@
 #!/usr/bin/env python3
 """Checks how the built server follows symbolic links on a real disk."""
+import itertools
+import multiprocessing
 import os
+import random
+import subprocess
 import tempfile
+import time
 
 from harness import MIB, Client, ask_operator, refusal, server
 
@@ -94,12 +99,90 @@ def links_may_be_absolute_or_leave_and_come_back_and_the_root_may_be_one():
             assert Client().get("latest", 0, 1000) == b"b" * 1000, target
 
 
+def any_tangle_of_links_is_served_as_the_system_resolves_it():
+    folders = ["pub", "pub/a", "pub/a/b", "pub/.h", "pub-old"]
+    files = [f"{folder}/{name}" for folder in folders for name in ["f", ".g"]]
+    links = [f"{folder}/{name}" for folder in folders for name in ["x", "y", ".z"]]
+    parts = ["a", "b", "f", "x", "y", ".z"]
+    names = ["/".join(name) for size in (1, 2, 3) for name in itertools.product(parts, repeat=size)]
+    for path in files:
+        put(path, path.encode().ljust(20))
+
+    def real_name(name):
+        real = os.path.relpath(os.path.realpath(f"pub/{name}"))
+        is_served = os.path.isfile(f"pub/{name}") and real.startswith("pub/")
+        return real[4:] if is_served and "/." not in f"/{name}/{real}" else None
+
+    for seed in range(30):
+        rng, fetched = random.Random(seed), set()
+        for path in links:
+            target = rng.choice(folders * 2 + files + links + [".", "nothing"])
+            spell = rng.choice([os.path.abspath, lambda to: os.path.relpath(to, f"{path}/..")])
+            link(path, spell(target))
+        with server("--rate", 1000 * MIB, "--retries", 0, root="pub", log=subprocess.DEVNULL):
+            client = Client()
+            for name in names:
+                if real := real_name(name):
+                    assert client.get(name, 0, 20).strip() == f"pub/{real}".encode(), (seed, name)
+                    assert client.get(real, 0, 20)
+                    fetched.add(f"name={real}")
+                else:
+                    assert refusal(lambda: client.version(name)) == "not_found", (seed, name)
+            assert {part[-1] for part in ask_operator("WHY 127.0.0.1")[1:]} == fetched, seed
+
+
+def outcomes_during(change, name, pause):
+    """Returns every reply to fetching the name's byte, while the change is made again and again."""
+    def keep_changing():
+        while time.monotonic() < deadline:
+            change()
+            time.sleep(pause)
+
+    deadline, outcomes = time.monotonic() + 2, set()
+    changer = multiprocessing.get_context("fork").Process(target=keep_changing)
+    with server("--rate", 1000 * MIB, root="pub", log=subprocess.DEVNULL):
+        client = Client()
+        changer.start()
+        while time.monotonic() < deadline:
+            outcomes.add(refusal(lambda: outcomes.add(client.get(name, 0, 1))))
+        changer.join()
+    assert changer.exitcode == 0
+    return outcomes - {None, "changed"}
+
+
+def changing_a_link_during_a_request_lets_nothing_out():
+    for folder, byte in [("pub/real", b"i"), ("pub/.hidden", b"h"), ("outside", b"o")]:
+        put(f"{folder}/f", byte)
+    link("pub/latest", "real/f")
+
+    def swap_the_folder_for_links():
+        os.rename("pub/real", "aside")
+        for target in ["../outside", ".hidden"]:
+            link("pub/real", target)
+        os.remove("pub/real")
+        os.rename("aside", "pub/real")
+
+    assert outcomes_during(swap_the_folder_for_links, "latest", 0.0002) == {b"i", "not_found"}
+
+
+def nor_does_it_make_a_file_look_missing():
+    for root in "ab":
+        put(f"{root}/only in {root}", root.encode())
+        link(f"{root}/latest", f"only in {root}")
+    link("pub", "a")
+    roots = itertools.cycle("ba")
+    assert outcomes_during(lambda: link("pub", next(roots)), "latest", 0.01) == {b"a", b"b"}
+
+
 for check in [
     every_name_of_a_file_shares_one_allowance,
     hard_links_are_counted_apart,
     pointing_a_link_elsewhere_changes_its_version,
     links_to_what_is_hidden_outside_or_missing_are_not_found,
     links_may_be_absolute_or_leave_and_come_back_and_the_root_may_be_one,
+    any_tangle_of_links_is_served_as_the_system_resolves_it,
+    changing_a_link_during_a_request_lets_nothing_out,
+    nor_does_it_make_a_file_look_missing,
 ]:
     print(check.__name__, flush=True)
     with tempfile.TemporaryDirectory() as folder:
