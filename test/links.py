@@ -51,6 +51,15 @@ def every_name_of_a_file_shares_one_allowance():
         assert part[-1] == "name=dists/bookworm/Release"
 
 
+def so_does_every_spelling_of_its_name():
+    """Stet's file names take a private character for each byte of U+FFFD, as well as itself."""
+    put("pub/\ufffd")
+    with debian_mirror("--retries", 0, "--slow-after", 1):
+        for name in ["\ufffd", "\U0010feef\U0010febf\U0010febd"]:
+            Client().get(name, 0, 1)
+        assert [line[3] for line in ask_operator("SLOWED")] == ["repeated=1"]
+
+
 def hard_links_are_counted_apart():
     with debian_mirror("--retries", 0, "--slow-after", 1):
         os.link("pub/dists/bookworm/Release", "pub/twin")
@@ -176,6 +185,7 @@ def nor_does_it_make_a_file_look_missing():
 
 for check in [
     every_name_of_a_file_shares_one_allowance,
+    so_does_every_spelling_of_its_name,
     hard_links_are_counted_apart,
     pointing_a_link_elsewhere_changes_its_version,
     links_to_what_is_hidden_outside_or_missing_are_not_found,
