@@ -2,6 +2,7 @@
 import codec
 import io
 import sha256
+import system
 import ./protocol { Refusal }
 import ./ranges { Range }
 
@@ -30,7 +31,9 @@ pub fn open(root: Path, name: Str) -> OpenFile fails Refusal {
   }
 
   // A Folder follows no link, so the name that's counted has none in it.
-  claim if succeeds { last io.Folder.open(_, result.edition.name) returned _ }
+  claim if succeeds {
+    last io.Folder.open(_, opened) returned _ and result.edition.name == as_listed(opened)
+  }
 
   if open_without_links(root, name) is some(file) { return file }
 
@@ -61,7 +64,8 @@ fn open_without_links(root: Path, name: Str) -> OpenFile? fails Refusal {
     if kind != :file { fail Refusal.not_found }
     file = folder.open(name)
     stat = file.stat()
-    OpenFile { edition: Edition { name, version: version_of(stat), size: stat.size }, file }
+    edition = Edition { name: as_listed(name), version: version_of(stat), size: stat.size }
+    OpenFile { edition, file }
   } catch io.Error(error) {
     if error.reason is :link { return none }
     fail refusal_for(error)
@@ -113,6 +117,9 @@ pub fn OpenFile.read(self, range: Range) -> List<u8> fails Refusal {
 
 // A sync keeps its unfinished files under names that begin with a dot.
 fn is_hidden(name: Str) -> Bool { name.starts_with(".") or name.contains("/.") }
+
+// A Folder takes two spellings of U+FFFD, which mustn't be counted apart.
+fn as_listed(name: Str) -> Text { system.decode_file_name(system.raw_name_bytes(name)) }
 
 fn version_of(stat: io.Stat) -> Text {
   codec.hex(sha256.sha256("{stat.inode} {stat.size} {stat.modified}")[..8])
