@@ -120,7 +120,12 @@ Proved of the rule that lets connections in:
 - It refuses nobody while under half of the places are taken, and never a network's first connection.
 - It refuses a caller that has no connection only if there are at least an eighth as many callers as places, and its own network holds as many places as are free.
 
-Only tested: the other limits in "When it's crowded", the number of places, and that a connection which ends frees its place. The listener's own limits are as its documentation gives them, and haven't been tried with IPv6.
+Proved of putting connections out:
+- A caller with fewer than eight connections is refused by the rule only if nobody holds two more than it does.
+- Nobody loses their last place, and a new connection takes at most one. It does so only if half of the places are taken and its caller holds fewer than eight. The place is that of whoever holds the most, and at least two more, and is marked as waiting for a request if any of theirs is.
+- A connection that's put out isn't left holding a turn, and checks that it has its place before it asks for one. However a download ends, it has tried to send each piece that was counted.
+
+Only tested: the other limits in "When it's crowded", the number of places, which connections are marked as waiting, and that a connection which ends frees its place. So is all that a client sees of being put out, including that its pieces arrive and the two seconds, and that the listener lets newcomers through and ends nobody's connection to make room. The listener's limits on an address are as its documentation gives them, and haven't been tried with IPv6.
 
 ### Repetition
 
@@ -146,13 +151,13 @@ Only tested: the text of the lines, that `WHY` looks up the caller that it names
 Proved:
 - A range is accepted exactly when it isn't empty and is inside the file. A `GET` that ends without an error has sent that range's pieces, once each and in order, from a file of the version that it named.
 - Each piece's reply is made from the bytes that were read at its offset, and the file's version was checked after they were read.
-- Files are opened only through the root folder, and never by a name that has a part beginning with a dot.
+- Files are opened only through the root folder, and never if the name that's opened, or the one asked for, has a part beginning with a dot. A file is counted under the name by which the folder opened it.
 
-Only tested: parsing a request, a reply's text and checksum, that a changed file gets a new version, and that the library's folder follows no link out of the root.
+Only tested: parsing a request, a reply's text and checksum, that a changed file gets a new version, finding a name's real name, and that the library's folder follows no link, which is what keeps everything outside the root from being sent.
 
 ### Running the checks
 
-Overflow of the byte counts is checked at run time. The gate is `stet prove --thorough` and `stet test --thorough --scripts`. `test/run.py` and `test/busy.py` run the built server on real sockets, and need Python and Linux. `slow/fast_mirror.py` checks the gaps again at 250 MB/s, and is run by hand with three cores free. On a virtual machine whose host is busy, it says that it can't tell.
+Overflow of the byte counts is checked at run time. The gate is `stet prove --thorough` and `stet test --thorough --scripts`. The scripts in `test/` run the built server on real sockets, and need Python, Linux and a hard limit of at least 4,096 descriptors. `slow/fast_mirror.py` checks the gaps again at 250 MB/s, and is run by hand with three cores free. On a virtual machine whose host is busy, it says that it can't tell.
 
 ## The code
 

@@ -144,7 +144,8 @@ fn send_range(edit connection: listener.Connection, seat: Seat, file: OpenFile, 
       and (given >= asked or piece.size() <= ranges.small_piece_size)
   }
 
-  claim if succeeds { listener.Connection.send.calls.size == Hub.record.calls.size }
+  // However it ends, even by being put out, no piece has been counted and then held back.
+  claim listener.Connection.send.calls.size == Hub.record.calls.size
 
   var unsent = range
   loop {

@@ -37,6 +37,21 @@ spec fn Places.held_in(self, network: Net) -> Int {
   @holders.values().count(holder => holder.network == network)
 }
 
+// The caller has few connections, and the place is that of whoever holds the most.
+spec fn Places.may_take(self, caller: Caller, place: Place) -> Bool {
+  @held_by(caller) < 8
+    and @held_by(place.caller) >= @held_by(caller) + 2
+    and @is_least_missed(place.caller, place.connection_id)
+    and every other: Caller { @held_by(other) <= @held_by(place.caller) }
+}
+
+// The connection is the caller's, and it's waiting for a request if any of the caller's is.
+spec fn Places.is_least_missed(self, caller: Caller, connection_id: Int) -> Bool {
+  @holders.get(connection_id) == caller and every id, holder in @holders {
+    holder != caller or @busy.has(id) or not @busy.has(connection_id)
+  }
+}
+
 pub fn Places.new(capacity: Size) -> Places { Places { capacity } }
 
 // Gives a new connection a free place or someone's spare one, or else returns none.
@@ -59,6 +74,17 @@ pub fn Places.admit(edit self, caller: Caller) -> Admission? {
     every other: Caller { @held_by(other) < @held_by(caller) + 2 }
   }
 
+  // Nobody loses their last connection, and no place changes hands but the one that's reported.
+  claim every anyone: Caller { @held_by(anyone) >= min((old self).held_by(anyone), 1) }
+  claim every id, holder in old @holders {
+    @holders.get(id) == if result?.put_out?.connection_id == id { none } else { some(holder) }
+  }
+
+  // Someone is put out only on a crowded server, and only for a caller that has fewer.
+  claim if result?.put_out is some(place) {
+    2 * @holders.size >= @capacity and (old self).may_take(caller, place)
+  }
+
   // A network's first connection is left to the listener, which refuses it if there's no slot.
   free = @capacity - @holders.size
   is_kept_out = @by_network.has(caller.network) and free <= @kept_from(caller)
@@ -77,11 +103,19 @@ pub fn Places.admit(edit self, caller: Caller) -> Admission? {
 
 // Returns the place that the caller may take from another, if there is one.
 fn Places.spare_place_for(self, caller: Caller) -> Place? {
+  claim match result {
+    some(place) => @may_take(caller, place)
+    none => @held_by(caller) >= 8 or every other: Caller { @held_by(other) < @held_by(caller) + 2 }
+  }
+
   held = @by_caller.get(caller) else 0
   if held >= plenty { return none }
 
   var richest = caller, most = held
   for other, count in @by_caller {
+    invariant most == @held_by(richest)
+    invariant every seen, theirs in @by_caller { _rest.has(seen) or theirs <= most }
+
     if count > most { (richest, most) = (other, count) }
   }
 
@@ -92,8 +126,20 @@ fn Places.spare_place_for(self, caller: Caller) -> Place? {
 // Returns one of the caller's connections that's waiting for a request, or else any of them. It's
 // the oldest of those, since a caller may have opened a newer one to replace it.
 fn Places.least_missed(self, caller: Caller) -> Int? {
+  claim match result {
+    some(id) => @is_least_missed(caller, id)
+    none => @held_by(caller) == 0
+  }
+
   var chosen: Int? = none
   for id, holder in @holders {
+    invariant if chosen is some(best) { @holders.get(best) == caller }
+    invariant every seen, owner in @holders {
+      _rest.has(seen)
+        or owner != caller
+        or (chosen is some(best) and (@busy.has(seen) or not @busy.has(best)))
+    }
+
     if holder != caller { continue }
     if chosen is some(best) and (@busy.has(best), best) < (@busy.has(id), id) { continue }
     chosen = id
@@ -120,6 +166,18 @@ pub fn Places.set_busy(edit self, connection_id: Int, is_busy: Bool) {
 // Frees the connection's place, if it has one.
 pub fn Places.release(edit self, connection_id: Int) {
   claim not @holders.has(connection_id)
+  claim every id: Int {
+    id == connection_id or @holders.get(id) == (old @holders).get(id)
+  }
+
+  claim if (old @holders).get(connection_id) is some(caller) {
+    @holders.size == old @holders.size - 1
+      and @by_caller.size
+        == old @by_caller.size - if (old self).held_by(caller) == 1 { 1 } else { 0 }
+      and every anyone: Caller {
+        @held_by(anyone) == (old self).held_by(anyone) - if anyone == caller { 1 } else { 0 }
+      }
+  }
 
   @busy.swap_remove(connection_id)
   caller = @holders.swap_remove(connection_id) else return

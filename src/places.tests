@@ -47,6 +47,7 @@ test "a connection that has ended leaves no trace, even if it's released twice" 
         new = places.admit(caller_at("10.0.{address / 2}.{address % 2}")) else continue
         open.retain(id => id != new.put_out?.connection_id)
         open.push(new.connection_id)
+        places.set_busy(new.connection_id, times % 2 == 0)
       }
       :close(id) => {
         places.release(id)
@@ -59,4 +60,5 @@ test "a connection that has ended leaves no trace, even if it's released twice" 
 
   for id in open + open { places.release(id) }
   expect places.holders.is_empty() and places.by_caller.is_empty() and places.by_network.is_empty()
+  expect places.busy.is_empty()
 }

@@ -62,6 +62,11 @@ pub fn State.new(policy: Policy, max_connections: Size) -> State {
 }
 
 fn State.admit(edit self, caller: Caller, socket: net.ConnId) -> Int? {
+  // Whoever is put out leaves no turn behind, however long it takes to close.
+  claim every id: Int {
+    if (old self).has_place(id) and not @has_place(id) { not @has_turn(id) }
+  }
+
   admission = @places.admit(caller) else {
     @close_soon(socket)
     return none
@@ -213,6 +218,9 @@ pub fn Seat.wait_for_turn(
   claim before Hub.ask(caller, ticket) {
     caller == @caller and ticket == Ticket { connection_id: @connection_id, size }
   }
+
+  // A connection that has been put out would never take its turn, and would hold up everyone.
+  claim before Hub.ask(_, _) { last Hub.has_place(@connection_id) returned true }
 
   claim if succeeds {
     Hub.ask.calls.size == 1
