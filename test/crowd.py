@@ -210,7 +210,8 @@ def connections_that_were_put_out_cannot_linger_by_sending():
 def nor_can_those_that_were_refused(addresses=NEWCOMERS[:150], line="STAT huge"):
     """Each of these callers holds too few for the listener to stop it."""
     with mirror():
-        crowd = welcome(NEWCOMERS[:470] * 2 + NEWCOMERS[470:720], before_crowding=PLACES)
+        crowd = welcome(NEWCOMERS[:470] * 2, before_crowding=940)
+        crowd += welcome(NEWCOMERS[470:720], before_crowding=250)
         talkers = []
         with sending_a_byte_now_and_then(talkers):
             for address in addresses:
