@@ -11,7 +11,7 @@ None.
 5. I get exactly the bytes that I asked for, from one version of the file, or I'm told that I didn't.
 6. Nobody is slowed without evidence that the operator can see, and only the operator can see it.
 7. Nothing outside the mirror's folder is ever sent. No link gets me anything hidden or outside it, or a fresh allowance for the same file.
-8. Other people's spare connections never keep me out, and I never lose my only one to make room.
+8. Other people's spare connections never keep me out, and I never lose my only one to make room. README.md gives the limits that remain, for fast arrivals and within an IPv6 /48.
 9. If I'm put out, keep reading and fetch only what's missing, none of it counts as repetition.
 
 ## Other rules

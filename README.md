@@ -22,7 +22,7 @@ The server has places for as many connections as its memory and file descriptors
 - A caller that has no connection gets one if more places are free than its network holds.
 - A caller that has some must also leave a quarter of the places free, and as many more as it holds itself.
 
-Neither the network's connections nor the caller's count for more than an eighth of the places. So one caller can have about half of them, and one network all but an eighth.
+Neither the network's connections nor the caller's count for more than an eighth of the places. So one caller can fill about half of them, and one network all but an eighth.
 
 A caller that's denied a free place gets `ERR full`, unless it holds fewer than eight connections and another caller holds at least two more than it does. Then it's let in, and whoever holds the most has one connection put out, which is one that's waiting for a request if there is one. So nobody loses their last. The last sixteenth of the places is for connections that are closing, and is only given out when nobody can be put out instead.
 
@@ -70,7 +70,7 @@ Requests are lines, and are answered in order. A client can send several without
 | `STAT name` | `FILE size version` |
 | `GET version offset length name` | For each piece of the range in order, the line `DATA offset length sha256` and then that many bytes. A piece is at most 64 KiB, and the reply ends with the range's last byte. |
 
-Symbolic links are followed, to files or folders, if they end at a plain file inside the root. The size and version are that file's own, so pointing a link at another file is like replacing it. Bytes are counted under the file's real name, which is its path below the root with no links in it, and that's the name in the evidence. A file is hidden if that name, or the one asked for, has a part that begins with a dot.
+Symbolic links are followed, to files or folders, if they end at a plain file inside the root. The size and version are that file's own, so pointing a link at another file is like replacing it. Bytes are counted under the file's real name, which is its path below the root with no links in it, and that's the name in the evidence. A file is hidden if that name, or the one asked for, has a part that begins with a dot. A link that ends outside the root is `not_found`, and the log says that it was denied.
 
 To resume, or to fetch in parallel, ask for the missing ranges with the same version. In place of a reply, or of the next piece, a client may get `ERR` and one of these:
 
@@ -91,7 +91,7 @@ Send `AUTH token`, which is answered by `OK`, or by `ERR denied` and a close. Th
     PART 192.0.2.7/32 repeated=67108864 sent=70254592 allowed=3145728 offset=0 length=1048576 version=799e9fcffc243d99 name=index
     END
 
-A name is shown as it is only if it's at most 63 ASCII letters, digits and `- _ . : /`. Any other is put in double quotes, as in `name="g++ notes"`. Inside them, quotes, backslashes, control characters, line separators and text direction marks are written as `\xhh`, and other characters are left alone. A name of over 1,000 bytes is cut there, and ends in `...`.
+A name is shown as it is only if it's at most 63 ASCII letters, digits and `- _ . : /`. Any other is put in double quotes, as in `name="g++ notes"`. Inside them, quotes, backslashes, control characters, line separators and text direction marks are written as `\xhh`, bytes that aren't UTF-8 as `\x{hh}`, and other characters are left alone. A name of over 1,000 bytes is cut there, and ends in `...`.
 
 The same lines, for the five worst parts, go to the log when a slowdown begins.
 
