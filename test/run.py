@@ -94,7 +94,9 @@ def nor_can_its_connections_that_are_closing():
     with small_server():
         held = []
         for _ in range(300):
-            held.append(Client("127.0.1.1"))
+            # The listener resets some of a flood that it refuses, at times before connect returns.
+            with contextlib.suppress(ConnectionResetError):
+                held.append(Client("127.0.1.1"))
             for client in held:
                 with contextlib.suppress(OSError):
                     client.send("nonsense")
