@@ -13,9 +13,12 @@ None.
 7. Nothing outside the mirror's folder is ever sent. No link gets me anything hidden or outside it, or a fresh allowance for the same file.
 8. Other people's spare connections never keep me out, and I never lose my only one to make room. README.md gives the limits that remain, for fast arrivals and within an IPv6 /48.
 9. If I'm put out, keep reading and fetch only what's missing, none of it counts as repetition.
+10. What I fetched within my allowance never becomes repetition because a mark is added, changed or ended.
+11. A mark never gets anyone more than a normal share.
+12. A change to the marks that was answered `OK` survives any crash.
 
 ## Other rules
-- A caller is an IPv4 address or an IPv6 /64. People behind one NAT divide one share, and can be slowed together.
+- A caller is an IPv4 address or an IPv6 /64. People behind one NAT divide one share, marked or not, and can be slowed together.
 - Of the connections that could be put out, the caller's oldest goes. One that has been put out no longer counts as held, even while it's closing.
 - After `ERR full` or `ERR bad_request`, the server reads on for at most two seconds. A client that sends after that may lose what it hasn't read.
 - A checked range means its bounds, its version and a SHA-256 of the bytes that were read. A file that is already wrong on the disk is served as it is.
@@ -24,11 +27,17 @@ None.
 - Every reply waits for a turn, apart from `bad_request` and `full`. For sharing, a reply costs at least 4 KiB.
 - A slowed caller gets its ranges in pieces of at most 8 KiB, even on connections that were already waiting.
 - A piece counts once it has been handed to the socket. Whatever was in flight when a connection broke uses up one of those bytes' retries.
-- The allowance is for a whole part, so a small range can be repeated until its part has used 1 + retries times its size.
+- The allowance is for a whole part, so a small range can be repeated until its part has used 1 + retries times its size, for each machine that its caller is marked as.
 - A file is counted under its real name, which is its path below the root with no links in it. Each version and each hard link is counted apart.
-- A caller is slowed only while its repetition is at the threshold or over, so it recovers at a halving. A count that has faded below a sixteenth of its part is forgotten.
+- A caller is slowed only while its repetition is at the threshold or over, so it recovers at a halving, a pardon or a rise in its allowance. A count that has faded below a sixteenth of its part is forgotten.
 - When the counts reach `--max-counts`, or memory is short, the lighter half is forgotten, with any that tie with it. Counts with repetition go last.
-- Counts are kept only in memory, so a restart forgives everyone.
+- Counts are kept only in memory, so a restart forgives everyone. Marks are kept in the `--state` folder.
+- A mark or a pardon covers the callers whose addresses are in its block. An IPv6 block never covers an IPv4 caller, even one that arrives by 6to4.
+- Replacing a mark is one change, so a caller's allowance goes straight from the old one to the new. So does that of a caller whose marks end together.
+- A mark's time runs from when it's made, and `until` shows its end to the nearest second.
+- A reason is all that follows the one space after the word before it. It may be any bytes, and its own spaces are kept.
+- Without `--state`, `UNMARK` gets `ERR unavailable` too. With it, `not_found` and `full` come before `unavailable`.
+- A mark ends on time even if the state can't be written.
 - An IPv4 address inside an IPv6 one (mapped, NAT64 or 6to4) is that IPv4 caller. A listed network can't be narrower than a /64.
 - Repetition isn't counted by network, so that a classroom isn't slowed. Someone who moves among a network's addresses is a new caller at each, and is held only by that network's share.
 - There's no limit on what a caller leaves unread, since its share has paid for it.
