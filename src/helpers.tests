@@ -3,13 +3,12 @@ import ./callers { Caller }
 import ./ranges { Range }
 import ./shelf { Edition }
 
-pub fn caller_at(address: Str, listed: [Str] = []) -> Caller {
-  networks = listed.map(text => {
-    callers.ListedNetwork.of(addr.parse_net(text) else panic("bad network"))
-      else panic("too narrow")
-  })
+pub fn block_of(text: Str) -> callers.ListedNetwork {
+  callers.ListedNetwork.of(addr.parse_net(text) else panic("bad network")) else panic("too narrow")
+}
 
-  callers.identify(addr.parse(address) else panic("bad address"), networks)
+pub fn caller_at(address: Str, listed: [Str] = []) -> Caller {
+  callers.identify(addr.parse(address) else panic("bad address"), listed.map(block_of))
 }
 
 pub fn edition_of(name: Str, size: Size) -> Edition { Edition { name, version: "1", size } }

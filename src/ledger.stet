@@ -195,6 +195,17 @@ pub fn Ledger.forget_lighter_half(edit self) {
   @count_total = drop_empty(edit @histories)
 }
 
+// Forgets all the counts of every caller in the block, and returns those that were slowed.
+pub fn Ledger.pardon(edit self, block: Net) -> List<Standing> {
+  cleared = @histories.filter_map((host, _) => {
+    if block.contains_net(host) and @class_of(host) is :slowed { @standing(host) } else { none }
+  })
+
+  @histories.retain((host, _) => not block.contains_net(host))
+  @count_total = drop_empty(edit @histories)
+  cleared
+}
+
 // Returns how many counts are left.
 fn drop_empty(edit histories: Map<Net, History>) -> Int {
   histories.retain((_, history) => not history.counts.is_empty())

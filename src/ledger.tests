@@ -1,4 +1,4 @@
-import ./helpers { caller_at, edition_of }
+import ./helpers { block_of, caller_at, edition_of }
 
 const policy = Policy { retries: 2, slow_after: 1000, max_counts: 100 }
 const ann = caller_at("10.0.0.1").host
@@ -46,6 +46,19 @@ test "a caller that stops recovers, and in the end is forgotten" {
 
   for _ in 0..6 { ledger.fade() }
   expect ledger.histories.is_empty()
+}
+
+test "a pardon forgets all the counts in its block, and says who was slowed" {
+  var ledger = Ledger(policy)
+  outsiders = ["10.0.1.1", "::1"].map(address => caller_at(address).host)
+  for host in outsiders + [ann] { ledger.fetch(host, "a", 1000, times: 5) }
+  ledger.fetch(bob, "a", 1000, times: 3)
+  was = ledger.standing(ann)
+  expect ledger.pardon(block_of("10.0.0.0/24")) == [was]
+  expect ledger.histories.keys() == outsiders and ledger.count_total == 2
+
+  expect ledger.pardon(block_of("::/0")).map(standing => standing.host) == [outsiders[1]]
+  expect ledger.class_of(outsiders[0]) == :slowed
 }
 
 test "each slowdown is reported once, when it begins" {

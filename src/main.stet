@@ -33,6 +33,7 @@ claim never uses Hub.record except [downloads.send_range]
 claim never uses Hub.record except [sharing.Seat.record]
 claim never uses Hub.evidence except [operator.answer]
 claim never uses Hub.slowed except [operator.answer]
+claim never uses Hub.pardon except [operator.answer]
 claim never uses operator.answer except [operator.handle_connection]
 
 // Only the shelf reads files.

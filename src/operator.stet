@@ -1,11 +1,10 @@
-// The operator's port, which shows who is slowed and why. It has a listener of its own and takes no
-// turns, so it still answers when the mirror is full.
-import addr
+// The operator's port, which shows who is slowed and why, and can forgive them. It has a listener
+// of its own and takes no turns, so it still answers when the mirror is full.
 import net
 import server/auth_throttle
 import server/config
 import server/listener
-import ./callers
+import ./commands { Command }
 import ./sharing { Hub }
 
 pub const max_connections = 32
@@ -19,41 +18,49 @@ pub const options: listener.Options = listener.Options {
   shutdown_timeout: 4s,
 }
 
-// The evidence says who fetched what, so nothing is read from the Hub before a token is accepted.
+// The evidence says who fetched what, so the Hub isn't reached before a token is accepted.
 pub fn handle_connection(edit connection: listener.Connection, tokens: config.Tokens) {
-  claim before answer(_) { is_operator(_, _, _) returned true }
+  claim before answer(_, name) { sign_in(_, _, _) returned some(name) }
 
   connection.mark_idle()
   greeting = connection.read_line(max_line_size).utf8_lossy()
-  if not is_operator(connection.socket, greeting, tokens) { return connection.send("ERR denied\n") }
+  name = sign_in(connection.socket, greeting, tokens) else return connection.send("ERR denied\n")
   connection.send("OK\n")
 
   loop {
     connection.mark_idle()
-    lines = answer(connection.read_line(max_line_size).utf8_lossy())
-      else return connection.send("ERR bad_request\n")
-    for line in lines { connection.send("{line}\n") }
-    connection.send("END\n")
+    request = commands.parse(connection.read_line(max_line_size)) catch :too_long { none }
+    command = request else return connection.send("ERR bad_request\n")
+    for line in answer(command, name) { connection.send("{line}\n") }
   }
 }
 
-fn is_operator(socket: net.Conn, greeting: Str, tokens: config.Tokens) -> Bool {
-  claim result == auth_throttle.verify_token_text(_, _, tokens) returned :valid(_)
+// Returns the name of the operator whose token the greeting has.
+fn sign_in(socket: net.Conn, greeting: Str, tokens: config.Tokens) -> Text? {
+  claim match result {
+    some(name) => auth_throttle.verify_token_text(_, _, tokens) returned :valid(name)
+    none => auth_throttle.verify_token_text(_, _, tokens) never returned :valid(_)
+  }
 
-  token = greeting.strip_prefix("AUTH ") else return false
-  auth_throttle.verify_token_text(socket, token, tokens) is :valid(_)
+  token = try greeting.strip_prefix("AUTH ")
+  :valid(name) = auth_throttle.verify_token_text(socket, token, tokens) else return none
+  name
 }
 
-fn answer(request: Str) -> List<LogLine>? {
-  match request.words().list() {
-    ["SLOWED"] => Hub.slowed().map(standing => standing.summary())
-    ["WHY", word] => {
-      // A caller can be named by an address, or as SLOWED shows it.
-      host = callers.identify(try addr.parse(word.cut('/').0), []).host
-      Hub.evidence(host, max_parts_shown).lines()
+fn answer(command: Command, operator: Str) -> List<LogLine> {
+  match command {
+    :slowed => with_end(Hub.slowed().map(standing => standing.summary()))
+    :why(host) => with_end(Hub.evidence(host, max_parts_shown).lines())
+    :pardon(block, reason) => {
+      Hub.pardon(block, operator, reason)
+      ["OK"]
     }
-    else => none
   }
+}
+
+fn with_end(take lines: List<LogLine>) -> List<LogLine> {
+  lines.push("END")
+  lines
 }
 
 pub fn send_goodbye(socket: net.Conn, reason: listener.EndReason) {

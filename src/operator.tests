@@ -1,9 +1,10 @@
-import server/scenarios { connect_to, run_command, wait, write_bytes }
+import server/scenarios { checkpoint, connect_to, run_command, wait, write_bytes }
 import ./main
 
 with scenarios
 
 const token = "0123456789abcdef0123"
+const requests: List<Text> = ["SLOWED", "PARDON 127.0.0.1 x"]
 
 fn with_server(scenario: fn()) {
   flags = "--listen 127.0.0.1:8090 --operator 127.0.0.1:9000 --root files --rate 1000000"
@@ -62,16 +63,47 @@ test "a file's name can't pass for more of the evidence" {
   })
 }
 
+test "a pardon clears a caller until it repeats again, and is logged with what it cleared" {
+  with_server(() => {
+    ["FILE", _, version] = send("caller", "STAT a\n").words().list() else panic("no file")
+    _ = send("caller", "GET {version} 0 10 a\n".repeat(5))
+    since = checkpoint()
+    expect send("operator", "AUTH {token}\nPARDON 127.0.0.0/24 broken cron job\nSLOWED\n")
+      == "OK\nOK\nEND\n"
+    expect send("operator", "PARDON 127.0.0.1 again\n") == "OK\n"
+
+    summary = "CALLER 127.0.0.1/32 slowed repeated=20 threshold=20"
+    expect since.log_lines() == [
+      `PARDONED 127.0.0.0/24 by=olga reason="broken cron job"`,
+      summary,
+      "PARDONED 127.0.0.1/32 by=olga reason=again",
+    ]
+
+    later = checkpoint()
+    _ = send("caller", "GET {version} 0 10 a\n".repeat(5))
+    expect send("operator", "SLOWED\n") == "{summary}\nEND\n" and later.was_logged(summary)
+  })
+}
+
+test "a bad or overlong line closes the operator's connection" {
+  with_server(() => {
+    line = "PARDON 127.0.0.1 {"x".repeat(each(0, 201, 5000))}"
+    reply = write_bytes("operator", "AUTH {token}\n{line}\nSLOWED\n", 1s)
+    expect reply.bytes() == "OK\nERR bad_request\n" and reply.is_closed()
+  })
+}
+
 test "nothing is shown without a token" {
   with_server(() => {
-    reply = write_bytes("operator", "{each("SLOWED", "AUTH ", "AUTH {token}x")}\nSLOWED\n", 1s)
+    line = each(requests + ["AUTH ", "AUTH {token}x"])
+    reply = write_bytes("operator", "{line}\nSLOWED\n", 1s)
     expect reply.bytes() == "ERR denied\n" and reply.is_closed()
   })
 }
 
 test "the callers' port doesn't take the operator's commands" {
   with_server(() => {
-    expect send("caller", "{each("AUTH {token}", "SLOWED")}\n") == "ERR bad_request\n"
+    expect send("caller", "{each(requests + ["AUTH {token}"])}\n") == "ERR bad_request\n"
   })
 }
 

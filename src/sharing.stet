@@ -43,6 +43,7 @@ pub shared port Hub = State {
   next_leaver,
   record,
   fade,
+  pardon,
   class_of,
   slowed,
   evidence,
@@ -160,6 +161,12 @@ fn State.record(edit self, caller: Caller, edition: Edition, piece: Range) -> Ev
 }
 
 fn State.fade(edit self) { @ledger.fade() }
+
+// The counts will be gone, so the log keeps each slowed caller's standing as it was.
+fn State.pardon(edit self, block: Net, operator: Str, reason: Str) {
+  Log.line("PARDONED {block} by={operator} reason={reason}")
+  for standing in @ledger.pardon(block) { Log.line(standing.summary()) }
+}
 
 fn State.class_of(self, host: Net) -> Class { @ledger.class_of(host) }
 

@@ -1,0 +1,33 @@
+// The requests that an operator can send.
+import addr { Net }
+import system
+import ./callers { ListedNetwork }
+
+const max_reason_size = 200
+const blank = ascii_set(" \t")
+
+pub type Command = slowed | why(host: Net) | pardon(block: ListedNetwork, reason: Text)
+
+pub fn parse(line: [u8]) -> Command? {
+  match line.utf8_lossy().words().list() {
+    ["SLOWED"] => :slowed
+    // A caller can be named by an address, or as SLOWED shows it.
+    ["WHY", word] => :why(try parse_caller(word.cut('/').0))
+    ["PARDON", block, ..] => :pardon(try parse_block(block), try reason_after(2, line))
+    else => none
+  }
+}
+
+fn parse_caller(word: Str) -> Net? { callers.identify(try addr.parse(word), []).host }
+
+fn parse_block(word: Str) -> ListedNetwork? {
+  ListedNetwork.of(try if word.has('/') { addr.parse_net(word) } else { parse_caller(word) })
+}
+
+// A reason runs to the end of the line. It's decoded as a file's name is, to be shown as one is.
+fn reason_after(word_count: Size, line: [u8]) -> Text? {
+  var rest = line
+  for _ in 0..word_count { rest = try rest.trim_start().cut_in(blank).1 }
+  if not (1 <= rest.size <= max_reason_size) { return none }
+  system.decode_file_name(rest)
+}
