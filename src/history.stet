@@ -8,6 +8,9 @@ import ./shelf { Edition }
 // How many more times a caller may be sent each part, after the first.
 pub type Retries = Int where 0 <= it <= 100
 
+// How many times in all a caller may be sent each part before that's repetition.
+pub type Allowance = Int where 1 <= it <= 101 * 10_000
+
 // A new version of a file has new parts, so fetching it isn't repetition.
 pub data Part { edition: Edition, range: Range }
 
@@ -20,14 +23,23 @@ pub fn Count.repeated(self) -> Size {
   max(@sent - @allowed, 0)
 }
 
+// If the allowance falls, the count loses the bytes that were within the old one and are beyond the
+// new one, which would otherwise turn into repetition.
+fn Count.allow(edit self, allowed: Size) {
+  if allowed < @allowed { @sent = min(@sent, allowed) + @repeated() }
+  @allowed = allowed
+}
+
 // How much a count is worth keeping: first by its repetition, and then by its bytes.
 pub fn Count.weight(self) -> (Int, Int) { (@repeated(), @sent) }
 
 pub type History {
+  pub readonly allowance: Allowance,
   pub readonly counts: Map<Part, Count> = Map(),
   pub readonly repeated: Int = 0,  // the bytes that were sent beyond what's allowed, in all parts
 }
   claim @repeated == @counts.values().sum(count => count.repeated())
+  claim every part, count in @counts { count.allowed == @allowance * part.range.size() }
 
 // The bytes of `part` that this caller is on record as having been sent.
 pub spec fn History.sent(self, part: Part) -> Int { @counts.get(part)?.sent else 0 }
@@ -41,21 +53,16 @@ pub spec fn bytes_toward(part: Part, edition: Edition, piece: Range) -> Int {
   if is_its_part { piece.end - piece.start } else { 0 }
 }
 
-pub spec fn History.allows(self, retries: Retries) -> Bool {
-  every part, count in @counts { count.allowed == (1 + retries) * part.range.size() }
-}
-
-// A caller has no repetition unless some part has been sent more often than the retries allow.
-pub proof fn only_excess_is_repetition(history: History, retries: Retries) {
-  require history.allows(retries)
+// A caller has no repetition unless some part has been sent more often than is allowed.
+pub proof fn only_excess_is_repetition(history: History) {
   claim (history.repeated == 0)
-    == every part, count in history.counts { count.sent <= (1 + retries) * part.range.size() }
+    == every part, count in history.counts { count.sent <= history.allowance * part.range.size() }
 }
 
-pub fn History.new() -> History { History {} }
+pub fn History.new(allowance: Allowance) -> History { History { allowance } }
 
 // Counts a piece, as `Range.split_piece` cuts them, that's been sent.
-pub fn History.record(edit self, edition: Edition, piece: Range, retries: Retries) {
+pub fn History.record(edit self, edition: Edition, piece: Range) {
   require piece.end <= edition.size
 
   // The piece's bytes are added to the part that it's in, and nothing else is added anywhere.
@@ -64,14 +71,21 @@ pub fn History.record(edit self, edition: Edition, piece: Range, retries: Retrie
   }
 
   claim old @counts.size <= @counts.size <= old @counts.size + 1
-  claim if (old self).allows(retries) { @allows(retries) }
+  claim @allowance == old @allowance
 
   part = Part { edition, range: ranges.part_around(piece.start, edition.size) }
-  allowed = (1 + retries) * part.range.size()
+  allowed = @allowance * part.range.size()
   edit count = @counts.get_or_insert(part, Count { sent: 0, allowed })
   repeated_before = count.repeated()
   count.sent += piece.size()
   @repeated += count.repeated() - repeated_before
+}
+
+pub fn History.set_allowance(edit self, allowance: Allowance) {
+  if allowance == @allowance { return }
+  for part, edit count in @counts { count.allow(allowance * part.range.size()) }
+  @allowance = allowance
+  @repeated = total_repeated(@counts)
 }
 
 // Halves every count, and forgets those that have fallen below a sixteenth of a fetch.
@@ -82,9 +96,7 @@ pub fn History.fade(edit self) {
   }
 
   claim 2 * @repeated <= old @repeated and @counts.size <= old @counts.size
-  claim every retries: Retries {
-    if (old self).allows(retries) { @allows(retries) }
-  }
+  claim @allowance == old @allowance
 
   for _, edit count in @counts { count.sent /= 2 }
   @counts.retain((part, count) => 16 * count.sent >= part.range.size())
@@ -96,9 +108,7 @@ pub fn History.forget_up_to(edit self, weight: (Int, Int)) {
   claim every part: Part { @sent(part) == (old self).sent(part) or @sent(part) == 0 }
   claim @repeated <= old @repeated
   claim @counts.size == (old @counts).values().count(count => count.weight() > weight)
-  claim every retries: Retries {
-    if (old self).allows(retries) { @allows(retries) }
-  }
+  claim @allowance == old @allowance
 
   @counts.retain((_, count) => count.weight() > weight)
   @counts.shrink_to_fit()

@@ -23,7 +23,7 @@ pub type Ledger {
   histories: Map<Net, History> = Map(),
   count_total: Int = 0,
 }
-  claim every _, history in @histories { history.allows(@policy.retries) }
+  claim every _, history in @histories { history.allowance == 1 + @policy.retries }
   claim @count_total == @histories.values().sum(history => history.counts.size)
 
 // The bytes of `part` that `host` is on record as having been sent.
@@ -137,9 +137,9 @@ pub fn Ledger.record(edit self, host: Net, edition: Edition, piece: Range) -> Ev
   if @count_total >= @policy.max_counts { @forget_lighter_half() }
 
   was_slowed = @class_of(host) is :slowed
-  edit history = @histories.get_or_insert(host, History())
+  edit history = @histories.get_or_insert(host, History(1 + @policy.retries))
   size_before = history.counts.size
-  history.record(edition, piece, @policy.retries)
+  history.record(edition, piece)
   @count_total += history.counts.size - size_before
   if was_slowed or @class_of(host) is :normal { return none }
   @evidence(host, parts_to_log)
