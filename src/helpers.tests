@@ -1,5 +1,6 @@
 import addr
 import ./callers { Caller }
+import ./marks { Machines, Mark, Marks }
 import ./ranges { Range }
 import ./shelf { Edition }
 
@@ -9,6 +10,16 @@ pub fn block_of(text: Str) -> callers.ListedNetwork {
 
 pub fn caller_at(address: Str, listed: [Str] = []) -> Caller {
   callers.identify(addr.parse(address) else panic("bad address"), listed.map(block_of))
+}
+
+pub fn mark_of(block: Str, machines: Machines) -> Mark {
+  Mark { block: block_of(block), machines, until: none, operator: "olga", reason: "lab" }
+}
+
+pub fn marks_of(blocks: [(Str, Int)]) -> Marks {
+  var all = Marks()
+  for (block, machines) in blocks { all = all.after(:mark(mark_of(block, machines))) }
+  all
 }
 
 pub fn edition_of(name: Str, size: Size) -> Edition { Edition { name, version: "1", size } }
