@@ -1,12 +1,13 @@
 // What the operator is shown about a caller, in the log and on request.
 import addr { Net }
 import ./history { Count, Part }
+import ./marks { Mark }
 import ./turns { Class }
 
 pub data Standing { host: Net, class: Class, repeated: Int, threshold: Int }
 
 // `worst` has the most repeated parts, worst first. It may not have all of them.
-pub data Evidence { standing: Standing, worst: List<(Part, Count)> }
+pub data Evidence { standing: Standing, mark: Mark?, worst: List<(Part, Count)> }
 
 pub fn Standing.summary(self) -> LogLine {
   "CALLER {@host} {@class.name} repeated={@repeated} threshold={@threshold}"
@@ -17,6 +18,7 @@ pub fn Evidence.lines(self) -> List<LogLine> {
   claim result.size > @worst.size
 
   var lines: List<LogLine> = [@standing.summary()]
+  if @mark is some(mark) { lines.push(mark.summary()) }
   for (part, count) in @worst {
     var line: LogLine = "PART {@standing.host} repeated={count.repeated()} sent={count.sent}"
     line.add(" allowed={count.allowed} offset={part.range.start} length={part.range.size()}")

@@ -5,7 +5,8 @@ part proofs/honesty
 import addr { Net }
 import sorted
 import ./evidence { Evidence, Standing }
-import ./history { History, Part, Retries, bytes_toward }
+import ./history { Allowance, History, Part, Retries, bytes_toward }
+import ./marks { Marks }
 import ./ranges { Range, part_size }
 import ./shelf { Edition }
 import ./turns { Class }
@@ -18,12 +19,17 @@ pub type Capacity = Int where it >= 1
 // A caller is slowed while it has `slow_after` bytes of repetition or more.
 pub data Policy { retries: Retries, slow_after: Threshold, max_counts: Capacity }
 
+fn allowance(policy: Policy, marks: Marks, host: Net) -> Allowance {
+  marks.machines_at(host) * (1 + policy.retries)
+}
+
 pub type Ledger {
   pub readonly policy: Policy,
+  pub readonly marks: Marks,
   histories: Map<Net, History> = Map(),
   count_total: Int = 0,
 }
-  claim every _, history in @histories { history.allowance == 1 + @policy.retries }
+  claim every host, history in @histories { history.allowance == allowance(@policy, @marks, host) }
   claim @count_total == @histories.values().sum(history => history.counts.size)
 
 // The bytes of `part` that `host` is on record as having been sent.
@@ -59,7 +65,9 @@ pub spec fn Ledger.is_evidence_on(self, host: Net, evidence: Evidence, max_parts
     }
 }
 
-pub fn Ledger.new(policy: Policy) -> Ledger { Ledger { policy } }
+pub fn Ledger.new(policy: Policy, take marks: Marks = Marks()) -> Ledger {
+  Ledger { policy, marks }
+}
 
 pub fn Ledger.standing(self, host: Net) -> Standing {
   claim @is_standing_of(host, result)
@@ -102,6 +110,7 @@ pub fn Ledger.evidence(self, host: Net, max_parts: Size) -> Evidence {
 
   Evidence {
     standing: @standing(host),
+    mark: @marks.applying_to(host),
     worst: @histories.get(host)?.worst_parts(max_parts) else [],
   }
 }
@@ -137,7 +146,7 @@ pub fn Ledger.record(edit self, host: Net, edition: Edition, piece: Range) -> Ev
   if @count_total >= @policy.max_counts { @forget_lighter_half() }
 
   was_slowed = @class_of(host) is :slowed
-  edit history = @histories.get_or_insert(host, History(1 + @policy.retries))
+  edit history = @histories.get_or_insert_by(host, () => History(allowance(@policy, @marks, host)))
   size_before = history.counts.size
   history.record(edition, piece)
   @count_total += history.counts.size - size_before
@@ -193,6 +202,12 @@ pub fn Ledger.forget_lighter_half(edit self) {
   sorted.select_nth(edit weights, middle, (a, b) => a < b)
   for _, edit history in @histories { history.forget_up_to(weights[middle]) }
   @count_total = drop_empty(edit @histories)
+}
+
+// Judges every caller by these marks from now on.
+pub fn Ledger.set_marks(edit self, take marks: Marks) {
+  for host, edit history in @histories { history.set_allowance(allowance(@policy, marks, host)) }
+  @marks = marks
 }
 
 // Forgets all the counts of every caller in the block, and returns those that were slowed.

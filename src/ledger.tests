@@ -1,4 +1,4 @@
-import ./helpers { block_of, caller_at, edition_of }
+import ./helpers { block_of, caller_at, edition_of, mark_of, marks_of }
 
 const policy = Policy { retries: 2, slow_after: 1000, max_counts: 100 }
 const ann = caller_at("10.0.0.1").host
@@ -86,6 +86,16 @@ test "the evidence has the worst parts first, and adds up" {
   expect ledger.evidence(ann, max_parts: 9).worst.size == 3
 }
 
+test "the mark that applies is in the evidence, and in what's allowed" {
+  var ledger = Ledger(policy, marks_of([("10.0.0.0/8", 50), ("10.0.0.0/24", 10)]))
+  ledger.fetch(ann, "f", 1000, times: 31)
+  expect ledger.evidence(ann, max_parts: 1).lines().map(line => "{line}") == [
+    "CALLER 10.0.0.1/32 slowed repeated=1000 threshold=1000",
+    "MARK 10.0.0.0/24 machines=10 until=never by=olga reason=lab",
+    "PART 10.0.0.1/32 repeated=1000 sent=31000 allowed=30000 offset=0 length=1000 version=1 name=f",
+  ]
+}
+
 fn name_in_evidence(name: Str) -> Text {
   var ledger = Ledger(policy)
   ledger.fetch(ann, name, 1, times: 4)
@@ -170,6 +180,58 @@ test "repetition is what a plain tally says, or less once counts are lost" (
       standing = ledger.standing(host)
       expect if is_exact { standing.repeated == expected } else { standing.repeated <= expected }
       expect (standing.class is :slowed) == (standing.repeated >= 200)
+    }
+  }
+}
+
+type Block = u8 where it < 4
+
+type MarkStep =
+  | fetch(caller: Few, file: Few, times: u8)
+  | mark(Block, Few)
+  | unmark(Block)
+  | pardon(Block)
+
+// The model counts whole fetches, and knows which blocks hold each caller, narrowest first.
+test "marks and pardons do to the counts what a plain tally says" (steps: List<MarkStep>) {
+  blocks = ["10.0.0.1/32", "10.0.0.0/24", "10.0.0.0/16", "::/0"].map(block_of)
+  hosts = [ann, bob, caller_at("10.0.1.1").host]
+  holders: List<List<Int>> = [[0, 1, 2], [1, 2], [2]]
+  var ledger = Ledger(policy), fetches = [[0; 3]; 3], allowed = [3; 3], marked = [0; 4]
+  for step in steps {
+    match step {
+      :fetch(caller, file, times) => {
+        ledger.fetch(hosts[caller], "file {file}", 100, times % 16)
+        fetches[caller][file] += times % 16
+      }
+      :mark(block, more) => {
+        marked[block] = 1 + more
+        ledger.set_marks(ledger.marks.after(:mark(mark_of("{blocks[block]}", 1 + more))))
+      }
+      :unmark(block) => {
+        marked[block] = 0
+        ledger.set_marks(ledger.marks.after(:unmark(blocks[block], "olga")))
+      }
+      :pardon(block) => {
+        _ = ledger.pardon(blocks[block])
+        for caller in 0..3 {
+          if holders[caller].has(block) { fetches[caller] = [0; 3] }
+        }
+      }
+    }
+
+    for caller, host in hosts {
+      narrowest = holders[caller].first_where(block => marked[block] > 0)
+      (was, now) = (allowed[caller], 3 * (narrowest.map(block => marked[block]) else 1))
+      allowed[caller] = now
+      for edit times in fetches[caller] {
+        times -= List.filled_by(times, i => i + 1).count(nth => now < nth <= was)
+      }
+
+      counts = ledger.histories.get(host)?.counts.values() else []
+      expect counts.sum(count => count.sent) == 100 * fetches[caller].sum()
+      expect ledger.standing(host).repeated
+        == fetches[caller].sum(times => 100 * max(times - now, 0))
     }
   }
 }
