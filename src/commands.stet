@@ -2,17 +2,30 @@
 import addr { Net }
 import system
 import ./callers { ListedNetwork }
+import ./marks { Machines }
 
 const max_reason_size = 200
 const blank = ascii_set(" \t")
 
-pub type Command = slowed | why(host: Net) | pardon(block: ListedNetwork, reason: Text)
+pub type Command =
+  | slowed
+  | why(host: Net)
+  | mark(block: ListedNetwork, machines: Machines, reason: Text)
+  | unmark(block: ListedNetwork)
+  | marks
+  | pardon(block: ListedNetwork, reason: Text)
 
 pub fn parse(line: [u8]) -> Command? {
   match line.utf8_lossy().words().list() {
     ["SLOWED"] => :slowed
     // A caller can be named by an address, or as SLOWED shows it.
     ["WHY", word] => :why(try parse_caller(word.cut('/').0))
+    ["MARK", block, count, "forever", ..] => {
+      machines = try Machines.of(try count.to_u64())
+      :mark(try parse_block(block), machines, try reason_after(4, line))
+    }
+    ["UNMARK", block] => :unmark(try parse_block(block))
+    ["MARKS"] => :marks
     ["PARDON", block, ..] => :pardon(try parse_block(block), try reason_after(2, line))
     else => none
   }

@@ -36,3 +36,7 @@ test "a reason has 1 to 200 bytes" {
   expect reason_in(concat([" ", longest, "x"])) == "refused"
   expect reason_in(each("", " ")) == "refused"
 }
+
+expect parse("MARK 192.0.2.7 10000 forever lab NAT") is some(:mark(_, 10_000, "lab NAT"))
+expect parse("MARK 192.0.2.7 {each("0", "10001", "-1", "+1", "1.5", "")} forever x") is none
+expect parse(each("MARK 192.0.2.7 1 forever", "UNMARK", "UNMARK 192.0.2.7 x", "MARKS x")) is none

@@ -2,6 +2,7 @@
 import cli
 import io
 import net
+import semaphore
 import tasks
 import server/config
 import server/listener
@@ -9,6 +10,9 @@ import ./callers
 import ./downloads
 import ./history
 import ./ledger
+import ./mark_file
+import ./marking { Saving }
+import ./marks { Marks }
 import ./operator
 import ./sharing { Hub }
 import ./shelf
@@ -19,6 +23,7 @@ data Options is cli.Cli {
   root: cli.File,  // the folder to serve
   rate: sharing.Rate,  // bytes per second to send in all, a little under what the link can carry
   operator: net.Address?,  // where operators connect, with a token from OPERATORS
+  state: cli.File?,  // the folder that keeps the operator's marks, outside the root
   network: List<callers.ListedNetwork>,  // a block of addresses that counts as one network
   retries: history.Retries = 2,  // how often each part may be fetched again
   slow_after: ledger.Threshold = 67_108_864,  // bytes of repetition that slow a caller
@@ -36,8 +41,15 @@ claim never uses Hub.slowed except [operator.answer]
 claim never uses Hub.pardon except [operator.answer]
 claim never uses operator.answer except [operator.handle_connection]
 
-// Only the shelf reads files.
-claim never uses files except [shelf.open, shelf.OpenFile.read, io.Folder.open_to_read]
+// Only the shelf reads files, apart from the one that keeps the marks.
+claim never uses files except [
+  shelf.open,
+  shelf.OpenFile.read,
+  io.Folder.open_to_read,
+  reserve_state,
+  mark_file.load,
+  mark_file.save,
+]
 
 // The exit code is 2 for a bad option, and 1 for any other failure.
 fn main() {
@@ -57,14 +69,29 @@ fn main() {
     max_counts: options.max_counts,
   }
 
-  with Hub = sharing.State(policy, downloads.max_connections()) {
+  state = options.state.map(folder => folder.path())
+  _lock = state.map(folder => reserve_state(folder, root))
+  marks = state.map(folder => mark_file.load(folder)) else Marks()
+
+  with Hub = sharing.State(policy, downloads.max_connections(), marks),
+      Saving = semaphore.Semaphore.new(1) {
     _ = tasks.all(
       () => serve_callers(options, root),
       () => {
-        if options.operator is some(address) { serve_operators(address, tokens) }
+        if options.operator is some(address) { serve_operators(address, tokens, state) }
       },
     )
   }
+}
+
+// Two servers would overwrite each other's marks. The wait is for one that's shutting down.
+fn reserve_state(state: Path, root: Path) -> io.Lock {
+  _ = io.Folder.open_to_read(state)
+  if io.is_within(state, root) {
+    fail config.invalid("--state", "can't be the root, or inside it")
+  }
+
+  io.lock("{state}/", wait: 5s)
 }
 
 fn serve_callers(options: Options, root: Path) {
@@ -86,13 +113,13 @@ fn serve_callers(options: Options, root: Path) {
   if not has_listened { tasks.quit(1) }
 }
 
-fn serve_operators(address: net.Address, tokens: config.Tokens) {
+fn serve_operators(address: net.Address, tokens: config.Tokens, state: Path?) {
   has_listened = listener.serve(
     address.host,
     address.port,
     operator.options,
     port => Console.line("listening for operators on {address.line_with_port(port)}"),
-    connection => operator.handle_connection(edit connection, tokens),
+    connection => operator.handle_connection(edit connection, tokens, state),
     operator.send_goodbye,
   )
   if not has_listened { tasks.quit(1) }

@@ -1,10 +1,12 @@
-// The operator's port, which shows who is slowed and why, and can forgive them. It has a listener
-// of its own and takes no turns, so it still answers when the mirror is full.
+// The operator's port, which shows who is slowed and why, and takes marks and pardons. It has a
+// listener of its own and takes no turns, so it still answers when the mirror is full.
 import net
 import server/auth_throttle
 import server/config
 import server/listener
 import ./commands { Command }
+import ./marking
+import ./marks { Change, Mark }
 import ./sharing { Hub }
 
 pub const max_connections = 32
@@ -19,8 +21,12 @@ pub const options: listener.Options = listener.Options {
 }
 
 // The evidence says who fetched what, so the Hub isn't reached before a token is accepted.
-pub fn handle_connection(edit connection: listener.Connection, tokens: config.Tokens) {
-  claim before answer(_, name) { sign_in(_, _, _) returned some(name) }
+pub fn handle_connection(
+  edit connection: listener.Connection,
+  tokens: config.Tokens,
+  state: Path?,
+) {
+  claim before answer(_, name, _) { sign_in(_, _, _) returned some(name) }
 
   connection.mark_idle()
   greeting = connection.read_line(max_line_size).utf8_lossy()
@@ -31,7 +37,7 @@ pub fn handle_connection(edit connection: listener.Connection, tokens: config.To
     connection.mark_idle()
     request = commands.parse(connection.read_line(max_line_size)) catch :too_long { none }
     command = request else return connection.send("ERR bad_request\n")
-    for line in answer(command, name) { connection.send("{line}\n") }
+    for line in answer(command, name, state) { connection.send("{line}\n") }
   }
 }
 
@@ -47,15 +53,25 @@ fn sign_in(socket: net.Conn, greeting: Str, tokens: config.Tokens) -> Text? {
   name
 }
 
-fn answer(command: Command, operator: Str) -> List<LogLine> {
+fn answer(command: Command, operator: Str, state: Path?) -> List<LogLine> {
   match command {
     :slowed => with_end(Hub.slowed().map(standing => standing.summary()))
     :why(host) => with_end(Hub.evidence(host, max_parts_shown).lines())
+    :mark(block, machines, reason) => {
+      [reply_to(:mark(Mark { block, machines, until: none, operator, reason }), state)]
+    }
+    :unmark(block) => [reply_to(:unmark(block, operator), state)]
+    :marks => with_end(Hub.marks().in_order().map(mark => mark.summary()))
     :pardon(block, reason) => {
       Hub.pardon(block, operator, reason)
       ["OK"]
     }
   }
+}
+
+fn reply_to(change: Change, state: Path?) -> LogLine {
+  marking.make(change, state) catch refusal { return "ERR {refusal.name}" }
+  "OK"
 }
 
 fn with_end(take lines: List<LogLine>) -> List<LogLine> {

@@ -4,7 +4,14 @@ import ./main
 with scenarios
 
 const token = "0123456789abcdef0123"
-const requests: List<Text> = ["SLOWED", "PARDON 127.0.0.1 x"]
+
+const requests: List<Text> = [
+  "SLOWED",
+  "MARK 127.0.0.1 2 forever x",
+  "UNMARK 127.0.0.1",
+  "MARKS",
+  "PARDON 127.0.0.1 x",
+]
 
 fn with_server(scenario: fn()) {
   flags = "--listen 127.0.0.1:8090 --operator 127.0.0.1:9000 --root files --rate 1000000"

@@ -12,6 +12,7 @@ import ./callers { Caller }
 import ./evidence { Evidence, Standing }
 import ./history { Part, bytes_toward }
 import ./ledger { Ledger, Policy }
+import ./marks { Change, Marks }
 import ./places { Places }
 import ./protocol { ReplySize }
 import ./ranges { Range }
@@ -44,6 +45,8 @@ pub shared port Hub = State {
   record,
   fade,
   pardon,
+  marks,
+  change_marks,
   class_of,
   slowed,
   evidence,
@@ -58,8 +61,8 @@ pub type State {
   turn: Ticket? = none,  // the turn that has been given, until its connection wakes
 }
 
-pub fn State.new(policy: Policy, max_connections: Size) -> State {
-  State { ledger: Ledger(policy), places: Places(max_connections) }
+pub fn State.new(policy: Policy, max_connections: Size, take marks: Marks = Marks()) -> State {
+  State { ledger: Ledger(policy, marks), places: Places(max_connections) }
 }
 
 fn State.admit(edit self, caller: Caller, socket: net.ConnId) -> Int? {
@@ -166,6 +169,16 @@ fn State.fade(edit self) { @ledger.fade() }
 fn State.pardon(edit self, block: Net, operator: Str, reason: Str) {
   Log.line("PARDONED {block} by={operator} reason={reason}")
   for standing in @ledger.pardon(block) { Log.line(standing.summary()) }
+}
+
+fn State.marks(self) -> Marks { @ledger.marks }
+
+fn State.change_marks(edit self, change: Change) {
+  @ledger.set_marks(@ledger.marks.after(change))
+  Log.line(match change {
+    :mark(mark) => mark.summary("MARKED")
+    :unmark(block, operator) => "UNMARKED {block} by={operator}"
+  })
 }
 
 fn State.class_of(self, host: Net) -> Class { @ledger.class_of(host) }
