@@ -1,16 +1,18 @@
 // The requests that an operator can send.
 import addr { Net }
 import system
+import time
 import ./callers { ListedNetwork }
 import ./marks { Machines }
 
 const max_reason_size = 200
+const max_time = 3650 * 24h
 const blank = ascii_set(" \t")
 
 pub type Command =
   | slowed
   | why(host: Net)
-  | mark(block: ListedNetwork, machines: Machines, reason: Text)
+  | mark(block: ListedNetwork, machines: Machines, duration: Duration?, reason: Text)
   | unmark(block: ListedNetwork)
   | marks
   | pardon(block: ListedNetwork, reason: Text)
@@ -20,9 +22,10 @@ pub fn parse(line: [u8]) -> Command? {
     ["SLOWED"] => :slowed
     // A caller can be named by an address, or as SLOWED shows it.
     ["WHY", word] => :why(try parse_caller(word.cut('/').0))
-    ["MARK", block, count, "forever", ..] => {
+    ["MARK", block, count, length, ..] => {
       machines = try Machines.of(try count.to_u64())
-      :mark(try parse_block(block), machines, try reason_after(4, line))
+      duration = if length == "forever" { none } else { some(try parse_time(length)) }
+      :mark(try parse_block(block), machines, duration, try reason_after(4, line))
     }
     ["UNMARK", block] => :unmark(try parse_block(block))
     ["MARKS"] => :marks
@@ -35,6 +38,11 @@ fn parse_caller(word: Str) -> Net? { callers.identify(try addr.parse(word), []).
 
 fn parse_block(word: Str) -> ListedNetwork? {
   ListedNetwork.of(try if word.has('/') { addr.parse_net(word) } else { parse_caller(word) })
+}
+
+fn parse_time(word: Str) -> Duration? {
+  duration = try time.parse_duration(word)
+  if 1s <= duration <= max_time { duration } else { none }
 }
 
 // A reason runs to the end of the line. It's decoded as a file's name is, to be shown as one is.

@@ -37,6 +37,14 @@ test "a reason has 1 to 200 bytes" {
   expect reason_in(each("", " ")) == "refused"
 }
 
-expect parse("MARK 192.0.2.7 10000 forever lab NAT") is some(:mark(_, 10_000, "lab NAT"))
+expect parse("MARK 192.0.2.7 10000 forever lab NAT") is some(:mark(_, 10_000, none, "lab NAT"))
 expect parse("MARK 192.0.2.7 {each("0", "10001", "-1", "+1", "1.5", "")} forever x") is none
 expect parse(each("MARK 192.0.2.7 1 forever", "UNMARK", "UNMARK 192.0.2.7 x", "MARKS x")) is none
+
+test "a mark lasts from a second to 3,650 days" {
+  (word, duration) = each(("1s", 1s), ("1500ms", 1.5s), ("1h30m", 90m), ("3650d", 87_600h))
+  expect parse("MARK 192.0.2.7 1 {word} x") is some(:mark(_, _, found, _)) and found == duration
+  for bad in ["0s", "999ms", "-1s", "3650d1s", "90", "never", "9".repeat(30) + "d"] {
+    expect parse("MARK 192.0.2.7 1 {bad} x") is none
+  }
+}

@@ -75,6 +75,7 @@ fn main() {
 
   with Hub = sharing.State(policy, downloads.max_connections(), marks),
       Saving = semaphore.Semaphore.new(1) {
+    Hub.end_marks(Clock.now())  // Some may have run out while the server was down.
     _ = tasks.all(
       () => serve_callers(options, root),
       () => {
@@ -107,6 +108,9 @@ fn serve_callers(options: Options, root: Path) {
         () => sharing.dispatch(options.rate),
         () => sharing.close_leavers(),
         () => sharing.fade_counts(options.half_life),
+        () => {
+          if options.state is not none { marking.end_marks_on_time() }
+        },
       )
     },
   )

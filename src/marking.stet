@@ -24,3 +24,9 @@ pub fn make(change: Change, state: Path?) fails Refusal {
     fail :unavailable
   }
 }
+
+// Ends marks when their time comes, until it's canceled. The calendar can jump, so this looks
+// often.
+pub fn end_marks_on_time() {
+  while tasks.sleep(250ms) is :woke { Hub.end_marks(Clock.now()) }
+}

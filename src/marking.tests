@@ -1,8 +1,8 @@
 // These tests run the real main, with a state folder on a simulated disk.
 import tasks
 import server/scenarios {
-  checkpoint, close, connect_to, kill, power_loss, read_file, run_command, set_disk_fault, start,
-  write_bytes, write_file,
+  checkpoint, close, connect_to, kill, move_clock, power_loss, read_file, run_command,
+  set_disk_fault, start, wait, write_bytes, write_file,
 }
 import ./main
 
@@ -99,6 +99,47 @@ test "marks outlast a crash, and still apply" {
     expect "OK\n" + ask("MARKS") == before and before.lines().size == 4
     fetch(7)
     expect is_slowed(1000, sent: 7000, allowed: 6000)
+  })
+}
+
+test "a mark ends on time, whatever the disk does, and leaves the repetition as it was" {
+  with_server(() => {
+    since = checkpoint()
+    _ = ask("MARK 127.0.0.1 10 1m exam")
+    fetch(20)
+    set_disk_fault(each(:ok, :full, :slow(10s)), optional: true)
+    wait(1ms * (since.at - checkpoint().at) + 58s)
+    _ = ask("MARK 10.0.0.0/8 2 30d other")
+    expect ask("MARKS").contains("exam")
+
+    wait(1ms * (since.at - checkpoint().at) + 60.9s)
+    expect not ask("MARKS").contains("exam") and is_normal()
+    expect since.log_lines().count(line => line.starts_with("EXPIRED 127.0.0.1/32 machines=10 "))
+      == 1
+    fetch(1)
+    expect is_slowed(1000, sent: 4000, allowed: 3000)
+  })
+}
+
+test "a mark ends by the calendar, and a replaced one by its new time" {
+  with_server(() => {
+    _ = ask("MARK ::1 2 1d a\nMARK 10.0.0.1 2 1d b\nMARK 10.0.0.1 2 3d c")
+    move_clock(48h)
+    wait(500ms)
+    [line, "END"] = ask("MARKS").lines() else panic("one mark is left")
+    expect line.starts_with("MARK 10.0.0.1/32 machines=2 until=2027-03-04T09:00:")
+  })
+}
+
+test "a mark that runs out while the server is down is gone when it starts" {
+  with_server(() => {
+    before = ask("MARK 10.0.0.1 2 forever a\nMARK 10.0.0.2 3 30d b\nMARKS")
+    _ = ask("MARK 10.0.0.3 4 2s c")
+    kill()
+    wait(3s)
+    since = checkpoint()
+    start([])
+    expect "OK\nOK\n" + ask("MARKS") == before and since.was_logged("EXPIRED 10.0.0.3/32")
   })
 }
 

@@ -41,6 +41,14 @@ pub fn Marks.in_order(self) -> List<Mark> {
   listed
 }
 
+pub fn Marks.ended_by(self, now: Moment) -> List<Mark> {
+  @by_block.all.filter_map((_, mark) => if mark.until is some(end) and end <= now {
+    mark
+  } else {
+    none
+  })
+}
+
 pub fn Marks.refusal_of(self, change: Change) -> Refusal? {
   all = @by_block.all
   match change {

@@ -57,8 +57,9 @@ fn answer(command: Command, operator: Str, state: Path?) -> List<LogLine> {
   match command {
     :slowed => with_end(Hub.slowed().map(standing => standing.summary()))
     :why(host) => with_end(Hub.evidence(host, max_parts_shown).lines())
-    :mark(block, machines, reason) => {
-      [reply_to(:mark(Mark { block, machines, until: none, operator, reason }), state)]
+    :mark(block, machines, duration, reason) => {
+      until = duration.map(length => Clock.now() + length)
+      [reply_to(:mark(Mark { block, machines, until, operator, reason }), state)]
     }
     :unmark(block) => [reply_to(:unmark(block, operator), state)]
     :marks => with_end(Hub.marks().in_order().map(mark => mark.summary()))

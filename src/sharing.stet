@@ -47,6 +47,7 @@ pub shared port Hub = State {
   pardon,
   marks,
   change_marks,
+  end_marks,
   class_of,
   slowed,
   evidence,
@@ -179,6 +180,19 @@ fn State.change_marks(edit self, change: Change) {
     :mark(mark) => mark.summary("MARKED")
     :unmark(block, operator) => "UNMARKED {block} by={operator}"
   })
+}
+
+fn State.end_marks(edit self, now: Moment) {
+  ended = @ledger.marks.ended_by(now)
+  if ended.is_empty() { return }
+
+  var marks = @ledger.marks
+  for mark in ended {
+    marks = marks.after(:unmark(mark.block, mark.operator))
+    Log.line(mark.summary("EXPIRED"))
+  }
+
+  @ledger.set_marks(marks)
 }
 
 fn State.class_of(self, host: Net) -> Class { @ledger.class_of(host) }
