@@ -109,7 +109,7 @@ fn serve_callers(options: Options, root: Path) {
         () => sharing.close_leavers(),
         () => sharing.fade_counts(options.half_life),
         () => {
-          if options.state is not none { marking.end_marks_on_time() }
+          if options.state is some(folder) { marking.keep_up(folder.path()) }
         },
       )
     },

@@ -163,7 +163,7 @@ test "a shutdown doesn't wait for an idle caller" {
 fn main_with_four_places() -> u8 {
   options = cli.read<Options>("mirror") catch _ { return 2 }
   policy = ledger.Policy { retries: 0, slow_after: 1, max_counts: 100 }
-  with Hub = sharing.State(policy, max_connections: 4) {
+  with Hub = sharing.State(policy, max_connections: 4), Saving = semaphore.Semaphore.new(1) {
     serve_callers(options, options.root.path())
   }
 

@@ -16,6 +16,10 @@ pub fn make(change: Change, state: Path?) fails Refusal {
     if marks.refusal_of(change) is some(refusal) { fail refusal }
     mark_file.save(folder, marks.after(change)) catch error {
       Log.line("couldn't save the marks: {error}")
+
+      // A save can fail after it has replaced the file, so put the old marks back.
+      _ = Hub.set_needs_save(true)
+      as_cleanup(() => save_if_needed(folder))
       fail Refusal.unavailable
     }
 
@@ -25,8 +29,23 @@ pub fn make(change: Change, state: Path?) fails Refusal {
   }
 }
 
-// Ends marks when their time comes, until it's canceled. The calendar can jump, so this looks
-// often.
-pub fn end_marks_on_time() {
-  while tasks.sleep(250ms) is :woke { Hub.end_marks(Clock.now()) }
+// Ends marks when their time comes, until it's canceled. That never waits for the disk.
+pub fn keep_up(state: Path) {
+  _ = tasks.all(
+    () => {
+      // The calendar can jump, so it has to be looked at often.
+      while tasks.sleep(250ms) is :woke { Hub.end_marks(Clock.now()) }
+    },
+    () => {
+      while tasks.sleep(1s) is :woke {
+        semaphore.with_permit(Saving, () => save_if_needed(state)) catch _ { return }
+      }
+    },
+  )
+}
+
+// Nobody is waiting for this save, so if it fails it's just tried again later.
+fn save_if_needed(state: Path) {
+  if not Hub.set_needs_save(false) { return }
+  mark_file.save(state, Hub.marks()) catch _ { _ = Hub.set_needs_save(true) }
 }

@@ -176,3 +176,31 @@ test "the server doesn't start on a state folder that's missing, served, in use 
     expect read_file("state/marks") == "other bytes"
   })
 }
+
+test "a mark that ran out isn't logged again by a restart, nor brought back by a slow clock" {
+  with_server(() => {
+    since = checkpoint()
+    _ = ask("MARK 10.0.0.1 2 2s exam")
+    wait(4s)
+    kill()
+    move_clock(each(0s, -1h))
+    start([])
+    expect ask("MARKS") == "END\n"
+      and since.log_lines().count(line => line.contains("EXPIRED")) == 1
+  })
+}
+
+// The second sync of a save comes after the new file has taken the old one's place.
+test "a refused change doesn't take effect at a restart, once the disk has recovered" {
+  with_server(() => {
+    before = ask("MARK 10.0.0.1 2 forever lab\nMARKS")
+    set_disk_fault(:error_after(each(0, 1)))
+    expect ask(each("MARK 10.0.0.2 2 forever x", "UNMARK 10.0.0.1")) == "ERR unavailable\n"
+    wait(5s)
+    set_disk_fault(:ok)
+    wait(2s)
+    kill()
+    start([])
+    expect "OK\n" + ask("MARKS") == before
+  })
+}

@@ -48,6 +48,7 @@ pub shared port Hub = State {
   marks,
   change_marks,
   end_marks,
+  set_needs_save,
   class_of,
   slowed,
   evidence,
@@ -59,7 +60,8 @@ pub type State {
   sockets: Map<Int, net.ConnId> = Map(),  // of the connections that have a place
   leavers: Deque<Leaver> = Deque(),
   turns: Turns = Turns(),
-  turn: Ticket? = none,  // the turn that has been given, until its connection wakes
+  turn: Ticket? = none,      // the turn that has been given, until its connection wakes
+  needs_save: Bool = false,  // whether the saved marks may differ from those in force
 }
 
 pub fn State.new(policy: Policy, max_connections: Size, take marks: Marks = Marks()) -> State {
@@ -193,6 +195,12 @@ fn State.end_marks(edit self, now: Moment) {
   }
 
   @ledger.set_marks(marks)
+  @needs_save = true
+}
+
+// Returns what it was before.
+fn State.set_needs_save(edit self, needs_save: Bool) -> Bool {
+  replace(edit @needs_save, needs_save)
 }
 
 fn State.class_of(self, host: Net) -> Class { @ledger.class_of(host) }
