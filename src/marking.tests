@@ -2,7 +2,7 @@
 import tasks
 import server/scenarios {
   checkpoint, close, connect_to, kill, move_clock, power_loss, read_file, run_command,
-  set_disk_fault, start, wait, write_bytes, write_file,
+  set_disk_fault, start, wait, write_bytes, write_bytes_until, write_file,
 }
 import ./main
 
@@ -202,5 +202,57 @@ test "a refused change doesn't take effect at a restart, once the disk has recov
     kill()
     start([])
     expect "OK\n" + ask("MARKS") == before
+  })
+}
+
+// Returns the first line of the answer, which is empty if the server died first.
+fn ask_patiently(request: Str, connection: Str) -> Text {
+  connect_to(connection, 9000)
+  reply = write_bytes_until(connection, "AUTH {token}\n{request}\n", 60s, so_far => {
+    so_far.bytes().count(byte => byte == '\n') == 2
+  })
+
+  close(connection)
+  reply.bytes().utf8_lossy().trim_prefix("OK\n").trim()
+}
+
+test "operators who change marks at once lose none of them" {
+  with_server(() => {
+    _ = ask("MARK 10.0.1.0/24 2 forever old")
+    set_disk_fault(:slow(1s))
+    replies = tasks.map_index(6, i => {
+      ask_patiently(
+        if i < 3 { "MARK 10.0.0.{i} 2 forever new" } else { "UNMARK 10.0.1.0/24" },
+        "{i}",
+      )
+    })
+
+    expect replies.sorted() == ["ERR not_found", "ERR not_found", "OK", "OK", "OK", "OK"]
+    listed = ask("MARKS")
+    expect listed.count("reason=new") == 3 and not listed.contains("old")
+
+    power_loss()
+    set_disk_fault(:ok)
+    start([])
+    expect ask("MARKS") == listed
+  })
+}
+
+test "whatever fails, a change that was answered is kept, and one that was refused isn't" {
+  with_server(() => {
+    _ = ask("MARK 10.0.0.1 2 forever kept\nMARK 10.0.0.2 2 forever removed")
+    requests = ["UNMARK 10.0.0.2", "MARK 10.0.0.3 2 forever added"]
+    replies = simulate(() => tasks.map_index(2, i => ask_patiently(requests[i], "{i}")))
+
+    wait(2s)
+    listed = ask("MARKS")
+    power_loss()
+    start([])
+    for marks in [listed, ask("MARKS")] {
+      expect marks.contains("kept") and marks.ends_with("END\n")
+      for i, is_made in [not marks.contains("removed"), marks.contains("added")] {
+        expect replies[i] == "" or replies[i] == if is_made { "OK" } else { "ERR unavailable" }
+      }
+    }
   })
 }
