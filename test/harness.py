@@ -6,6 +6,7 @@ import contextlib
 import hashlib
 import os
 import resource
+import signal
 import socket
 import subprocess
 
@@ -58,7 +59,8 @@ class Client:
 
 
 @contextlib.contextmanager
-def server(*flags, root="files", descriptors=None, log=None, **settings):
+def server(*flags, root="files", descriptors=None, log=None, crashes=False, **settings):
+    """Yields the process. If it `crashes`, it's ended by SIGKILL and not SIGTERM."""
     def limit_descriptors():
         if descriptors:
             resource.setrlimit(resource.RLIMIT_NOFILE, (descriptors, descriptors))
@@ -74,9 +76,9 @@ def server(*flags, root="files", descriptors=None, log=None, **settings):
             line = process.stdout.readline().decode()
             assert line.startswith("listening")
             ports["operators" if "operators" in line else "callers"] = int(line.split(":")[-1])
-        yield
-        process.terminate()
-        assert process.wait(20) == 0
+        yield process
+        process.send_signal(signal.SIGKILL if crashes else signal.SIGTERM)
+        assert process.wait(20) == (-signal.SIGKILL if crashes else 0)
     finally:
         process.kill()
 
