@@ -26,6 +26,10 @@ pub fn Count.repeated(self) -> Size {
 // If the allowance falls, the count loses the bytes that were within the old one and are beyond the
 // new one, which would otherwise turn into repetition.
 fn Count.allow(edit self, allowed: Size) {
+  claim @allowed == allowed and @sent == old @sent - max(min(old @sent, old @allowed) - allowed, 0)
+  claim @repeated() <= (old self).repeated()
+  claim allowed > old @allowed or @repeated() == (old self).repeated()
+
   if allowed < @allowed { @sent = min(@sent, allowed) + @repeated() }
   @allowed = allowed
 }
@@ -51,6 +55,11 @@ pub spec fn bytes_toward(part: Part, edition: Edition, piece: Range) -> Int {
     and part.range.start == start
     and part.range.end == min(start + ranges.part_size, edition.size)
   if is_its_part { piece.end - piece.start } else { 0 }
+}
+
+// What's left of a count of `part` when its allowance changes.
+pub spec fn kept_of(sent: Int, part: Part, before: Int, after: Int) -> Int {
+  sent - max(min(sent, before * part.range.size()) - after * part.range.size(), 0)
 }
 
 // A caller has no repetition unless some part has been sent more often than is allowed.
@@ -82,8 +91,22 @@ pub fn History.record(edit self, edition: Edition, piece: Range) {
 }
 
 pub fn History.set_allowance(edit self, allowance: Allowance) {
+  // Each count loses the bytes that were within the old allowance and are beyond the new one.
+  claim every part: Part {
+    @sent(part) == kept_of((old self).sent(part), part, old @allowance, allowance)
+  }
+
+  claim @repeated <= old @repeated and (allowance > old @allowance or @repeated == old @repeated)
+  claim @allowance == allowance and @counts.size == old @counts.size
+
   if allowance == @allowance { return }
-  for part, edit count in @counts { count.allow(allowance * part.range.size()) }
+  for part, edit count in @counts {
+    spec size = part.range.size()
+    prove count.allowed == @allowance * size
+    prove allowance > @allowance or allowance * size <= count.allowed
+    count.allow(allowance * part.range.size())
+  }
+
   @allowance = allowance
   @repeated = total_repeated(@counts)
 }

@@ -5,7 +5,7 @@ part proofs/honesty
 import addr { Net }
 import sorted
 import ./evidence { Evidence, Standing }
-import ./history { Allowance, History, Part, Retries, bytes_toward }
+import ./history { Allowance, History, Part, Retries, bytes_toward, kept_of }
 import ./marks { Marks }
 import ./ranges { Range, part_size }
 import ./shelf { Edition }
@@ -40,11 +40,16 @@ pub spec fn Ledger.sent(self, host: Net, part: Part) -> Int {
 
 pub spec fn Ledger.is_full(self) -> Bool { @count_total >= @policy.max_counts }
 
-// The bytes that `host` is on record as having been sent beyond its retries, in all parts.
+// How many times `host` may be sent each part.
+pub spec fn Ledger.times_allowed(self, host: Net) -> Int {
+  @marks.machines_at(host) * (1 + @policy.retries)
+}
+
+// The bytes that `host` is on record as having been sent beyond its allowance, in all parts.
 pub spec fn Ledger.excess(self, host: Net) -> Int {
   history = @histories.get(host) else return 0
   history.counts.entry_list()
-    .sum(entry => max(entry.value.sent - (1 + @policy.retries) * entry.key.range.size(), 0))
+    .sum(entry => max(entry.value.sent - @times_allowed(host) * entry.key.range.size(), 0))
 }
 
 pub spec fn Ledger.is_standing_of(self, host: Net, standing: Standing) -> Bool {
@@ -54,10 +59,11 @@ pub spec fn Ledger.is_standing_of(self, host: Net, standing: Standing) -> Bool {
     and (standing.class is :slowed) == (@excess(host) >= @policy.slow_after)
 }
 
-// The evidence has the caller's real standing and its worst parts. If it's slowed, there's at least
-// one of those.
+// The evidence has the caller's real standing, its mark and its worst parts. If it's slowed,
+// there's at least one of those.
 pub spec fn Ledger.is_evidence_on(self, host: Net, evidence: Evidence, max_parts: Int) -> Bool {
   @is_standing_of(host, evidence.standing)
+    and evidence.mark == @marks.applying_to(host)
     and (evidence.standing.class is :normal or max_parts == 0 or evidence.worst.size > 0)
     and match @histories.get(host) {
       some(history) => history.has_as_worst(evidence.worst, max_parts)
@@ -83,7 +89,7 @@ pub fn Ledger.class_of(self, host: Net) -> Class {
   // Nobody is slowed without a part on record that they were sent more often than is allowed.
   claim if result is :slowed {
     @histories.get(host) is some(history) and any part, count in history.counts {
-      count.sent > (1 + @policy.retries) * part.range.size()
+      count.sent > @times_allowed(host) * part.range.size()
     }
   }
 
@@ -127,7 +133,7 @@ pub fn Ledger.record(edit self, host: Net, edition: Edition, piece: Range) -> Ev
     }
   }
 
-  claim @policy == old @policy
+  claim @policy == old @policy and identical(@marks, old @marks)
 
   // One caller's fetch never counts against another.
   claim every other: Net {
@@ -171,7 +177,7 @@ pub fn Ledger.fade(edit self) {
     2 * @standing(host).repeated <= (old self).standing(host).repeated
   }
 
-  claim @policy == old @policy
+  claim @policy == old @policy and identical(@marks, old @marks)
 
   for _, edit history in @histories { history.fade() }
   @count_total = drop_empty(edit @histories)
@@ -190,7 +196,7 @@ pub fn Ledger.forget_lighter_half(edit self) {
     }
   }
 
-  claim @policy == old @policy
+  claim @policy == old @policy and identical(@marks, old @marks)
 
   var weights = List<(Int, Int)>()
   for _, history in @histories {
@@ -206,12 +212,53 @@ pub fn Ledger.forget_lighter_half(edit self) {
 
 // Judges every caller by these marks from now on.
 pub fn Ledger.set_marks(edit self, take marks: Marks) {
+  // A count stays, apart from any bytes that were within the old allowance and beyond the new one.
+  claim every host: Net {
+    every part: Part {
+      @sent(host, part) == kept_of(
+        (old self).sent(host, part),
+        part,
+        (old self).times_allowed(host),
+        @times_allowed(host),
+      )
+    }
+  }
+
+  // Nothing becomes repetition, so nobody is slowed. Only a higher allowance forgives any.
+  claim every host: Net {
+    @standing(host).repeated <= (old self).standing(host).repeated
+      and (@times_allowed(host) > (old self).times_allowed(host)
+        or @standing(host).repeated == (old self).standing(host).repeated)
+  }
+
+  claim @policy == old @policy and identical(@marks, marks)
+
   for host, edit history in @histories { history.set_allowance(allowance(@policy, marks, host)) }
   @marks = marks
 }
 
 // Forgets all the counts of every caller in the block, and returns those that were slowed.
 pub fn Ledger.pardon(edit self, block: Net) -> List<Standing> {
+  claim every host: Net {
+    every part: Part {
+      @sent(host, part) == if block.contains_net(host) { 0 } else { (old self).sent(host, part) }
+    }
+  }
+
+  claim every standing in result {
+    block.contains_net(standing.host)
+      and (old self).is_standing_of(standing.host, standing)
+      and standing.class is :slowed
+  }
+
+  claim every host: Net {
+    if block.contains_net(host) and (old self).excess(host) >= @policy.slow_after {
+      any standing in result { standing.host == host }
+    }
+  }
+
+  claim @policy == old @policy and identical(@marks, old @marks)
+
   cleared = @histories.filter_map((host, _) => {
     if block.contains_net(host) and @class_of(host) is :slowed { @standing(host) } else { none }
   })

@@ -38,8 +38,13 @@ claim never uses Hub.record except [downloads.send_range]
 claim never uses Hub.record except [sharing.Seat.record]
 claim never uses Hub.evidence except [operator.answer]
 claim never uses Hub.slowed except [operator.answer]
-claim never uses Hub.pardon except [operator.answer]
 claim never uses operator.answer except [operator.handle_connection]
+
+// Only an operator pardons or changes marks, and a change is made only by the function that saves
+// it.
+claim never uses Hub.pardon except [operator.answer]
+claim never uses marking.make except [operator.answer]
+claim never uses Hub.change_marks except [marking.make]
 
 // Only the shelf reads files, apart from the one that keeps the marks.
 claim never uses files except [

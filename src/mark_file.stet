@@ -26,6 +26,8 @@ pub fn load(state: Path) -> Marks {
 
 // If this returns, the marks outlast a crash. If not, the file has either these or the old ones.
 pub fn save(state: Path, marks: Marks) {
+  claim if succeeds { io.Folder.save(_, file_name, _, _, true) returned _ }
+
   io.Folder.open_to_edit(state).save(file_name, encode(marks))
 }
 

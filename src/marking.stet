@@ -10,6 +10,16 @@ pub shared port Saving = semaphore.Semaphore
 
 // Returns once the change is saved and in force.
 pub fn make(change: Change, state: Path?) fails Refusal {
+  // What's saved is the marks in force with this change, which takes effect only after that.
+  claim before Hub.change_marks(made) {
+    made == change
+      and last Hub.marks() returned marks
+      and last mark_file.save(_, saved) returned _
+      and identical(saved, marks.after(change))
+  }
+
+  claim Hub.change_marks.calls.size == if succeeds { 1 } else { 0 }
+
   folder = state else fail :unavailable
   semaphore.with_permit(Saving, () => {
     marks = Hub.marks()

@@ -6,10 +6,10 @@ part of ledger
 pub data Delivery { host: Net, edition: Edition, piece: Range }
   where piece.end <= edition.size and piece.start / part_size == (piece.end - 1) / part_size
 
-pub type Event = record(Delivery) | fade | forget
+pub type Event = record(Delivery) | fade | forget | set_marks(Marks) | pardon(Net)
 
 // A caller that was sent no byte more than 1 + retries times has no repetition and isn't slowed,
-// however the ranges were cut and ordered, and whatever anyone else fetched.
+// however the ranges were cut and ordered, whatever anyone else fetched, and whatever was marked.
 pub fn honest_fetches_are_free(policy: Policy, events: [Event], host: Net) -> ProofOnly<Bool> {
   claim result
 
@@ -76,6 +76,8 @@ fn Ledger.play(edit self, event: Event) {
     :record(sent) => _ = @record(sent.host, sent.edition, sent.piece)
     :fade => @fade()
     :forget => @forget_lighter_half()
+    :set_marks(marks) => @set_marks(marks)
+    :pardon(block) => _ = @pardon(block)
   }
 }
 
