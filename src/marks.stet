@@ -58,6 +58,15 @@ pub fn Marks.refusal_of(self, change: Change) -> Refusal? {
 }
 
 pub fn Marks.after(take self, change: Change) -> Marks {
+  // The change is made to its block's own mark, and to no other.
+  claim every block: Net {
+    result.by_block.all.get(block) == match change {
+      :mark(mark) if mark.block == block => some(mark)
+      :unmark(unmarked, _) if unmarked == block => none
+      else => (old self).by_block.all.get(block)
+    }
+  }
+
   match change {
     :mark(mark) => _ = @by_block.put(mark.block, mark)
     :unmark(block, _) => _ = @by_block.remove(block)

@@ -26,6 +26,33 @@ test machines_at {
   "2001:db8:1::"    => 5
 }
 
+type PrefixLength = u8 where it <= 32
+
+// The addresses differ only in their first and last two bits, so that the blocks often nest.
+test "the mark that applies is the narrowest that holds the caller" (
+  changes: List<(Bool, u8, PrefixLength, Bool)>,
+) {
+  var marks = Marks(), blocks = Set<Net>()
+  for (is_v4, seed, bits, is_marked) in changes {
+    text = "{Net.new(address_of(is_v4, seed), if is_v4 { bits } else { 2 * bits }) else panic("too long")}"
+    block = block_of(text)
+    marks = marks.after(if is_marked { :mark(mark_of(text, 2)) } else { :unmark(block, "olga") })
+    _ = if is_marked { blocks.add(block) } else { blocks.swap_remove(block) }
+  }
+
+  for seed in 0..32 {
+    address = address_of(seed < 16, u8(seed))
+    holders = blocks.filter_map(block => if block.contains_exact(address) { block } else { none })
+    expect marks.applying_to(callers.identify(address, []).host)?.block
+      == holders.max_by(block => block.prefix_length)
+  }
+}
+
+fn address_of(is_v4: Bool, seed: u8) -> addr.Addr {
+  (high, low) = (seed / 4 % 4, seed % 4)
+  if is_v4 { :v4((u32(high) << 30) + low) } else { :v6((u64(high) << 62) + low, 1) }
+}
+
 test "marks are listed with IPv4 first, then by address, and then the wider block" {
   blocks = ["9.0.0.0/24", "10.0.0.0/8", "10.0.0.0/32", "200.0.0.0/5", "::/0", "2001:db8::/64"]
   marks = marks_of(each(blocks.list(), blocks.reversed()).map(block => (block, 2)))

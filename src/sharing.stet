@@ -177,6 +177,8 @@ fn State.pardon(edit self, block: Net, operator: Str, reason: Str) {
 fn State.marks(self) -> Marks { @ledger.marks }
 
 fn State.change_marks(edit self, change: Change) {
+  claim identical(@ledger.marks, (old @ledger.marks).after(change))
+
   @ledger.set_marks(@ledger.marks.after(change))
   Log.line(match change {
     :mark(mark) => mark.summary("MARKED")
