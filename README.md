@@ -1,6 +1,6 @@
 # Fair Shares at the Mirror
 
-A TCP download server for a folder of files. It divides its bandwidth equally among networks, and then among each network's callers, however many connections they open. It keeps a fading count of how often each 1 MiB part of each file went to each caller, and a heavy repeater gets an eighth of a share. Whatever one caller leaves unused goes to the others, slowed or not.
+A TCP download server for a folder of files. It divides its bandwidth equally among networks, and then among each network's callers, however many connections they open. It keeps a fading count of how often each 1 MiB part of each file went to each caller, and a heavy repeater gets an eighth of a share. Whatever one caller leaves unused goes to the others, slowed or not. The operator can mark addresses that many machines share, and pardon callers.
 
 ## One connection is enough
 
@@ -55,6 +55,7 @@ Once it's listening, in the same bash:
 | `--root FOLDER` | The files to serve. They may be changed while the server runs, and the folder may be a link. |
 | `--rate BYTES` | Bytes per second in all. Set it a little under what the link carries, or the link does the sharing, by connection. |
 | `--operator HOST:PORT` | Where operators connect, if anywhere. It needs `OPERATORS=name:token,…`. It has no TLS, so keep it on a private address. |
+| `--state FOLDER` | Where marks are kept, if anywhere. It has to exist, be outside the root and be this server's alone. |
 | `--network CIDR` | A block that counts as one network. It can be repeated, and the narrowest match wins. Other networks are /24s and /48s. |
 | `--retries N` | How often each part may be fetched again without counting as repetition (2). |
 | `--slow-after BYTES` | How much repetition slows a caller (64 MiB). |
@@ -95,6 +96,33 @@ A name is shown as it is only if it's at most 63 ASCII letters, digits and `- _ 
 
 The same lines, for the five worst parts, go to the log when a slowdown begins.
 
+### Marks and pardons
+
+A mark says that several machines share each address in a block, as behind a NAT. A pardon forgets all the counts of the callers in a block. Both take effect as soon as they're answered, even on downloads that are under way.
+
+| Request | Reply |
+|-|-|
+| `MARK block machines time reason` | `OK`, and it replaces any mark on that same block. `ERR full` if it would be the 1,001st. |
+| `UNMARK block` | `OK`, or `ERR not_found` if that block has no mark of its own. |
+| `MARKS` | A `MARK` line for each, and `END`. IPv4 comes first, then by address, then the wider block. |
+| `PARDON block reason` | `OK`. It leaves marks alone, and whoever goes on repeating is slowed again. |
+
+A block is written as for `--network`, and a bare address means its caller. `machines` is 1 to 10,000. `time` is one word such as `90m` or `30d`, from a second to 3,650 days, or is `forever`. The reason is the rest of the line, 1 to 200 bytes. Any other line gets `ERR bad_request` and a close.
+
+Each caller in a marked block is allowed `machines` times the usual allowance for every part, by the narrowest mark that holds it. Its share stays the same. When an allowance rises, the counts are judged afresh, so marking a slowed lab frees it. When it falls, each count loses the bytes between the two allowances, so the repetition stays as it was.
+
+The mark that applies follows the `CALLER` line, in `WHY` and in the log of a slowdown. `until` is in UTC, or is `never`, and the reason is quoted as a name is.
+
+    MARK 192.0.2.0/24 machines=30 until=2027-02-08T14:00:00Z by=olga reason="lab NAT"
+
+The log has the same fields after `MARKED` when a mark is made, and after `EXPIRED` when it runs out, or at the next start if the server was down. It also has `UNMARKED block by=…`, and `PARDONED block by=… reason=…` followed by the `CALLER` line of each slowed caller that was cleared. A log that goes to a pipe drops lines once it's 1 MB behind, which a pardon of over 15,000 slowed callers can cause. One that goes to a file doesn't.
+
+### Restarts
+
+Marks are saved in the file `marks` in the `--state` folder, and counts aren't saved. `OK` means that a change to the marks is on the disk. If it can't be saved, or there's no `--state`, the reply is `ERR unavailable` and nothing changes. A disk can fail partway through a save, so the server then writes the old marks back, once a second until that works. If it stops before then, a restart may find the change that was refused.
+
+The server exits with 2 if the folder is the root or inside it. That's checked only at the start, so don't later swap in a root that holds it. It exits with 1 if the folder is missing, if another server is still using it after five seconds, or if the file is damaged. It leaves a damaged file as it is, and removing that starts afresh.
+
 ## How sure it is
 
 ### Shares
@@ -130,18 +158,31 @@ Only tested: the other limits in "When it's crowded", the number of places, whic
 ### Repetition
 
 Proved:
-- A caller that was sent no byte of a file's version more than 1 + retries times has no repetition and isn't slowed, however its ranges were cut and ordered, and whatever anyone else fetched.
+- A caller that was sent no byte of a file's version more than 1 + retries times has no repetition and isn't slowed, however its ranges were cut and ordered, whatever anyone else fetched, and whatever was marked.
 - A download counts each piece once, just before it sends it, against the connection's caller. Nothing else adds to the counts.
 - Counting a piece adds just its bytes to that caller's count of its part. No count is lost by it, unless `--max-counts` is reached or memory is short. Forgetting never raises a count.
-- A caller is slowed exactly while its counts' excess over the retries is at the threshold or over. Fading halves every count or forgets it, and at least halves that excess.
+- A caller is slowed exactly while its counts' excess over its allowance is at the threshold or over. Fading halves every count or forgets it, and at least halves that excess.
 
 Only tested: that counts fade once in each half-life, which ones are forgotten, and the bound on their memory. Repetition that's forgotten goes unnoticed, as it can when a caller goes round more parts than `--max-counts`.
+
+### Marks and pardons
+
+Proved:
+- No change to the marks raises anyone's repetition, and unless a caller's allowance rises, its repetition stays exactly as it was. Each count loses just the bytes that were within the old allowance and are beyond the new one.
+- Marking or unmarking a block changes that block's own mark, and no other.
+- An operator's change takes effect only after the marks with that change have been given to a durable save, and it has returned. One that's refused isn't put in force.
+- A pardon forgets every count of the callers in its block, and no other count or mark. It finds every slowed caller among them for the log, and no other.
+- Only a connection whose token was accepted can mark, unmark or pardon.
+
+The scheduler never sees a mark, so what's proved under "Shares" holds for marked callers too.
+
+Only tested: parsing the requests, finding the narrowest mark and its number of machines, the limit of 1,000, when marks end, and the text of the replies and the log. So is all that happens on the disk: that the file holds what was saved, that it outlasts kills, power cuts and operators who act at once, that a refused change is taken out of it, and the checks at the start.
 
 ### Evidence
 
 Proved:
 - The piece that slows a caller yields evidence, and something is then logged.
-- Evidence has the caller's real total, and its most repeated parts with their real counts, worst first and none twice. A slowed caller has at least one. The list behind `SLOWED` has every slowed caller, and no other.
+- Evidence has the caller's real total, the mark that its allowance comes from, and its most repeated parts with their real counts, worst first and none twice. A slowed caller has at least one. The list behind `SLOWED` has every slowed caller, and no other.
 - Evidence and that list are read only for the log, and for an operator's connection whose token the library's check has accepted.
 
 Only tested: the text of the lines, that `WHY` looks up the caller that it names, and the library's check of a token.
@@ -151,7 +192,7 @@ Only tested: the text of the lines, that `WHY` looks up the caller that it names
 Proved:
 - A range is accepted exactly when it isn't empty and is inside the file. A `GET` that ends without an error has sent that range's pieces, once each and in order, from a file of the version that it named.
 - Each piece's reply is made from the bytes that were read at its offset, and the file's version was checked after they were read.
-- Files are opened only through the root folder, and never if the name that's opened, or the one asked for, has a part beginning with a dot. A file is counted under the name by which the folder opened it.
+- The files that are served are opened only through the root folder, and never if the name that's opened, or the one asked for, has a part beginning with a dot. A file is counted under the name by which the folder opened it.
 
 Only tested: parsing a request, a reply's text and checksum, that a changed file gets a new version, finding a name's real name, and that the library's folder follows no link, which is what keeps everything outside the root from being sent.
 
@@ -164,9 +205,11 @@ Overflow of the byte counts is checked at run time. The gate is `stet prove --th
 | In src/ | |
 |-|-|
 | main, downloads, operator | The options, and the loops for the two kinds of connection |
+| commands | The operator's requests |
 | protocol, ranges, shelf, callers | Requests and replies, pieces and parts, files, and who an address is |
 | places | Who may connect when it's crowded, and who is put out |
 | rota, turns | Who sends next |
 | history, ledger, evidence | The counts, and who is slowed |
+| marks, marking, mark_file | Which mark applies, how marks change and end, and the file that keeps them |
 | sharing | The state that connections share, and the tasks that pace the turns and close the sockets that have no place |
 | proofs/ | The claims about whole runs of the scheduler and the ledger, and lemmas |
