@@ -15,7 +15,7 @@ None.
 9. If I'm put out, keep reading and fetch only what's missing, none of it counts as repetition.
 10. What I fetched within my allowance never becomes repetition because a mark is added, changed or ended.
 11. A mark never gets anyone more than a normal share.
-12. A change to the marks that was answered `OK` survives any crash.
+12. A change to the marks that was answered `OK` survives any crash. README.md says what remains possible if the disk fails partway through a later save.
 
 ## Other rules
 - A caller is an IPv4 address or an IPv6 /64. People behind one NAT divide one share, marked or not, and can be slowed together.

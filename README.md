@@ -121,7 +121,7 @@ The log has the same fields after `MARKED` when a mark is made, and after `EXPIR
 
 Marks are saved in the file `marks` in the `--state` folder, and counts aren't saved. `OK` means that a change to the marks is on the disk. If it can't be saved, or there's no `--state`, the reply is `ERR unavailable` and nothing changes. A disk can fail partway through a save, so the server then writes the old marks back, once a second until that works. If it stops before then, a restart may find the change that was refused.
 
-The server exits with 2 if the folder is the root or inside it. That's checked only at the start, so don't later swap in a root that holds it. It exits with 1 if the folder is missing, if another server is still using it after five seconds, or if the file is damaged. It leaves a damaged file as it is, and removing that starts afresh.
+The server exits with 2 if the folder is the root or inside it. That's checked only at the start, so don't later swap in a root that holds it. Give it a folder of its own, since the runtime won't follow a link from inside it to a root elsewhere. It exits with 1 if the folder is missing, if another server is still using it after five seconds, or if the file is damaged. It leaves a damaged file as it is, and removing that starts afresh.
 
 ## How sure it is
 
