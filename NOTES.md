@@ -16,6 +16,7 @@ None.
 10. What I fetched within my allowance never becomes repetition because a mark is added, changed or ended.
 11. A mark never gets anyone more than a normal share.
 12. A change to the marks that was answered `OK` survives any crash. README.md says what remains possible if the disk fails partway through a later save.
+13. A listing that ends in `END` has no name twice, and misses nothing that belonged in it from start to finish, even while the sync is running.
 
 ## Other rules
 - A caller is an IPv4 address or an IPv6 /64. People behind one NAT divide one share, marked or not, and can be slowed together.
@@ -46,5 +47,9 @@ None.
 - A name with links is looked up three times before it's `not_found`, in case the sync was changing them.
 - A name with links has the system's limits: over 40 links count as a loop, and its whole path has to fit in 4,095 bytes.
 - A version comes from a file's inode, size and modification time, so a write in place that keeps all three isn't noticed. The sync replaces files by rename. A range that has begun is finished from the old file if a rename replaces it, or its link is pointed elsewhere.
+- A listing has a file if `STAT` would find it, and a folder if `LIST` would. So a link is shown under its own name as what it leads to, and what's hidden, outside the root or unreadable is left out.
+- A listing is sent in turns and paid for by its bytes, as a range is, but never counts as repetition.
+- `LIST` and a space, with nothing after it, lists the root.
+- A folder that's removed partway through its listing has lost its entries, so the listing ends there with `END`.
 - Files are read one piece at a time on one core, so the disk has to be local. One that hangs holds up the whole server.
 - A request can be 4,200 bytes long. A connection is closed after a minute without a request, or after an hour in which it isn't seen to read, which can happen to a steady reader under 100 bytes a second. At SIGTERM, downloads have under four seconds to finish.
