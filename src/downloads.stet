@@ -3,6 +3,7 @@ import net
 import tasks
 import server/listener
 import ./callers
+import ./listing { Listing }
 import ./operator
 import ./protocol { Refusal, Request }
 import ./ranges { Range }
@@ -22,6 +23,9 @@ const connection_options: listener.Options = listener.Options {
   memory_per_connection: 4 * ranges.piece_size,  // a piece, its reply, and requests that wait
   limits: tasks.Limits { cpu: :per_slice(10s), memory: 2 << 20 },
 }
+
+// With a piece's worth of lines, these fit in a connection's memory.
+const room_for_names = 2 * ranges.piece_size
 
 // How many connections there's room for. The operator's listener takes up to half of what fits.
 pub fn max_connections() -> Size {
@@ -70,7 +74,7 @@ spec fn is_peer(caller: callers.Caller, networks: [callers.ListedNetwork]) -> Bo
 }
 
 fn answer(edit connection: listener.Connection, seat: Seat, root: Path, request: Request) {
-  claim never uses listener.Connection.send except [send_line, send_range]
+  claim never uses listener.Connection.send except [send_line, send_range, send_lines]
 
   // A GET sends the range that it asked for, once, from the version that it named.
   claim before send_range(_, _, file, range) {
@@ -97,6 +101,7 @@ fn answer(edit connection: listener.Connection, seat: Seat, root: Path, request:
       range = ranges.within(file.edition.size, offset, length) else fail Refusal.bad_range
       send_range(edit connection, seat, file, range)
     }
+    :list(folder) => send_listing(edit connection, seat, root, folder)
   }
 }
 
@@ -170,6 +175,32 @@ fn send_range(edit connection: listener.Connection, seat: Seat, file: OpenFile, 
 
 spec fn bytes_recorded() -> Int {
   Hub.record.calls.sum(call => call.args.piece.end - call.args.piece.start)
+}
+
+fn send_listing(edit connection: listener.Connection, seat: Seat, root: Path, folder: Str) {
+  var listing = Listing(folder, room_for_names)
+  while not listing.has_ended { send_lines(edit connection, seat, listing.next_lines(root)) }
+}
+
+// Lines go in pieces as a range does. Each is whole lines, so that an ERR can follow any of them.
+fn send_lines(edit connection: listener.Connection, seat: Seat, lines: [u8]) {
+  var unsent = lines
+  while not unsent.is_empty() {
+    var piece = whole_lines(unsent, seat.class().piece_size)
+    if seat.wait_for_turn(edit connection, piece.size) < piece.size {
+      piece = whole_lines(piece, ranges.small_piece_size)
+    }
+
+    connection.send(piece)
+    connection.flush()
+    unsent = unsent[piece.size..]
+  }
+}
+
+// Returns as many of the first lines as fit in `size`.
+fn whole_lines(lines: [u8], size: ranges.PieceSize) -> [u8] {
+  end = lines.first_items(size).find_last('\n') else panic("a line is far shorter than a piece")
+  lines[..end + 1]
 }
 
 pub fn send_goodbye(socket: net.Conn, reason: listener.EndReason) {

@@ -50,6 +50,8 @@ claim never uses Hub.change_marks except [marking.make]
 claim never uses files except [
   shelf.open,
   shelf.OpenFile.read,
+  shelf.open_folder,
+  shelf.OpenFolder.read_names,
   io.Folder.open_to_read,
   reserve_state,
   mark_file.load,

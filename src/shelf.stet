@@ -1,8 +1,10 @@
-// The files that the mirror serves. They're read in place, so a sync may change them at any time.
+// The files and folders that the mirror serves. They're read in place, so a sync may change them at
+// any time.
 import codec
 import io
 import sha256
 import system
+import unix { FileInfo }
 import ./protocol { Refusal }
 import ./ranges { Range }
 
@@ -10,6 +12,7 @@ import ./ranges { Range }
 pub data Edition { name: Text, version: Text, size: Size }
 
 pub type OpenFile { pub readonly edition: Edition, file: io.File }
+pub type OpenFolder { folder: io.Folder }
 
 // Opens the file that `name` leads to, once its links have been followed.
 pub fn open(root: Path, name: Str) -> OpenFile fails Refusal {
@@ -35,13 +38,24 @@ pub fn open(root: Path, name: Str) -> OpenFile fails Refusal {
     last io.Folder.open(_, opened) returned _ and result.edition.name == as_listed(opened)
   }
 
-  if open_without_links(root, name) is some(file) { return file }
+  through_links(root, name, path => open_without_links(root, path))
+}
+
+// Opens the folder that `name` leads to, by the same rules. The empty name is the root's.
+pub fn open_folder(root: Path, name: Str) -> OpenFolder fails Refusal {
+  through_links(root, name, path => open_folder_without_links(root, path))
+}
+
+// `try_open` returns none if it meets a link, and is then given the real name.
+fn through_links<T: Owned>(root: Path, name: Str, try_open: fn(Str) -> T? fails Refusal) -> T
+    fails Refusal {
+  if try_open(name) is some(opened) { return opened }
 
   // A sync may point a link elsewhere, or swap the root, between finding a file and opening it.
   // That mustn't make a name that's there before and after look missing.
   for _ in 0..3 {
     {
-      if open_without_links(root, real_name(root, name)) is some(file) { return file }
+      if try_open(real_name(root, name)) is some(opened) { return opened }
     } catch :not_found {}
   }
 
@@ -72,6 +86,19 @@ fn open_without_links(root: Path, name: Str) -> OpenFile? fails Refusal {
   }
 }
 
+fn open_folder_without_links(root: Path, name: Str) -> OpenFolder? fails Refusal {
+  if is_hidden(name) { fail :not_found }
+  top = io.Folder.open_to_read(root) catch error { fail log_as_unavailable(error) }
+  if name.is_empty() { return OpenFolder { folder: top } }
+
+  folder = top.subfolder(name) catch error {
+    if error.reason is :link { return none }
+    fail refusal_for(error)
+  }
+
+  OpenFolder { folder }
+}
+
 // Returns the path below `root` that `name` leads to. Its links may leave the root and come back,
 // which takes `any_links`. That path is only resolved, and must never be opened.
 fn real_name(root: Path, name: Str) -> Text fails Refusal {
@@ -81,13 +108,15 @@ fn real_name(root: Path, name: Str) -> Text fails Refusal {
   below(real_root, target) else fail :not_found
 }
 
-// Returns the rest of `path`, if it's inside `folder`. Both are real paths.
+// Returns the rest of `path`, if it's `folder` or is inside it. Both are real paths.
 fn below(folder: Str, path: Str) -> Text? {
+  if path == folder { return "" }
   try path.strip_prefix(if folder == "/" { "/" } else { "{folder}/" })
 }
 
 expect below("/srv/pub", "/srv/pub/a/b") == "a/b" and below("/", "/a/b") == "a/b"
-expect below("/srv/pub", each("/srv/pub", "/srv/pub-old/a", "/srv", "/x/srv/pub/a")) is none
+expect below("/srv/pub", "/srv/pub") == "" and below("/", "/") == ""
+expect below("/srv/pub", each("/srv/pub-old/a", "/srv", "/x/srv/pub/a")) is none
 
 // Returns bytes of the edition that was opened. If the file has been replaced by a rename, they
 // can still be read. If it has been written in place they can't, and this fails.
@@ -112,6 +141,16 @@ pub fn OpenFile.read(self, range: Range) -> List<u8> fails Refusal {
     bytes
   } catch io.Error(error) {
     fail refusal_for(error)
+  }
+}
+
+// Returns some more of the folder's names, in no order, or an empty list after the last. io's
+// listings hold all of them at once, which every connection can't afford.
+pub fn OpenFolder.read_names(self, is_first: Bool) -> List<List<u8>> fails Refusal {
+  match FileInfo.read_names(@folder.handle, is_first) {
+    :ok(entries) => entries.map(entry => entry.name)
+    :failed(:missing) => []  // The folder has been removed.
+    :failed(reason) => fail log_as_unavailable(@folder.error("", reason))
   }
 }
 

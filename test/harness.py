@@ -57,6 +57,18 @@ class Client:
     def get(self, name, offset, length):
         return b"".join(self.pieces(name, offset, length))
 
+    def lines(self):
+        """Yields the lines of a listing that has been asked for, up to its END."""
+        while (line := self.input.readline().decode()) != "END\n":
+            if line.startswith("ERR "):
+                raise Refused(line[4:-1])
+            assert line.startswith(("FILE ", "FOLDER ")) and line.endswith("\n"), line
+            yield line[:-1]
+
+    def list(self, folder):
+        self.send(f"LIST {folder}")
+        return list(self.lines())
+
 
 @contextlib.contextmanager
 def server(*flags, root="files", descriptors=None, log=None, crashes=False, **settings):

@@ -1,0 +1,110 @@
+#!/usr/bin/env python3
+"""Checks the built server's listings on real sockets and a real disk."""
+import os
+import tempfile
+
+from harness import MIB, TOKEN, Client, ask_operator, refusal, server, write
+
+
+def mirror(*flags, rate=1000 * MIB, **settings):
+    os.makedirs("files/empty", exist_ok=True)
+    os.makedirs("files/pub/d")
+    for name, size in {"B": 3, "a b": 0, "a.iso": 1000, "d-1": 1, "é": 2, "d/x": 5}.items():
+        write(f"pub/{name}", b"x" * size)
+    return server("--rate", rate, *flags, **settings)
+
+
+def fill(folder, names):
+    os.makedirs(f"files/{folder}", exist_ok=True)
+    for name in names:
+        os.close(os.open(f"files/{folder}/{name}", os.O_CREAT))
+    return names
+
+
+def names_in(lines):
+    return [line.split(" ", 3 if line.startswith("FILE ") else 1)[-1] for line in lines]
+
+
+def files_and_folders_are_sorted_together():
+    with mirror():
+        client = Client()
+        assert client.list("/") == ["FOLDER empty", "FOLDER pub"] and client.list("empty") == []
+
+        def file(size, name):
+            return f"FILE {size} {client.version(f'pub/{name}')} {name}"
+
+        assert client.list("pub") == client.list("pub/") == [
+            file(3, "B"), file(0, "a b"), file(1000, "a.iso"), "FOLDER d", file(1, "d-1"), file(2, "é")
+        ]
+        assert client.list("pub/d") == [f"FILE 5 {client.version('pub/d/x')} x"]
+        assert client.get("pub/d/x", 0, 5) == b"xxxxx"
+
+
+def what_is_not_a_folder_is_not_found():
+    with mirror():
+        client = Client()
+        fill(".partial", ["f"])
+        os.mkfifo("files/pipe")
+        others = ["//", ".", "..", "pub/.", "pub/d/..", "pub//d", "pub/B/", ".partial", "pipe", "a\0"]
+        for folder in ["gone", "pub/B", "/pub", "pub//", *others, "x" * 4195]:
+            assert refusal(lambda: client.list(folder)) == "not_found", folder
+        assert refusal(lambda: client.version("pub")) == "not_found"
+
+        client.send("LIST")
+        assert client.input.read() == b"ERR bad_request\n"
+        operator = Client(to="operators")
+        operator.send(f"AUTH {TOKEN}\nLIST /")
+        assert operator.input.read() == b"OK\nERR bad_request\n"
+
+
+def a_listing_can_be_sent_ahead():
+    with mirror():
+        client = Client()
+        x, b = client.version("pub/d/x"), client.version("pub/B")
+        client.send("LIST pub/d\nSTAT pub/B\nLIST empty")
+        assert [client.reply() for _ in range(4)] == [
+            ["FILE", "5", x, "x"], ["END"], ["FILE", "3", b], ["END"]
+        ]
+
+
+def a_name_is_shown_whole_or_not_at_all():
+    shown = fill("empty", [" a ", '"q"\t\\', "END", "x" * 255, "\u2028", "\ufffd", "😀"])
+    fill("empty", ["a\nb", "a\rb", "a\r", os.fsdecode(b"\xff"), "\U0010feff", ".partial"])
+    os.mkdir("files/empty/c\nd")
+    os.mkdir("files/empty/.git")
+    os.mkfifo("files/empty/pipe")
+    with mirror():
+        client = Client()
+        assert client.list("empty") == [
+            f"FILE 0 {client.version(f'empty/{name}')} {name}" for name in shown
+        ]
+
+
+def a_large_folder_is_listed_and_is_never_repetition():
+    names = fill("empty", [f"package-{i:05}.tar.gz" for i in range(30_000)])
+    with mirror("--slow-after", 1000):
+        client = Client()
+        for _ in range(5):
+            assert names_in(client.list("empty")) == names
+        assert [line[2:4] for line in ask_operator("WHY 127.0.0.1")] == [["normal", "repeated=0"]]
+
+
+def a_missing_root_is_unavailable():
+    with mirror():
+        os.rename("files", "away")
+        for folder in ["/", "pub"]:
+            assert refusal(lambda: Client().list(folder)) == "unavailable"
+
+
+for check in [
+    files_and_folders_are_sorted_together,
+    what_is_not_a_folder_is_not_found,
+    a_listing_can_be_sent_ahead,
+    a_name_is_shown_whole_or_not_at_all,
+    a_large_folder_is_listed_and_is_never_repetition,
+    a_missing_root_is_unavailable,
+]:
+    print(check.__name__, flush=True)
+    with tempfile.TemporaryDirectory() as folder:
+        os.chdir(folder)
+        check()
