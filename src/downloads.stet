@@ -179,7 +179,10 @@ spec fn bytes_recorded() -> Int {
 
 fn send_listing(edit connection: listener.Connection, seat: Seat, root: Path, folder: Str) {
   var listing = Listing(folder, room_for_names)
-  while not listing.has_ended { send_lines(edit connection, seat, listing.next_lines(root)) }
+  while not listing.has_ended {
+    lines = seat.work_on_listing(edit connection, () => listing.next_lines(root, sharing.pause))
+    send_lines(edit connection, seat, lines)
+  }
 }
 
 // Lines go in pieces as a range does. Each is whole lines, so that an ERR can follow any of them.

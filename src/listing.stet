@@ -27,10 +27,11 @@ pub type Listing {
 pub fn Listing.new(folder: Str, room: Size) -> Listing { Listing { folder, room } }
 
 // Returns about a piece's worth, or fewer if many names are left out. The last line of all is END.
-pub fn Listing.next_lines(edit self, root: Path) -> Text fails Refusal {
+// It calls `pause` after each small step.
+pub fn Listing.next_lines(edit self, root: Path, pause: fn() fails Refusal) -> Text fails Refusal {
   if @position == @names.size and @next_window is some(from) {
     @names = []
-    window = read_window(root, @folder, from, @room)
+    window = read_window(root, @folder, from, @room, pause)
     (@position, @next_window, @names) = (0, window.until, window.names)
   }
 
@@ -39,6 +40,7 @@ pub fn Listing.next_lines(edit self, root: Path) -> Text fails Refusal {
     if lines.size >= enough_bytes { break }
     if line_for(root, @folder, name) is some(line) { lines.add(line) }
     @position += 1
+    pause()
   }
 
   @has_ended = @position == @names.size and @next_window is none
@@ -46,14 +48,21 @@ pub fn Listing.next_lines(edit self, root: Path) -> Text fails Refusal {
   lines
 }
 
-fn read_window(root: Path, folder: Str, from: Str, room: Size) -> Window fails Refusal {
+fn read_window(root: Path, folder: Str, from: Str, room: Size, pause: fn() fails Refusal) -> Window
+    fails Refusal {
   var window = Window(from, room)
-  offer_names(shelf.open_folder(root, folder), folder, edit window)
+  offer_names(shelf.open_folder(root, folder), folder, edit window, pause)
   window.trim()
+  pause()
   window
 }
 
-fn offer_names(opened: shelf.OpenFolder, folder: Str, edit window: Window) fails Refusal {
+fn offer_names(
+  opened: shelf.OpenFolder,
+  folder: Str,
+  edit window: Window,
+  pause: fn() fails Refusal,
+) fails Refusal {
   var count = 0
   loop {
     names = opened.read_names(is_first: count == 0)
@@ -69,6 +78,8 @@ fn offer_names(opened: shelf.OpenFolder, folder: Str, edit window: Window) fails
         window.offer(name)
       }
     }
+
+    pause()
   }
 }
 

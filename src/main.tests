@@ -95,6 +95,34 @@ test "downloads that are slowed partway go on at once in small pieces, and lose 
   })
 }
 
+// Returns the lines that the files have in a listing. They come to a little over a piece.
+fn fill_folder(folder: Str) -> List<Text> {
+  names = List.filled_by(250, i => i.zero_pad(250))
+  for name in names { write_file("files/{folder}/{name}", "") }
+  replies = send("0", names.map(name => "STAT {folder}/{name}\n").join("")).lines()
+  List.filled_by(names.size, i => "{replies[i]} {names[i]}\n")
+}
+
+test "a listing whose caller is slowed as it waits for a turn loses no lines" {
+  with_server(settings: ["--slow-after", "1", "--retries", "0"], scenario: () => {
+    lines = fill_folder("many")
+    _ = get("a", "a song", 0, 19)
+    requests = [
+      "GET {version("image")} 0 400000 image\n",
+      "LIST many\n".repeat(5),
+      "GET {version("a song")} 0 19 a song\n",
+    ]
+    delay = each(0..5) * 10ms
+    replies = tasks.map_index(3, i => {
+      if i == 2 { _ = tasks.sleep(delay) }
+      write_bytes("client {i}", requests[i], 10s).bytes()
+    })
+
+    expect replies[1] == (lines.join("") + "END\n").repeat(5).bytes
+    expect server_log(0).any(line => line.contains("slowed"))
+  })
+}
+
 test "a range that isn't in the file is refused, and the next request is answered" {
   with_server(() => {
     expect get("a", "a song", 0, each(0, 20)).afterward == "ERR bad_range\n"
@@ -253,6 +281,22 @@ test "whenever downloads are put out, each piece that was counted arrives whole"
     }
 
     expect server_log(0).all(line => not line.contains("slowed"))
+  })
+}
+
+test "a listing that's put out ends in ERR full, after a whole line" {
+  with_full_server(100_000, _ => {
+    lines = fill_folder("many")
+    wait(1s)
+    for i in 0..4 { _ = write_bytes("{i}", "LIST many\n".repeat(3), 0s) }
+    wait(each(10ms, 1s))
+    expect newcomer_is_answered()
+
+    replies = tasks.map_index(4, i => read_rest("{i}", 0).afterward)
+    whole = (lines.join("") + "END\n").repeat(3)
+    sent = replies[0].strip_suffix("ERR full\n") else panic("the oldest wasn't put out")
+    expect sent.ends_with("\n") and whole.starts_with(sent)
+    expect replies[1..].all(reply => reply == whole)
   })
 }
 

@@ -8,13 +8,14 @@ import net
 import tasks
 import server/config
 import server/listener
+import server/slots
 import ./callers { Caller }
 import ./evidence { Evidence, Standing }
 import ./history { Part, bytes_toward }
 import ./ledger { Ledger, Policy }
 import ./marks { Change, Marks }
 import ./places { Places }
-import ./protocol { ReplySize }
+import ./protocol { Refusal, ReplySize }
 import ./ranges { Range }
 import ./shelf { Edition }
 import ./turns { Class, Ticket, Turns }
@@ -30,6 +31,9 @@ const someone_left = tasks.Notify.new()
 // for those, so this limits how fast newcomers can come.
 const time_to_leave = 2s
 
+// A small listing does less work than this, so it can ask for its turn without a rest.
+const shortest_rest = 4ms
+
 data Leaver { socket: net.ConnId, deadline: MonotonicTime }
 
 pub shared port Hub = State {
@@ -42,6 +46,8 @@ pub shared port Hub = State {
   take_turn,
   leave,
   next_leaver,
+  resume_listing,
+  rest_owed,
   record,
   fade,
   pardon,
@@ -60,7 +66,8 @@ pub type State {
   sockets: Map<Int, net.ConnId> = Map(),  // of the connections that have a place
   leavers: Deque<Leaver> = Deque(),
   turns: Turns = Turns(),
-  turn: Ticket? = none,      // the turn that has been given, until its connection wakes
+  turn: Ticket? = none,  // the turn that has been given, until its connection wakes
+  rests: Rests = Rests {},
   needs_save: Bool = false,  // whether the saved marks may differ from those in force
 }
 
@@ -138,6 +145,10 @@ fn State.leave(edit self, caller: Caller, connection_id: Int) {
   @turns.withdraw(caller, connection_id)
   _ = @take_turn(connection_id)
 }
+
+fn State.resume_listing(edit self) { @rests.resume(Clock.monotonic()) }
+
+fn State.rest_owed(edit self) -> Duration { @rests.add_work(Clock.monotonic(), @turns.is_idle()) }
 
 fn State.record(edit self, caller: Caller, edition: Edition, piece: Range) -> Evidence? {
   // The piece is added to this caller's count of its part, and no other count rises. None is lost
@@ -284,6 +295,45 @@ pub fn Seat.wait_for_turn(
   }
 }
 
+// Runs some of a listing's work on the disk, which has to call `pause` after each small step.
+//
+// That work takes far longer than sending its lines does, so turns can't share it out. One listing
+// works at a time, and they wait in line by caller and then by network, so that more connections
+// gain nothing. If nobody else is listing, there's no wait.
+pub fn Seat.work_on_listing(
+  self,
+  edit connection: listener.Connection,
+  work: fn() -> Text fails Refusal,
+) -> Text {
+  @leave_if_lost(edit connection)
+  tasks.cancel_on_wake(news.derive(@connection_id), () => {
+    one_at_a_time("caller {@caller.host}", () => {
+      one_at_a_time("network {@caller.network}", () => {
+        one_at_a_time("all", () => {
+          Hub.resume_listing()
+          work()
+        })
+      })
+    })
+  })
+}
+
+// A connection that's canceled by being put out learns so when it asks for its refusal's turn.
+fn one_at_a_time(line: Str, work: fn() -> Text fails Refusal) -> Text fails Refusal {
+  slots.run_when_free(line, () => 1, forever, f: work) else fail Refusal.unavailable
+}
+
+// Lets the downloads go on. Only yielding would leave them one piece for each step of a listing.
+pub fn pause() fails Refusal {
+  rest = Hub.rest_owed()
+  if rest >= shortest_rest {
+    _ = tasks.sleep(rest)
+    Hub.resume_listing()
+  }
+
+  if not tasks.yield_now() { fail :unavailable }
+}
+
 // The counts will fade, so the log keeps the evidence as it stood when the slowdown began.
 pub fn Seat.record(self, edition: Edition, piece: Range) {
   claim never uses network.io
@@ -333,4 +383,19 @@ fn Pace.pay(edit self, size: ReplySize, now: MonotonicTime) -> Duration {
   @paid_until = max(@paid_until, now - burst) + owed / @rate * 1us
   @remainder = owed % @rate
   @paid_until - now
+}
+
+// While anyone is being sent something, listings rest for as long as they work, all together.
+type Rests { since: MonotonicTime = MonotonicTime.distant_past(), owed: Duration = 0s }
+
+fn Rests.resume(edit self, now: MonotonicTime) {
+  @owed = max(@owed - (now - @since), 0s)
+  @since = now
+}
+
+// Returns the rest that's owed now.
+fn Rests.add_work(edit self, now: MonotonicTime, is_idle: Bool) -> Duration {
+  @owed = if is_idle { 0s } else { @owed + (now - @since) }
+  @since = now
+  @owed
 }

@@ -2,7 +2,7 @@
 import net
 import tasks
 import server/scenarios {
-  checkpoint, close, host, main_host, send_sigterm, server_log, wait, write_bytes,
+  checkpoint, close, host, main_host, send_sigterm, server_log, wait, write_bytes, write_file,
 }
 import ./helpers { caller_at }
 import ./main
@@ -32,6 +32,7 @@ fn get_request(offset: Int, length: Int) -> Text {
 
 type Habit =
   | reads       // asks for the file again and again, and reads it all
+  | lists       // does the same with the root's listing
   | stalls      // asks, and never reads
   | reconnects  // hangs up as soon as it has had a piece, and calls again
 
@@ -55,7 +56,7 @@ fn fetch_until_canceled(server: net.Host, requests: Str, habit: Habit) -> Int {
   {
     loop {
       socket = net.connect(server, 8090)
-      socket.add(requests)
+      socket.add(if habit is :lists { "LIST /\n".repeat(1000) } else { requests })
       if habit is :stalls { _ = tasks.sleep(forever) }
 
       var received = 0
@@ -150,6 +151,29 @@ fn fetch_often(machine: Str, length: Int, times: Int) {
 // This is too short to use up anyone's retries, so it shows the classes that they came with.
 fn two_seconds_of_competition() -> List<Int> {
   compete([Client { machine: "a" }, Client { machine: "b" }], 2s)
+}
+
+// The root's listing is then a little over a piece.
+fn fill_root() {
+  for i in 0..250 { write_file("files/{"{i}".pad_end(250, 'x')}", "") }
+}
+
+test "listings get one share, on any number of connections, and never slow their caller" {
+  with_server(["--slow-after", "1"], () => {
+    fill_root()
+    lister = Client { machine: "b", connections: each(1, 6), habit: :lists }
+    expect compete([Client { machine: "a" }, lister], 2s).all(bytes => is_about(bytes, rate))
+    expect server_log(0).all(line => not line.contains("slowed"))
+  })
+}
+
+test "a slowed caller's listings get an eighth of a share" {
+  with_server(["--slow-after", "1"], () => {
+    fill_root()
+    fetch_often("b", file_size, times: 4)
+    received = compete([Client { machine: "a" }, Client { machine: "b", habit: :lists }], 2s)
+    expect is_about(received[0], 2 * rate * 8 / 9) and is_about(received[1], 2 * rate / 9)
+  })
 }
 
 test "a caller that stays within its retries isn't slowed" {
@@ -334,4 +358,16 @@ test "once the burst is spent, each reply takes just its own time, and none is l
     now += pace.pay(size, now)
     expect (now - began - 1s * sizes[..=i].sum() / bytes_per_second).abs() <= 1us
   }
+}
+
+test "listings owe a rest as long as their work, less their time away, unless the mirror is idle" {
+  var rests = Rests {}
+  start = Clock.monotonic()
+  rests.resume(start)
+  expect rests.add_work(start + 3ms, is_idle: false) == 3ms
+  rests.resume(start + 4ms)
+  expect rests.add_work(start + 9ms, is_idle: false) == 7ms
+  rests.resume(start + 1h)
+  expect rests.add_work(start + 1h + 2ms, is_idle: false) == 2ms
+  expect rests.add_work(start + 1h + 3ms, is_idle: true) == 0s
 }

@@ -1,7 +1,9 @@
 #!/usr/bin/env python3
 """Checks the built server's listings on real sockets and a real disk."""
 import os
+import select
 import tempfile
+import time
 
 from harness import MIB, TOKEN, Client, ask_operator, refusal, server, write
 
@@ -89,6 +91,44 @@ def a_large_folder_is_listed_and_is_never_repetition():
         assert [line[2:4] for line in ask_operator("WHY 127.0.0.1")] == [["normal", "repeated=0"]]
 
 
+def ask_for_much_work(address, connections):
+    """The folder's entries are all hidden, so its listings cost next to nothing in turns."""
+    clients = [Client(address) for _ in range(connections)]
+    for client in clients:
+        client.send("\n".join(["LIST hidden"] * 100))
+    return clients
+
+
+def count_ends(clients):
+    """Returns how many empty listings have arrived since the last call."""
+    ready = select.select([client.socket for client in clients], [], [], 0)[0]
+    return sum(socket.recv(MIB).count(b"\n") for socket in ready)
+
+
+def listings_leave_time_for_downloads():
+    fill("hidden", [f".{i}" for i in range(30_000)])
+    with mirror(rate=20 * MIB, crashes=True):
+        write("huge", size=1 << 40)
+        _listers = [ask_for_much_work(f"127.0.{i}.1", 20) for i in range(2, 12)]
+        began = time.monotonic()
+        Client().get("huge", 0, 40 * MIB)
+        assert time.monotonic() - began < 2 * 2
+
+
+def more_connections_get_no_more_of_the_disk():
+    """Nor do more callers, from another network. This counts listings, and not time."""
+    fill("hidden", [f".{i}" for i in range(3000)])
+    for addresses, connections in [(["127.0.1.2"], 50), ([f"127.0.2.{i}" for i in range(1, 51)], 1)]:
+        with server("--rate", 1000 * MIB, crashes=True):
+            rivals = [c for address in addresses for c in ask_for_much_work(address, connections)]
+            me = Client("127.0.1.1")
+            me.send("\n".join(["LIST hidden"] * 100))
+            assert list(me.lines()) == []
+            count_ends(rivals)
+            assert all(list(me.lines()) == [] for _ in range(99))
+            assert 50 < count_ends(rivals) < 300
+
+
 def a_missing_root_is_unavailable():
     with mirror():
         os.rename("files", "away")
@@ -102,6 +142,8 @@ for check in [
     a_listing_can_be_sent_ahead,
     a_name_is_shown_whole_or_not_at_all,
     a_large_folder_is_listed_and_is_never_repetition,
+    listings_leave_time_for_downloads,
+    more_connections_get_no_more_of_the_disk,
     a_missing_root_is_unavailable,
 ]:
     print(check.__name__, flush=True)
