@@ -49,6 +49,7 @@ None.
 - A version comes from a file's inode, size and modification time, so a write in place that keeps all three isn't noticed. The sync replaces files by rename. A range that has begun is finished from the old file if a rename replaces it, or its link is pointed elsewhere.
 - A listing has a file if `STAT` would find it, and a folder if `LIST` would. So a link is shown under its own name as what it leads to, and what's hidden, outside the root or unreadable is left out.
 - A listing is sent in turns and paid for by its bytes, as a range is, but never counts as repetition.
+- Listings read the disk one at a time, in rotation by network and then by caller. While anyone is being sent something, they get at most half of the server's time.
 - `LIST` and a space, with nothing after it, lists the root.
 - A folder that's removed partway through its listing has lost its entries, so the listing ends there with `END`.
 - Files are read one piece at a time on one core, so the disk has to be local. One that hangs holds up the whole server.

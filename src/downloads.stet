@@ -2,6 +2,7 @@
 import net
 import tasks
 import server/listener
+import server/slots
 import ./callers
 import ./listing { Listing }
 import ./operator
@@ -21,11 +22,17 @@ const connection_options: listener.Options = listener.Options {
   shutdown_timeout: 4s,
   files_per_connection: 2,                       // a file, and its folder while it's being opened
   memory_per_connection: 4 * ranges.piece_size,  // a piece, its reply, and requests that wait
-  limits: tasks.Limits { cpu: :per_slice(10s), memory: 2 << 20 },
+  limits: tasks.Limits { cpu: :per_slice(10s), memory: 4 * extra_room },
 }
 
-// With a piece's worth of lines, these fit in a connection's memory.
-const room_for_names = 2 * ranges.piece_size
+// The bytes that a listing may keep for names. With a piece's worth of lines, the usual room fits
+// in a connection's memory. A few listings at a time get more, and read a large folder less often.
+const usual_room = 96 << 10
+const extra_room = 2 << 20
+
+fn roomy_listings() -> slots.Limit {
+  slots.Limit { name: "roomy listings", max_per_key: max_connections() / 64 }
+}
 
 // How many connections there's room for. The operator's listener takes up to half of what fits.
 pub fn max_connections() -> Size {
@@ -101,7 +108,15 @@ fn answer(edit connection: listener.Connection, seat: Seat, root: Path, request:
       range = ranges.within(file.edition.size, offset, length) else fail Refusal.bad_range
       send_range(edit connection, seat, file, range)
     }
-    :list(folder) => send_listing(edit connection, seat, root, folder)
+    :list(folder) => {
+      sent = slots.try_run(roomy_listings(), "", () => {
+        send_listing(edit connection, seat, root, Listing(folder, extra_room))
+      })
+
+      if sent is none {
+        send_listing(edit connection, seat, root, Listing(folder, usual_room))
+      }
+    }
   }
 }
 
@@ -177,8 +192,12 @@ spec fn bytes_recorded() -> Int {
   Hub.record.calls.sum(call => call.args.piece.end - call.args.piece.start)
 }
 
-fn send_listing(edit connection: listener.Connection, seat: Seat, root: Path, folder: Str) {
-  var listing = Listing(folder, room_for_names)
+fn send_listing(
+  edit connection: listener.Connection,
+  seat: Seat,
+  root: Path,
+  take listing: Listing,
+) {
   while not listing.has_ended {
     lines = seat.work_on_listing(edit connection, () => listing.next_lines(root, sharing.pause))
     send_lines(edit connection, seat, lines)

@@ -19,12 +19,13 @@ pub fn Window.covers(self, name: Str) -> Bool {
   @from <= name and (@until is not some(end) or name < end)
 }
 
-// Names may come in any order, and more than once. Until it's trimmed, it may use twice its room.
+// Names may come in any order, and more than once. Until it's trimmed, it may use a quarter
+// more than its room.
 pub fn Window.offer(edit self, name: Str) {
   if not @covers(name) { return }
   @names.push(name)
   @used += name.size + overhead
-  if @used > 2 * @room { @trim() }
+  if @used > @room + @room / 4 { @trim() }
 }
 
 // Sorts the names, and keeps the first ones that fit. It keeps at least one, so that the next

@@ -1,5 +1,6 @@
 #!/usr/bin/env python3
 """Checks the built server's listings on real sockets and a real disk."""
+import contextlib
 import os
 import select
 import tempfile
@@ -91,6 +92,44 @@ def a_large_folder_is_listed_and_is_never_repetition():
         assert [line[2:4] for line in ask_operator("WHY 127.0.0.1")] == [["normal", "repeated=0"]]
 
 
+def the_longest_names_fit_in_a_small_servers_memory():
+    """The smaller server has no extra room for any listing, and the larger has some for three."""
+    names = fill("empty", [f"{i:05}".ljust(255, "x") for i in range(30_000)])
+    for memory in ["32M", "128M"]:
+        with server("--rate", 1000 * MIB, STET_MEMORY=memory):
+            assert names_in(Client().list("empty")) == names
+
+
+def so_does_a_listing_on_every_connection():
+    """The rate is so low that they all have to wait with their names."""
+    fill("empty", [f"{i:05}".ljust(255, "x") for i in range(10_000)])
+    with server("--rate", 1000, crashes=True, STET_MEMORY="128M") as process:
+        clients = [Client(f"127.0.{i}.1") for i in range(1, 201)]
+        for client in clients:
+            client.send("LIST empty")
+        deadline, used = time.monotonic() + 60, None
+        while used != (used := open(f"/proc/{process.pid}/stat").read().split()[13:15]):
+            assert time.monotonic() < deadline
+            time.sleep(1)
+
+        peak = open(f"/proc/{process.pid}/status").read().split("VmHWM:")[1].split()[0]
+        assert 20 * MIB < int(peak) * 1024 < 72 * MIB, peak
+        for client in clients:
+            client.socket.setblocking(False)
+            with contextlib.suppress(BlockingIOError):
+                assert client.socket.recv(5) == b"FILE "
+
+
+def a_folder_of_over_100_000_entries_is_unavailable():
+    fill("empty", [f".{i}" for i in range(100_000)])
+    with mirror():
+        client = Client()
+        assert client.list("empty") == []
+        write("empty/one more")
+        assert refusal(lambda: client.list("empty")) == "unavailable"
+        assert client.get("pub/B", 0, 3) == b"xxx"
+
+
 def ask_for_much_work(address, connections):
     """The folder's entries are all hidden, so its listings cost next to nothing in turns."""
     clients = [Client(address) for _ in range(connections)]
@@ -142,6 +181,9 @@ for check in [
     a_listing_can_be_sent_ahead,
     a_name_is_shown_whole_or_not_at_all,
     a_large_folder_is_listed_and_is_never_repetition,
+    the_longest_names_fit_in_a_small_servers_memory,
+    so_does_a_listing_on_every_connection,
+    a_folder_of_over_100_000_entries_is_unavailable,
     listings_leave_time_for_downloads,
     more_connections_get_no_more_of_the_disk,
     a_missing_root_is_unavailable,
