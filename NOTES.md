@@ -51,6 +51,6 @@ None.
 - A listing is sent in turns and paid for by its bytes, as a range is, but never counts as repetition.
 - Listings read the disk one at a time, in rotation by network and then by caller. While anyone is being sent something, they get at most half of the server's time.
 - `LIST` and a space, with nothing after it, lists the root.
-- A folder that's removed partway through its listing has lost its entries, so the listing ends there with `END`.
+- If a folder is replaced partway through its listing, the rest comes from the new one. If it's found to be gone, the listing ends in `ERR unavailable`, since it may only be between two renames.
 - Files are read one piece at a time on one core, so the disk has to be local. One that hangs holds up the whole server.
 - A request can be 4,200 bytes long. A connection is closed after a minute without a request, or after an hour in which it isn't seen to read, which can happen to a steady reader under 100 bytes a second. At SIGTERM, downloads have under four seconds to finish.

@@ -3,13 +3,17 @@
 // A large folder's names wouldn't fit in a connection's memory, so it's read again for each window
 // of them. Each window begins where the last one ended, so no name comes twice.
 import system
+import unix
 import ./protocol { Refusal }
 import ./ranges
-import ./shelf
+import ./shelf { OpenFolder }
 import ./window { Window }
 
 // The work grows with the square of a folder's size. Hidden entries count too.
 const max_entries = 100_000
+
+// How often a folder is read, or an entry looked up, while the sync keeps changing it.
+const max_tries = 20
 
 // These bound the work and the memory of one call. The size leaves room in a piece for a last line.
 const max_lookups = 1500
@@ -38,9 +42,8 @@ pub fn Listing.next_lines(edit self, root: Path, pause: fn() fails Refusal) -> T
   var lines = ""
   for name in @names[@position..].first_items(max_lookups) {
     if lines.size >= enough_bytes { break }
-    if line_for(root, @folder, name) is some(line) { lines.add(line) }
+    if line_for(root, @folder, name, pause) is some(line) { lines.add(line) }
     @position += 1
-    pause()
   }
 
   @has_ended = @position == @names.size and @next_window is none
@@ -48,21 +51,48 @@ pub fn Listing.next_lines(edit self, root: Path, pause: fn() fails Refusal) -> T
   lines
 }
 
+// A name that's read in error does no harm, since each is looked up later. So whenever a reading
+// may have missed one, the folder is read again into the same window.
 fn read_window(root: Path, folder: Str, from: Str, room: Size, pause: fn() fails Refusal) -> Window
     fails Refusal {
-  var window = Window(from, room)
-  offer_names(shelf.open_folder(root, folder), folder, edit window, pause)
-  window.trim()
-  pause()
-  window
+  var window = Window(from, room), whole_readings = 0
+  var opened = if from.is_empty() { open(root, folder) } else { reopen(root, folder) }
+  began = Clock.now()
+  for _ in 0..max_tries {
+    before = opened.metadata()
+    offer_names(opened, folder, edit window, pause)
+    opened = reopen(root, folder)
+    after = opened.metadata()
+
+    // If another folder has taken its place, the sync may have been emptying this one.
+    if not after.is_same_file(before) { continue }
+
+    // Some file systems move a name that's replaced, and it can then slip past a reading.
+    whole_readings += 1
+    if not may_have_changed(after, since: began) or whole_readings == 2 {
+      window.trim()
+      pause()
+      return window
+    }
+  }
+
+  Log.line("couldn't list {folder}: it keeps being replaced")
+  fail :unavailable
 }
 
-fn offer_names(
-  opened: shelf.OpenFolder,
-  folder: Str,
-  edit window: Window,
-  pause: fn() fails Refusal,
-) fails Refusal {
+// The first look can land in an old root just as the sync removes it.
+fn open(root: Path, folder: Str) -> OpenFolder fails Refusal {
+  shelf.open_folder(root, folder) catch :not_found { shelf.open_folder(root, folder) }
+}
+
+// A folder that has gone partway may be between two renames. An END would say that the rest of its
+// entries had gone too, which could make another mirror delete its copies.
+fn reopen(root: Path, folder: Str) -> OpenFolder fails Refusal {
+  open(root, folder) catch :not_found { fail :unavailable }
+}
+
+fn offer_names(opened: OpenFolder, folder: Str, edit window: Window, pause: fn() fails Refusal)
+    fails Refusal {
   var count = 0
   loop {
     names = opened.read_names(is_first: count == 0)
@@ -85,12 +115,34 @@ fn offer_names(
 
 // In a request, an escape stands for a byte that isn't UTF-8, and so names some other file.
 fn can_be_asked_for(name: Str) -> Bool {
-  not name.has('\n') and not name.has('\r') and not system.has_escapes(name)
+  not shelf.is_hidden(name)
+    and not name.has('\n')
+    and not name.has('\r')
+    and not system.has_escapes(name)
+}
+
+// A disk's clock can be as coarse as two seconds.
+fn may_have_changed(folder: unix.Metadata, since: Moment) -> Bool {
+  folder.changed.moment() >= since - 2s
+}
+
+// Returns none if the entry is left out. That takes a second look, in case the sync was changing
+// the way to it, and many more if it may be replacing the entry itself.
+fn line_for(root: Path, folder: Str, name: Str, pause: fn() fails Refusal) -> Text? fails Refusal {
+  for tries in 1..=max_tries {
+    line = look_up(root, folder, name)
+    pause()
+    if line is not none { return line }
+    is_changing = may_have_changed(reopen(root, folder).metadata(), since: Clock.now())
+    if tries >= 2 and not is_changing { break }
+  }
+
+  none
 }
 
 // An entry is looked up as a request for it would be, from the root. So it has the size and version
-// that STAT gives, and is left out if it's hidden or leads nowhere that the mirror serves.
-fn line_for(root: Path, folder: Str, name: Str) -> Text? fails Refusal {
+// that STAT gives, and is left out if it leads to nothing that the mirror serves.
+fn look_up(root: Path, folder: Str, name: Str) -> Text? fails Refusal {
   path = if folder.is_empty() { name } else { "{folder}/{name}" }
   {
     file = shelf.open(root, path)

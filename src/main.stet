@@ -51,6 +51,7 @@ claim never uses files except [
   shelf.open,
   shelf.OpenFile.read,
   shelf.open_folder,
+  shelf.OpenFolder.metadata,
   shelf.OpenFolder.read_names,
   io.Folder.open_to_read,
   reserve_state,

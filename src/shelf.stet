@@ -1,6 +1,7 @@
 // The files and folders that the mirror serves. They're read in place, so a sync may change them at
 // any time.
 import codec
+import file_details
 import io
 import sha256
 import system
@@ -144,6 +145,10 @@ pub fn OpenFile.read(self, range: Range) -> List<u8> fails Refusal {
   }
 }
 
+pub fn OpenFolder.metadata(self) -> unix.Metadata fails Refusal {
+  file_details.metadata_of(@folder) catch error { fail log_as_unavailable(error) }
+}
+
 // Returns some more of the folder's names, in no order, or an empty list after the last. io's
 // listings hold all of them at once, which every connection can't afford.
 pub fn OpenFolder.read_names(self, is_first: Bool) -> List<List<u8>> fails Refusal {
@@ -155,7 +160,7 @@ pub fn OpenFolder.read_names(self, is_first: Bool) -> List<List<u8>> fails Refus
 }
 
 // A sync keeps its unfinished files under names that begin with a dot.
-fn is_hidden(name: Str) -> Bool { name.starts_with(".") or name.contains("/.") }
+pub fn is_hidden(name: Str) -> Bool { name.starts_with(".") or name.contains("/.") }
 
 // A Folder takes two spellings of U+FFFD, which mustn't be counted apart.
 fn as_listed(name: Str) -> Text { system.decode_file_name(system.raw_name_bytes(name)) }

@@ -1,8 +1,12 @@
 #!/usr/bin/env python3
 """Checks the built server's listings on real sockets and a real disk."""
 import contextlib
+import itertools
+import multiprocessing
 import os
 import select
+import shutil
+import subprocess
 import tempfile
 import time
 
@@ -90,6 +94,104 @@ def a_large_folder_is_listed_and_is_never_repetition():
         for _ in range(5):
             assert names_in(client.list("empty")) == names
         assert [line[2:4] for line in ask_operator("WHY 127.0.0.1")] == [["normal", "repeated=0"]]
+
+
+@contextlib.contextmanager
+def syncing(change):
+    """Makes the change again and again, in a process of its own."""
+    def keep_changing():
+        while not stop.is_set() and time.monotonic() < deadline:
+            change()
+
+    context = multiprocessing.get_context("fork")
+    stop, deadline = context.Event(), time.monotonic() + 60
+    changer = context.Process(target=keep_changing)
+    changer.start()
+    try:
+        yield
+    finally:
+        stop.set()
+        changer.join()
+    assert changer.exitcode == 0
+
+
+def a_file_that_is_being_replaced_is_listed_once_as_one_of_its_versions():
+    with mirror():
+        client, versions = Client(), {}
+        versions[client.version("pub/a.iso")] = "1000"
+        for size in [1000, 2000]:
+            write(f"{size}", bytes(size))
+            versions[client.version(f"{size}")] = f"{size}"
+        sizes = itertools.cycle([2000, 1000])
+
+        def replace():
+            os.link(f"files/{next(sizes)}", "files/pub/.draft")
+            os.rename("files/pub/.draft", "files/pub/a.iso")
+
+        with syncing(replace):
+            for _ in range(200):
+                lines = client.list("pub")
+                assert names_in(lines) == ["B", "a b", "a.iso", "d", "d-1", "é"]
+                _, size, version, _ = lines[2].split()
+                assert versions[version] == size
+        assert client.list("pub")[2].split()[2] == client.version("pub/a.iso")
+
+
+def a_large_listing_misses_nothing_while_the_sync_runs():
+    names = fill("empty", [f"{i:05}".ljust(200, "x") for i in range(10_000)])
+    counter = itertools.count(1)
+
+    def replace_add_and_remove():
+        i = next(counter)
+        write("empty/.draft")
+        os.rename("files/empty/.draft", f"files/empty/{names[i * 7919 % len(names)]}")
+        write(f"empty/{i % 10_000:05}+")
+        with contextlib.suppress(FileNotFoundError):
+            os.remove(f"files/empty/{(i - 100) % 10_000:05}+")
+
+    with mirror(), syncing(replace_add_and_remove):
+        for _ in range(3):
+            listed = names_in(Client().list("empty"))
+            assert listed == sorted(set(listed)) and [n for n in listed if "+" not in n] == names
+
+
+def nor_while_the_root_is_swapped_and_the_old_one_removed():
+    """A root that's removed just as it's being resolved is missing, and so is unavailable."""
+    names, releases = [f"{i:03}" for i in range(200)], itertools.count()
+
+    def release():
+        number = next(releases)
+        fill(f"{number}/pub", names)
+        os.symlink("000", f"files/{number}/pub/latest")
+        os.symlink(f"files/{number}", "draft")
+        os.rename("draft", "current")
+        if number:
+            shutil.rmtree(f"files/{number - 1}")
+
+    release()
+    with server("--rate", 1000 * MIB, root="current", log=subprocess.DEVNULL), syncing(release):
+        client, listings = Client(), []
+        refusals = {refusal(lambda: listings.append(client.list("pub"))) for _ in range(300)}
+    assert all(names_in(lines) == names + ["latest"] for lines in listings)
+    assert refusals <= {None, "unavailable"} and len(listings) >= 290
+
+
+def nor_while_a_link_is_pointed_elsewhere_and_its_old_target_removed():
+    releases = itertools.count()
+
+    def release():
+        number = next(releases)
+        write(f"{number}")
+        os.symlink(f"../{number}", "draft")
+        os.rename("draft", "files/empty/latest")
+        if number:
+            os.remove(f"files/{number - 1}")
+
+    with mirror():
+        client = Client()
+        release()
+        with syncing(release):
+            assert all(names_in(client.list("empty")) == ["latest"] for _ in range(5000))
 
 
 def the_longest_names_fit_in_a_small_servers_memory():
@@ -181,6 +283,10 @@ for check in [
     a_listing_can_be_sent_ahead,
     a_name_is_shown_whole_or_not_at_all,
     a_large_folder_is_listed_and_is_never_repetition,
+    a_file_that_is_being_replaced_is_listed_once_as_one_of_its_versions,
+    a_large_listing_misses_nothing_while_the_sync_runs,
+    nor_while_the_root_is_swapped_and_the_old_one_removed,
+    nor_while_a_link_is_pointed_elsewhere_and_its_old_target_removed,
     the_longest_names_fit_in_a_small_servers_memory,
     so_does_a_listing_on_every_connection,
     a_folder_of_over_100_000_entries_is_unavailable,

@@ -1,0 +1,103 @@
+import file_details
+import io
+import system { FakeDisk }
+import tasks
+import unix { FileControl, FileInfo }
+
+with Fs, Disk, FileInfo, FileControl = FakeDisk.new()
+
+const names: List<Text> = ["a", "b", "c", "d", "e"]
+
+// Windows with these hold one name, two, and all of them.
+const rooms = [0, 100, 1000]
+
+fn fill(folder: Path) {
+  io.make_folders(folder)
+  for name in names { io.save("{folder}/{name}", name) }
+}
+
+fn go_on() {}
+
+// Returns each line's last word, and the refusal that it ends in, if any.
+fn list(folder: Str, room: Size, pause: fn() = go_on) -> List<Text> {
+  var listing = Listing(folder, room), words = List<Text>()
+  while not listing.has_ended {
+    lines = listing.next_lines("files", pause) catch refusal { return words + [refusal.name] }
+    for line in lines.lines() { words.push(line.words().last() else panic("an empty line")) }
+  }
+
+  words
+}
+
+// Lists pub, and makes the change at one of the listing's pauses.
+fn list_during(change: fn() fails io.Error) -> List<Text> {
+  var steps_left = each(0..20)
+  list("pub", each(rooms), () => {
+    if steps_left == 0 {
+      change() catch error { panic("the change failed: {error}") }
+    }
+
+    steps_left -= 1
+  })
+}
+
+test "names that come and go leave the others in the listing, once each" {
+  fill("files/pub")
+  words = list_during(() => {
+    io.save("files/pub/bb", "")
+    io.rename("files/pub/c", "files/pub/cc")
+    io.save("files/pub/d", "a new version")
+  })
+
+  expect words.filter(word => word != "bb" and not word.starts_with("c"))
+    == ["a", "b", "d", "e", "END"]
+}
+
+test "nothing is missed when the folder or the root is swapped, and the old one removed" {
+  fill("files/pub")
+  fill("new/pub")
+  is_root = each(true, false)
+  words = list_during(() => {
+    _ = if is_root { io.swap("files", "new") } else { io.swap("files/pub", "new/pub") }
+    io.remove_tree("new")
+  })
+
+  expect words == names + ["END"]
+}
+
+test "a folder that goes partway doesn't pass for a shorter one" {
+  fill("files/pub")
+  words = list_during(() => io.rename("files/pub", "files/away"))
+  expect words == names + ["END"] or is_cut_short(words)
+}
+
+fn is_cut_short(words: [Text]) -> Bool { words == names[..words.size - 1] + ["unavailable"] }
+
+test "whichever call on the disk fails, the listing is whole or has no END" {
+  fill("files/pub")
+  io.make_folders("files/pub/f")
+  Fs.failing_calls = [each(0..200)]
+  words = list("pub", each(rooms))
+  expect words == names + ["f", "END"]
+    or words == (names + ["f"])[..words.size - 1] + ["unavailable"]
+}
+
+test "a folder is read twice if it has just changed, in case a replaced name slipped past" {
+  fill("files/pub")
+  FileInfo.read_names.answer_next(:ok([unix.Entry { name: "b".bytes, kind: :file }]))
+  FileInfo.read_names.answer_next(:ok([]))
+  expect list("pub", 1000) == names + ["END"]
+
+  _ = tasks.sleep(1m)
+  calls_before = FileInfo.read_names.calls.size
+  expect list("pub", 1000) == names + ["END"]
+  expect FileInfo.read_names.calls[calls_before..].count(call => call.args.start) == 1
+}
+
+test "what the server may not read is left out" {
+  fill("files/pub")
+  io.make_folders("files/pub/f")
+  file_details.chmod("files/pub/b", 0o200)
+  file_details.chmod("files/pub/f", each(0, 0o100))
+  expect list("pub", 1000) == ["a", "c", "d", "e", "END"] and list("pub/f", 1000) == ["not_found"]
+}
