@@ -94,6 +94,9 @@ def links_to_what_is_hidden_outside_or_missing_are_not_found():
     with debian_mirror():
         for name in [*links, *others, "debian/" * 599]:
             assert refusal(lambda: Client().version(name)) == "not_found", name
+        assert Client().list("/") == Client().list("debian/debian") == [
+            "FOLDER core", "FOLDER debian", "FOLDER dists"
+        ]
 
 
 def links_may_be_absolute_or_leave_and_come_back_and_the_root_may_be_one():
@@ -122,6 +125,19 @@ def any_tangle_of_links_is_served_as_the_system_resolves_it():
         is_served = os.path.isfile(f"pub/{name}") and real.startswith("pub/")
         return real[4:] if is_served and "/." not in f"/{name}/{real}" else None
 
+    def real_folder(name):
+        real = os.path.relpath(os.path.realpath(f"pub/{name}")) + "/"
+        is_served = os.path.isdir(f"pub/{name}") and real.startswith("pub/")
+        return real[4:] if is_served and "/." not in f"/{name}/{real}" else None
+
+    def lines_of(folder):
+        for entry in sorted(os.listdir(f"pub/{folder}")):
+            name = os.path.join(folder, entry)
+            if real := real_name(name):
+                yield f"FILE 20 {client.version(real)} {entry}"
+            elif real_folder(name) is not None:
+                yield f"FOLDER {entry}"
+
     for seed in range(30):
         rng, fetched = random.Random(seed), set()
         for path in links:
@@ -137,11 +153,16 @@ def any_tangle_of_links_is_served_as_the_system_resolves_it():
                     fetched.add(f"name={real}")
                 else:
                     assert refusal(lambda: client.version(name)) == "not_found", (seed, name)
+            for folder in ["", *(name for name in names if name.count("/") < 2)]:
+                if real_folder(folder) is None:
+                    assert refusal(lambda: client.list(folder)) == "not_found", (seed, folder)
+                else:
+                    assert client.list(f"{folder}/") == list(lines_of(folder)), (seed, folder)
             assert {part[-1] for part in ask_operator("WHY 127.0.0.1")[1:]} == fetched, seed
 
 
-def outcomes_during(change, name, pause):
-    """Returns every reply to fetching the name's byte, while the change is made again and again."""
+def outcomes_during(change, name, pause, ask=lambda client, name: client.get(name, 0, 1)):
+    """Returns every reply to asking for the name, while the change is made again and again."""
     def keep_changing():
         while time.monotonic() < deadline:
             change()
@@ -153,7 +174,7 @@ def outcomes_during(change, name, pause):
         client = Client()
         changer.start()
         while time.monotonic() < deadline:
-            outcomes.add(refusal(lambda: outcomes.add(client.get(name, 0, 1))))
+            outcomes.add(refusal(lambda: outcomes.add(ask(client, name))))
         changer.join()
     assert changer.exitcode == 0
     return outcomes - {None, "changed"}
@@ -172,6 +193,14 @@ def changing_a_link_during_a_request_lets_nothing_out():
         os.rename("aside", "pub/real")
 
     assert outcomes_during(swap_the_folder_for_links, "latest", 0.0002) == {b"i", "not_found"}
+
+    def listed(client, folder):
+        return " ".join(line.split()[1] for line in client.list(folder))
+
+    for folder in ["pub/.hidden", "outside"]:
+        put(f"{folder}/f", b"secret")
+    sizes = outcomes_during(swap_the_folder_for_links, "real", 0.0002, listed)
+    assert "1" in sizes and sizes <= {"1", "", "not_found", "unavailable"}, sizes
 
 
 def nor_does_it_make_a_file_look_missing():
