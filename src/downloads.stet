@@ -206,8 +206,21 @@ fn send_listing(
 
 // Lines go in pieces as a range does. Each is whole lines, so that an ERR can follow any of them.
 fn send_lines(edit connection: listener.Connection, seat: Seat, lines: [u8]) {
+  // Each piece has a turn of its own, which was asked for all of it. If that was cut, it's small.
+  claim before listener.Connection.send(_, piece) {
+    Seat.wait_for_turn.calls.size == listener.Connection.send.calls.size + 1
+      and last Seat.wait_for_turn(_, _, asked) returned given
+      and piece.size <= asked
+      and (given >= asked or piece.size <= ranges.small_piece_size)
+  }
+
+  // No piece ends partway through a line.
+  claim before listener.Connection.send(_, piece) { piece.last() == '\n' }
+
   var unsent = lines
   while not unsent.is_empty() {
+    invariant Seat.wait_for_turn.calls.size == listener.Connection.send.calls.size
+
     var piece = whole_lines(unsent, seat.class().piece_size)
     if seat.wait_for_turn(edit connection, piece.size) < piece.size {
       piece = whole_lines(piece, ranges.small_piece_size)

@@ -7,7 +7,7 @@ import unix
 import ./protocol { Refusal }
 import ./ranges
 import ./shelf { OpenFolder }
-import ./window { Window }
+import ./window { Window, are_rising }
 
 // The work grows with the square of a folder's size. Hidden entries count too.
 const max_entries = 100_000
@@ -27,22 +27,58 @@ pub type Listing {
   next_window: Text? = "",  // where it begins, if there is one
   pub readonly has_ended: Bool = false,
 }
+  claim @position <= @names.size and are_rising(@names)
+  claim if @next_window is some(from) {
+    every name in @names { name < from }
+  }
+
+// Whether the listing has gone past that name.
+spec fn Listing.has_passed(self, name: Text) -> Bool {
+  if @position < @names.size { return name < @names[@position] }
+  @next_window is not some(from) or name < from
+}
 
 pub fn Listing.new(folder: Str, room: Size) -> Listing { Listing { folder, room } }
 
 // Returns about a piece's worth, or fewer if many names are left out. The last line of all is END.
 // It calls `pause` after each small step.
 pub fn Listing.next_lines(edit self, root: Path, pause: fn() fails Refusal) -> Text fails Refusal {
+  // Names are taken in rising order, within this call and from one call to the next.
+  claim before line_for(_, _, name, _) {
+    not (old self).has_passed(name)
+      and every line_for(_, _, earlier, _) returned _ { earlier < name }
+  }
+
+  claim if succeeds {
+    every line_for(_, _, name, _) returned _ { @has_passed(name) }
+      and every name: Text { @has_passed(name) or not (old self).has_passed(name) }
+  }
+
+  // None of a window's names is skipped, and the listing doesn't end while any could be left.
+  claim if succeeds {
+    every name in @names {
+      (old self).has_passed(name) or not @has_passed(name) or line_for(_, _, name, _) returned _
+    }
+  }
+
+  claim if succeeds and @has_ended {
+    every name: Text { @has_passed(name) }
+  }
+
   if @position == @names.size and @next_window is some(from) {
-    @names = []
+    (@position, @names) = (0, [])
     window = read_window(root, @folder, from, @room, pause)
-    (@position, @next_window, @names) = (0, window.until, window.names)
+    (@next_window, @names) = (window.until, window.names)
   }
 
   var lines = ""
-  for name in @names[@position..].first_items(max_lookups) {
-    if lines.size >= enough_bytes { break }
-    if line_for(root, @folder, name, pause) is some(line) { lines.add(line) }
+  first = @position
+  while @position < min(@names.size, first + max_lookups) and lines.size < enough_bytes {
+    invariant first <= @position <= @names.size
+    invariant every line_for(_, _, name, _) returned _ { @has_passed(name) }
+    invariant every i in first..@position { line_for(_, _, @names[i], _) returned _ }
+
+    if line_for(root, @folder, @names[@position], pause) is some(line) { lines.add(line) }
     @position += 1
   }
 
@@ -55,6 +91,8 @@ pub fn Listing.next_lines(edit self, root: Path, pause: fn() fails Refusal) -> T
 // may have missed one, the folder is read again into the same window.
 fn read_window(root: Path, folder: Str, from: Str, room: Size, pause: fn() fails Refusal) -> Window
     fails Refusal {
+  claim if succeeds { result.from == from and are_rising(result.names) }
+
   var window = Window(from, room), whole_readings = 0
   var opened = if from.is_empty() { open(root, folder) } else { reopen(root, folder) }
   began = Clock.now()

@@ -44,6 +44,15 @@ pub fn open(root: Path, name: Str) -> OpenFile fails Refusal {
 
 // Opens the folder that `name` leads to, by the same rules. The empty name is the root's.
 pub fn open_folder(root: Path, name: Str) -> OpenFolder fails Refusal {
+  claim never uses files except [io.Folder.open_to_read, io.Folder.subfolder, io.real_path]
+  claim before io.Folder.open_to_read(path) { path == root }
+  claim if succeeds { not name.starts_with(".") and not name.contains("/.") }
+  claim before io.Folder.subfolder(_, opened) {
+    not opened.starts_with(".")
+      and not opened.contains("/.")
+      and (opened == name or last real_name(root, name) returned opened)
+  }
+
   through_links(root, name, path => open_folder_without_links(root, path))
 }
 

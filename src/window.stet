@@ -12,6 +12,14 @@ pub type Window {
   room: Size,  // in bytes
   used: Int = 0,
 }
+  claim every name in @names { @covers(name) }
+  claim if @until is some(end) { @from < end }
+
+pub spec fn are_rising(names: [Text]) -> Bool {
+  every i in 0..names.size {
+    every j in i + 1..names.size { names[i] < names[j] }
+  }
+}
 
 pub fn Window.new(from: Str, room: Size) -> Window { Window { from, room } }
 
@@ -22,6 +30,14 @@ pub fn Window.covers(self, name: Str) -> Bool {
 // Names may come in any order, and more than once. Until it's trimmed, it may use a quarter
 // more than its room.
 pub fn Window.offer(edit self, name: Str) {
+  // It never loses a name that it still covers, nor comes to cover one that it has turned away.
+  claim @from == old @from
+  claim every other: Text {
+    if @covers(other) {
+      (old self).covers(other) and @names.has(other) == ((old @names).has(other) or other == name)
+    }
+  }
+
   if not @covers(name) { return }
   @names.push(name)
   @used += name.size + overhead
@@ -31,6 +47,13 @@ pub fn Window.offer(edit self, name: Str) {
 // Sorts the names, and keeps the first ones that fit. It keeps at least one, so that the next
 // window begins further on.
 pub fn Window.trim(edit self) {
+  claim @from == old @from and are_rising(@names)
+  claim every name: Text {
+    if @covers(name) {
+      (old self).covers(name) and @names.has(name) == (old @names).has(name)
+    }
+  }
+
   @names.sort()
   @names.dedup()
   (count, used) = first_that_fit(@names, @room)
