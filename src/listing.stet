@@ -15,8 +15,8 @@ const max_entries = 100_000
 // How often a folder is read, or an entry looked up, while the sync keeps changing it.
 const max_tries = 20
 
-// These bound the work and the memory of one call. The size leaves room in a piece for a last line.
-const max_lookups = 1500
+// These bound the lookups of one call. The size leaves room in a piece for the last lines.
+const enough_time = 100ms
 const enough_bytes = ranges.piece_size - 2000
 
 pub type Listing {
@@ -40,7 +40,7 @@ spec fn Listing.has_passed(self, name: Text) -> Bool {
 
 pub fn Listing.new(folder: Str, room: Size) -> Listing { Listing { folder, room } }
 
-// Returns about a piece's worth, or fewer if many names are left out. The last line of all is END.
+// Returns about a piece's worth, or fewer if they're slow to look up. The last line of all is END.
 // It calls `pause` after each small step.
 pub fn Listing.next_lines(edit self, root: Path, pause: fn() fails Refusal) -> Text fails Refusal {
   // Names are taken in rising order, within this call and from one call to the next.
@@ -72,8 +72,9 @@ pub fn Listing.next_lines(edit self, root: Path, pause: fn() fails Refusal) -> T
   }
 
   var lines = ""
-  first = @position
-  while @position < min(@names.size, first + max_lookups) and lines.size < enough_bytes {
+  spec first = @position
+  deadline = Clock.monotonic() + enough_time
+  while @position < @names.size and lines.size < enough_bytes and Clock.monotonic() < deadline {
     invariant first <= @position <= @names.size
     invariant every line_for(_, _, name, _) returned _ { @has_passed(name) }
     invariant every i in first..@position { line_for(_, _, @names[i], _) returned _ }

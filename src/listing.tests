@@ -101,3 +101,10 @@ test "what the server may not read is left out" {
   file_details.chmod("files/pub/f", each(0, 0o100))
   expect list("pub", 1000) == ["a", "c", "d", "e", "END"] and list("pub/f", 1000) == ["not_found"]
 }
+
+test "a call returns what it has if its lookups are slow, so that other listings get the disk" {
+  fill("files/pub")
+  var listing = Listing("pub", 1000)
+  expect listing.next_lines("files", () => { _ = tasks.sleep(60ms) }).lines().size == 2
+  expect listing.next_lines("files", go_on).lines().size == 4 and listing.has_ended
+}

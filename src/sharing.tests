@@ -326,6 +326,17 @@ test "connections that ask at once are all answered" {
   })
 }
 
+test "so are connections that list at once" {
+  with_server([], () => {
+    alone = write_bytes("alone", "LIST /\n", 5s).bytes()
+    replies = simulate(only: [], () => {
+      tasks.map_index(4, i => write_bytes("client {i}", "LIST /\nLIST /\n", 5s).bytes())
+    })
+
+    expect alone.ends_with(" image\nEND\n") and replies.all(reply => reply == alone + alone)
+  })
+}
+
 test "a shutdown lets a download finish" {
   with_server([], () => {
     request = get_request(0, file_size)

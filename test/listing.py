@@ -10,7 +10,9 @@ import subprocess
 import tempfile
 import time
 
-from harness import MIB, TOKEN, Client, ask_operator, refusal, server, write
+from harness import (
+    MIB, TOKEN, Client, ask_operator, connections_let_in, refusal, server, write,
+)
 
 
 def mirror(*flags, rate=1000 * MIB, **settings):
@@ -270,6 +272,24 @@ def more_connections_get_no_more_of_the_disk():
             assert 50 < count_ends(rivals) < 300
 
 
+def a_listing_that_waits_for_the_disk_can_be_put_out():
+    """Links that dangle are slow to look up and have no lines, so nobody asks for a turn."""
+    os.makedirs("files/dangling")
+    for i in range(20_000):
+        os.symlink("nothing", f"files/dangling/{i}")
+    write("huge")
+    with server("--rate", MIB, crashes=True, STET_MEMORY="128M"):
+        held = [c for i in (1, 2, 3) for c in connections_let_in(f"127.0.1.{i}", 300)]
+        held = [c for c in held if not select.select([c.socket], [], [], 0)[0]]
+        for client in held:
+            client.send("LIST dangling")
+        time.sleep(0.5)
+        newcomers = connections_let_in("127.0.1.4", 8)
+        assert len(newcomers) == 8 and newcomers[0].list("/")[0] == "FOLDER dangling"
+        answered = select.select([c.socket for c in held], [], [], 2)[0]
+        assert answered and all(socket.recv(100) == b"ERR full\n" for socket in answered)
+
+
 def a_missing_root_is_unavailable():
     with mirror():
         os.rename("files", "away")
@@ -292,6 +312,7 @@ for check in [
     a_folder_of_over_100_000_entries_is_unavailable,
     listings_leave_time_for_downloads,
     more_connections_get_no_more_of_the_disk,
+    a_listing_that_waits_for_the_disk_can_be_put_out,
     a_missing_root_is_unavailable,
 ]:
     print(check.__name__, flush=True)
