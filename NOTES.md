@@ -16,7 +16,7 @@ None.
 10. What I fetched within my allowance never becomes repetition because a mark is added, changed or ended.
 11. A mark never gets anyone more than a normal share.
 12. A change to the marks that was answered `OK` survives any crash. README.md says what remains possible if the disk fails partway through a later save.
-13. A listing that ends in `END` has no name twice, and misses nothing that belonged in it from start to finish, even while the sync is running.
+13. A listing that ends in `END` has no name twice, and misses nothing that belonged in it from start to finish, even while the sync is running. README.md gives the limits that remain, for a sync that changes the same thing again during each retry.
 
 ## Other rules
 - A caller is an IPv4 address or an IPv6 /64. People behind one NAT divide one share, marked or not, and can be slowed together.

@@ -8,13 +8,13 @@ A caller that asks again promptly gets its share on a busy mirror, whether or no
 - It gets at most one reply for each round trip and pause of its own.
 - If a rival's piece begins before its next request arrives, it waits for that piece, which is up to 64 KiB. So it can count on only one reply for each of its rivals' pieces. A full share of 4 KiB replies takes about 16 busy rivals, and with 4 it gets a little under a third of its share.
 
-Sending requests ahead, or asking for larger ranges, lifts both limits. More connections lift them too, but never past the share.
+Sending requests ahead, or asking for larger ranges, lifts both limits. More connections lift them too, but never past the share. A listing is also held to the speed at which its entries are looked up, as "Listings" says.
 
 Slowing a caller takes nothing from its neighbor's share, nor from its short requests if it asks again within the time that 8 KiB takes to send. A neighbor that takes longer, and waits for each reply, can get fewer replies than before:
 - It misses the gap after each slowed piece. With one other rival, it gets 8 replies in place of 9.
 - The rounds get shorter, and a caller that pauses for a whole round has to wait for the next. That cost 24% of its replies in the worst crowd that was tried.
 
-Keep `--rate` under what one core can send, which was about 1.2 GB/s. A server that can't keep up with its rate looks for new requests only once a millisecond.
+Keep `--rate` under what one core can send, which was about 1.2 GB/s, or half of that while callers keep listing folders. A server that can't keep up with its rate looks for new requests only once a millisecond.
 
 ## When it's crowded
 
@@ -43,6 +43,7 @@ These limits remain:
 Once it's listening, in the same bash:
 
     exec 3<>/dev/tcp/127.0.0.1/9000
+    echo "LIST /" >&3; head -n 2 <&3
     echo "STAT hello.txt" >&3; read -r _ size version <&3
     echo "GET $version 0 $size hello.txt" >&3; head -n 2 <&3
 
@@ -70,18 +71,36 @@ Requests are lines, and are answered in order. A client can send several without
 |-|-|
 | `STAT name` | `FILE size version` |
 | `GET version offset length name` | For each piece of the range in order, the line `DATA offset length sha256` and then that many bytes. A piece is at most 64 KiB, and the reply ends with the range's last byte. |
+| `LIST folder` | `FILE size version name` or `FOLDER name` for each entry, in the order of their names' bytes, and then `END`. |
 
 Symbolic links are followed, to files or folders, if they end at a plain file inside the root. The size and version are that file's own, so pointing a link at another file is like replacing it. Bytes are counted under the file's real name, which is its path below the root with no links in it, and that's the name in the evidence. A file is hidden if that name, or the one asked for, has a part that begins with a dot. A link that ends outside the root is `not_found`, and the log says that it was denied.
 
-To resume, or to fetch in parallel, ask for the missing ranges with the same version. In place of a reply, or of the next piece, a client may get `ERR` and one of these:
+To resume, or to fetch in parallel, ask for the missing ranges with the same version. In place of a reply, or of the next piece or a listing's next line, a client may get `ERR` and one of these:
 
 | Code | Meaning |
 |-|-|
-| `not_found` | There's no such file to serve. |
+| `not_found` | There's no such file to serve, or folder to list. |
 | `bad_range` | The range is empty, or isn't all inside the file. |
 | `changed` | The file is no longer that version. Start again with `STAT`. |
-| `unavailable` | The server couldn't read its disk. Try later. |
+| `unavailable` | The server couldn't read its disk, or couldn't finish a listing. Try later. |
 | `bad_request`, `full` | The line wasn't a request, or there's no room for the connection, or it has been put out to make room. The server hangs up. |
+
+### Listings
+
+    LIST pub/tools
+    FILE 1048576 799e9fcffc243d99 editor 2.1.tar
+    FOLDER old
+    END
+
+One slash at the end of the folder is ignored, so `LIST /` lists the root. A name is the entry's own, and is never quoted or cut. A listing has each file that `STAT` would find, with the same size and version, and each folder that `LIST` would. So a link is shown as what it leads to, and a client that walks the tree can meet a loop. A name is left out if it isn't UTF-8, or has a carriage return or a line feed. So is one with a private-use character from U+10FE80 to U+10FEFF, since in a request those stand for other bytes.
+
+An entry that the sync adds or removes during a listing may be in it or not, and one that it replaces is shown as either version. If the folder or the root is swapped, the rest comes from the new one. Only a listing that ends in `END` is whole. One gets `ERR unavailable` if its folder has **over 100,000 entries**, counting those that are left out, or is found to be gone partway, or is swapped during nearly every one of 20 readings.
+
+A listing is never repetition, but its bytes are part of its caller's share. Listings read the disk one at a time, and take at most half of the server's time while anyone is being sent something. On an idle server 30,000 files took 0.4 s, or 0.7 s with names of 255 bytes, and on a busy one they took about twice that. For every 64 places, one listing can keep 2 MiB of names. The others keep 96 KiB and read their folder more often, and took 0.6 s and 3 s, or 31 s for 100,000 of the longest names.
+
+The server can't hold the disk still, so it looks again at whatever may have changed. These limits remain:
+- An entry is missed if the sync changes the way to it during every lookup. There are two of those, or 20 if its folder has just changed. Trials lost one only when a loop did nothing but swap the root, or exchange a file with a folder.
+- Some file systems move a name that's replaced, so that a reading can pass it by. A folder that has just changed is read twice, which misses a name only if it's replaced during both readings. No single reading missed one on ext4 or tmpfs.
 
 ## The operator's protocol
 
@@ -135,7 +154,7 @@ Proved of the scheduler. A turn's charge is its size, or 4 KiB if that's more, a
 - Whoever isn't asking keeps their credit, up to one round's worth, and pays off a debt no faster than the others. They're forgotten only if they're offered more while they hold a full round's credit, and a network's callers are forgotten with it. Everyone is forgotten when nobody at all is waiting.
 - The search for the next turn always ends, and finds one whenever a reply is waiting, slowed or not.
 
-Proved of a connection: it asks for turns as the caller that its address was identified as, and each piece waits for a turn of its own, which was asked for at the piece's full size. A short reply's turn covers its line, whose length is checked on every call. Giving up its place leaves no turn behind.
+Proved of a connection: it asks for turns as the caller that its address was identified as, and each piece waits for a turn of its own, which was asked for at the piece's full size. So does each piece of a listing. A short reply's turn covers its line, whose length is checked on every call. Giving up its place leaves no turn behind.
 
 Only tested:
 - Which caller and network an address is, that the scheduler is told each caller's real class, that a refusal waits for a turn, that the turn which the scheduler chose is the one that's given, and that it wakes its connection.
@@ -196,6 +215,15 @@ Proved:
 
 Only tested: parsing a request, a reply's text and checksum, that a changed file gets a new version, finding a name's real name, and that the library's folder follows no link, which is what keeps everything outside the root from being sent.
 
+### Listings
+
+Proved:
+- A listing looks up its names in rising order, and none twice, however the folder changes.
+- Names are picked out in windows, each of which begins where the last one ended. A window loses no name that it was offered and still covers, each of its names is looked up, and a listing doesn't end while there's a window to come.
+- A folder is opened only through the root folder, and never by a hidden name. A listing adds nothing to the counts, and no piece of it ends partway through a line.
+
+Only tested: that the disk's names are all read and offered, which of them are left out, the text of the lines and that they're all sent, and that nothing is missed while the sync runs or the disk fails. So are the limit of 100,000, the memory that listings take, and how they share the disk and the server's time.
+
 ### Running the checks
 
 Overflow of the byte counts is checked at run time. The gate is `stet prove --thorough` and `stet test --thorough --scripts`. The scripts in `test/` run the built server on real sockets, and need Python, Linux and a hard limit of at least 4,096 descriptors. `slow/fast_mirror.py` checks the gaps again at 250 MB/s, and is run by hand with three cores free. On a virtual machine whose host is busy, it says that it can't tell.
@@ -206,10 +234,11 @@ Overflow of the byte counts is checked at run time. The gate is `stet prove --th
 |-|-|
 | main, downloads, operator | The options, and the loops for the two kinds of connection |
 | commands | The operator's requests |
-| protocol, ranges, shelf, callers | Requests and replies, pieces and parts, files, and who an address is |
+| protocol, ranges, shelf, callers | Requests and replies, pieces and parts, files and folders, and who an address is |
+| listing, window | The lines of a listing, and the names that it holds at one time |
 | places | Who may connect when it's crowded, and who is put out |
 | rota, turns | Who sends next |
 | history, ledger, evidence | The counts, and who is slowed |
 | marks, marking, mark_file | Which mark applies, how marks change and end, and the file that keeps them |
-| sharing | The state that connections share, and the tasks that pace the turns and close the sockets that have no place |
+| sharing | The state that connections share, the line for listings, and the tasks that pace the turns and close the sockets that have no place |
 | proofs/ | The claims about whole runs of the scheduler and the ledger, and lemmas |
