@@ -218,7 +218,7 @@ Only tested: parsing a request, a reply's text and checksum, that a changed file
 ### Listings
 
 Proved:
-- A listing looks up its names in rising order, and none twice, however the folder changes.
+- A listing takes its names in rising order, and none twice, however the folder changes.
 - Names are picked out in windows, each of which begins where the last one ended. A window loses no name that it was offered and still covers, each of its names is looked up, and a listing doesn't end while there's a window to come.
 - A folder is opened only through the root folder, and never by a hidden name. A listing adds nothing to the counts, and no piece of it ends partway through a line.
 

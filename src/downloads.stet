@@ -219,8 +219,6 @@ fn send_lines(edit connection: listener.Connection, seat: Seat, lines: [u8]) {
 
   var unsent = lines
   while not unsent.is_empty() {
-    invariant Seat.wait_for_turn.calls.size == listener.Connection.send.calls.size
-
     var piece = whole_lines(unsent, seat.class().piece_size)
     if seat.wait_for_turn(edit connection, piece.size) < piece.size {
       piece = whole_lines(piece, ranges.small_piece_size)

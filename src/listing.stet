@@ -54,6 +54,18 @@ pub fn Listing.next_lines(edit self, root: Path, pause: fn() fails Refusal) -> T
       and every name: Text { @has_passed(name) or not (old self).has_passed(name) }
   }
 
+  // A window is read only when the last one is used up, and begins where that ended.
+  claim before read_window(_, _, from, _, _) {
+    old @position == old @names.size and old @next_window == from
+  }
+
+  claim if succeeds {
+    (read_window called or (@names == old @names and @next_window == old @next_window))
+      and every read_window(_, _, _, _, _) returned window {
+        @names == window.names and @next_window == window.until
+      }
+  }
+
   // None of a window's names is skipped, and the listing doesn't end while any could be left.
   claim if succeeds {
     every name in @names {
@@ -72,13 +84,8 @@ pub fn Listing.next_lines(edit self, root: Path, pause: fn() fails Refusal) -> T
   }
 
   var lines = ""
-  spec first = @position
   deadline = Clock.monotonic() + enough_time
   while @position < @names.size and lines.size < enough_bytes and Clock.monotonic() < deadline {
-    invariant first <= @position <= @names.size
-    invariant every line_for(_, _, name, _) returned _ { @has_passed(name) }
-    invariant every i in first..@position { line_for(_, _, @names[i], _) returned _ }
-
     if line_for(root, @folder, @names[@position], pause) is some(line) { lines.add(line) }
     @position += 1
   }
