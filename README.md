@@ -144,6 +144,8 @@ The server exits with 2 if the folder is the root or inside it. That's checked o
 
 ## How sure it is
 
+The proofs take one version of a file to mean one content, and that isn't always so. A file that's replaced by another of the same size and modification time can get an old version back. A resume can then mix the two, and fetching each of them once can count as repetition. REVIEWS.md has the case.
+
 ### Shares
 
 Proved of the scheduler. A turn's charge is its size, or 4 KiB if that's more, and eight times that for a slowed caller.
@@ -158,7 +160,8 @@ Proved of a connection: it asks for turns as the caller that its address was ide
 
 Only tested:
 - Which caller and network an address is, that the scheduler is told each caller's real class, that a refusal waits for a turn, that the turn which the scheduler chose is the one that's given, and that it wakes its connection.
-- The shares that callers really get. The bounds above say nothing of a caller that has no reply waiting between its requests, so all of "One connection is enough" is only tested.
+- The shares that callers really get. The bounds above say nothing of a caller that has no reply waiting, as between its requests or while its listing is being looked up. So all of "One connection is enough" is only tested.
+- How listings share the disk and the server's time, which the scheduler doesn't see. REVIEWS.md has two cases where that's unfair.
 - The rate, and the gap after each piece.
 
 ### Places
@@ -177,7 +180,7 @@ Only tested: the other limits in "When it's crowded", the number of places, whic
 ### Repetition
 
 Proved:
-- A caller that was sent no byte of a file's version more than 1 + retries times has no repetition and isn't slowed, however its ranges were cut and ordered, whatever anyone else fetched, and whatever was marked.
+- A caller that was sent no byte of a file's version more than 1 + retries times has no repetition and isn't slowed, however its ranges were cut and ordered, whatever anyone else fetched, and whatever was marked. Bytes count as sent even if a broken connection loses them, so a caller whose connection breaks very often can be slowed.
 - A download counts each piece once, just before it sends it, against the connection's caller. Nothing else adds to the counts.
 - Counting a piece adds just its bytes to that caller's count of its part. No count is lost by it, unless `--max-counts` is reached or memory is short. Forgetting never raises a count.
 - A caller is slowed exactly while its counts' excess over its allowance is at the threshold or over. Fading halves every count or forgets it, and at least halves that excess.
@@ -213,16 +216,18 @@ Proved:
 - Each piece's reply is made from the bytes that were read at its offset, and the file's version was checked after they were read.
 - The files that are served are opened only through the root folder, and never if the name that's opened, or the one asked for, has a part beginning with a dot. A file is counted under the name by which the folder opened it.
 
-Only tested: parsing a request, a reply's text and checksum, that a changed file gets a new version, finding a name's real name, and that the library's folder follows no link, which is what keeps everything outside the root from being sent.
+Only tested: parsing a request, a reply's text and checksum, how versions are made, finding a name's real name, and that the library's folder follows no link, which is what keeps everything outside the root from being sent.
 
 ### Listings
 
 Proved:
-- A listing takes its names in rising order, and none twice, however the folder changes.
-- Names are picked out in windows, each of which begins where the last one ended. A window loses no name that it was offered and still covers, each of its names is looked up, and a listing doesn't end while there's a window to come.
-- A folder is opened only through the root folder, and never by a hidden name. A listing adds nothing to the counts, and no piece of it ends partway through a line.
+- A listing looks up its entries in the order of their names, and never comes back to one, however the folder changes.
+- A large folder's names are taken in batches. Each batch begins where the last one ended, and every name in it is looked up.
+- A folder is opened only through the root folder, and never by a hidden name.
+- A listing is never counted as repetition.
+- No piece of a listing ends partway through a line.
 
-Only tested: that the disk's names are all read and offered, which of them are left out, the text of the lines and that they're all sent, and that nothing is missed while the sync runs or the disk fails. So are the limit of 100,000, the memory that listings take, and how they share the disk and the server's time.
+Only tested: that a listing misses nothing, whether or not the sync is running or the disk fails. So are which entries are left out, the text of the lines, that each line is sent once and in order, that `END` comes only after the last, the limit of 100,000, and the memory that listings take.
 
 ### Running the checks
 
