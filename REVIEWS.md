@@ -39,3 +39,33 @@ Everything here was seen on the built server, over loopback sockets, with the ro
 - The limits of `MARK`, IPv6 and 6to4 blocks, a wrong token, four operators at once and then a kill, and a marks file that was cut short.
 
 Not tried: callers over IPv6, files that the server may not read, and real disk errors.
+
+## 2027-01-09, at d12f1d9
+
+The code is as it was for the review above, so its three bugs remain. This one looked where that one didn't, again on the built server over loopback sockets.
+
+### One bug
+
+**One caller can all but stop everyone's downloads, by asking for a long name that isn't there.**
+- Input: `--rate 100000000`, and a root with a huge file, a folder `v1` and the link `latest -> v1`. 127.0.1.1 downloads the file. On one connection, 127.0.2.1 keeps sending `STAT latest/a/a/…/a/b` ahead, with `a/` 2,000 times, which is within the 4,200 bytes that a request may have. It reads each `ERR not_found`.
+- Right answer: at least 50 MB/s for the download, since it's one of two networks. SPEC.md also offers it what the other leaves unused, which is nearly all. It got 50 MB/s beside a second download, and 94 to 98 beside a stream of short `STAT`s.
+- What it did: the download got **0.45 MB/s**, while the other caller was sent 1.6 KB/s. Beside three such networks it got 0.15, and beside ten 0.04. That caller stayed `normal repeated=0` and nothing was logged, so the operator can't see who it is.
+- `LIST` of the same name left 0.23 MB/s, though README.md and NOTES.md give listings at most half of the server's time.
+- A mirror with no links suffers too. `STAT a/a/…/a/b` left 37 MB/s, or 14 beside three such networks, where 25 is due. With the link `ubuntu -> .`, which real mirrors have, `ubuntu/` 39 times and then `gone` left 22.
+
+### Known gaps, for the owner to decide
+
+- **One network can keep newcomers out by reconnecting.** With 1,269 places, 250 addresses of one /24 each kept 12 connections going. Each sent a bad line and then a byte now and then, and was opened again once it was closed, about 1,700 a second in all. Of 40 newcomers from other networks, 11 got `ERR full`, and they waited 0.7 s on average. Crowds from 3, 20 or 50 addresses kept nobody out.
+- **A write in place can give one version two contents.** During a single 256 MiB `write`, the file already had its final version. A `GET` of its last bytes got the old ones with a good checksum, and the same `GET` afterward got the new ones. So the sync must never write in place.
+- **A folder that the server may read but not search is listed as empty.** With mode 444 it gets just `END`, so a copy that's kept by listing would delete its files. That follows from the rule in NOTES.md, but the ticket has `ERR unavailable` for a disk that can't be read.
+
+### Tried, and found right
+
+- Files, folders, the root and the state folder with permissions taken away, apart from the gap above.
+- Disk errors, injected by strace into the calls that open, look up, list, read and sync. None gave wrong bytes or a short listing with `END`, and a refused mark didn't stay in the file. One `EIO`, at one point in following a link, gave `not_found` in place of `unavailable`. A slow save held up no caller.
+- Readers of 400 bytes to 32 KiB a second, for up to 22 minutes, that waited for each reply, sent requests ahead or had half closed. Readers that stopped for ten minutes. All got every byte.
+- One connection against eight, on a busy mirror, for small files, short ranges and refusals. They were within 4%.
+- One caller with 1.2 million counts, with 256 MB of memory too. 300,000 requests sent ahead. The extremes of the options, and a root folder replaced by a link to elsewhere.
+- A caller at `::1`, slowed, marked and pardoned. IPv6 blocks beside IPv4 callers, odd spellings of blocks, an operator's line that was cut short, and 200 marks on a half-closed connection.
+
+Not tried: several IPv6 callers, since loopback has only one such address, and a real link's delay and loss.
