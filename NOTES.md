@@ -5,10 +5,10 @@ None.
 
 ## Rules that must always hold
 1. Opening more connections never increases my share, even if I ask for one small thing at a time, and nor does reconnecting. More callers never increase a network's share.
-2. Fetching a file once, in any order and with the allowed retries, never counts as repetition.
+2. Fetching each release of a file once, in any order and with the allowed retries, never counts as repetition.
 3. Capacity that others leave unused is offered to me, even if I'm slowed. The server never sits idle for a caller that hasn't asked, and nobody saves up a share by staying away.
 4. Someone who fetches the same bytes without end is slowed, but never cut off, and recovers after stopping.
-5. I get exactly the bytes that I asked for, from one version of the file, or I'm told that I didn't.
+5. I get exactly the bytes that I asked for, from one version of the file, or I'm told that I didn't. A file that replaces another never gets a version that other contents had, and one that nobody touches keeps its own. README.md gives the limits of some disks.
 6. Nobody is slowed without evidence that the operator can see, and only the operator can see it.
 7. Nothing outside the mirror's folder is ever sent. No link gets me anything hidden or outside it, or a fresh allowance for the same file.
 8. Other people's spare connections never keep me out, and I never lose my only one to make room. README.md gives the limits that remain, for fast arrivals and within an IPv6 /48.
@@ -46,7 +46,7 @@ None.
 - Only where a name's links end matters. On the way they may leave the root, or pass through a hidden link.
 - A name with links is looked up three times before it's `not_found`, in case the sync was changing them.
 - A name with links has the system's limits: over 40 links count as a loop, and its whole path has to fit in 4,095 bytes.
-- A version comes from a file's inode, size and modification time, so a write in place that keeps all three isn't noticed. The sync replaces files by rename. A range that has begun is finished from the old file if a rename replaces it, or its link is pointed elsewhere.
+- A range that has begun is finished from the old file if a rename replaces it, or its link is pointed elsewhere.
 - A listing has a file if `STAT` would find it, and a folder if `LIST` would. So a link is shown under its own name as what it leads to, and what's hidden, outside the root or unreadable is left out.
 - A listing is sent in turns and paid for by its bytes, as a range is, but never counts as repetition.
 - Listings read the disk one at a time, in rotation by network and then by caller. While anyone is being sent something, they get at most half of the server's time.

@@ -85,6 +85,14 @@ To resume, or to fetch in parallel, ask for the missing ranges with the same ver
 | `unavailable` | The server couldn't read its disk, or couldn't finish a listing. Try later. |
 | `bad_request`, `full` | The line wasn't a request, or there's no room for the connection, or it has been put out to make room. The server hangs up. |
 
+### Versions
+
+A version comes from a file's inode, size, modification time, change time (ctime) and number of hard links. Only the system can set a change time, so a replacement gets a new version even if the sync pins its size and times. A file that nobody touches keeps its version, across restarts too. **A version also changes with the file's owner, permissions, name or hard links,** though a range that has begun still finishes. Every version changed once, when change times became part of them.
+
+These limits remain:
+- A disk can't tell two files apart if they have the same inode, size and modification time, and were put in place within one tick of its clock. That's up to 10 ms on Linux before 6.13, and a second or two on a disk that keeps whole seconds. Nor can it if the clock is set back to that tick, or if it keeps no change time, as FAT doesn't.
+- The sync has to replace files, and not write in place. A range that has begun notices such a write only by the file's size or modification time, and a long write can give one version two contents.
+
 ### Listings
 
     LIST pub/tools
@@ -144,7 +152,7 @@ The server exits with 2 if the folder is the root or inside it. That's checked o
 
 ## How sure it is
 
-The proofs take one version of a file to mean one content, and that isn't always so. A file that's replaced by another of the same size and modification time can get an old version back. A resume can then mix the two, and fetching each of them once can count as repetition. REVIEWS.md has the case.
+The proofs take one version of a file to mean one content. That's only tested, and "Versions" gives its limits.
 
 ### Shares
 
@@ -213,7 +221,7 @@ Only tested: the text of the lines, that `WHY` looks up the caller that it names
 
 Proved:
 - A range is accepted exactly when it isn't empty and is inside the file. A `GET` that ends without an error has sent that range's pieces, once each and in order, from a file of the version that it named.
-- Each piece's reply is made from the bytes that were read at its offset, and the file's version was checked after they were read.
+- Each piece's reply is made from the bytes that were read at its offset, and the file's size and modification time were checked after they were read.
 - The files that are served are opened only through the root folder, and never if the name that's opened, or the one asked for, has a part beginning with a dot. A file is counted under the name by which the folder opened it.
 
 Only tested: parsing a request, a reply's text and checksum, how versions are made, finding a name's real name, and that the library's folder follows no link, which is what keeps everything outside the root from being sent.

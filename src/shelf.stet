@@ -12,7 +12,7 @@ import ./ranges { Range }
 // One version of one file, under its real name.
 pub data Edition { name: Text, version: Text, size: Size }
 
-pub type OpenFile { pub readonly edition: Edition, file: io.File }
+pub type OpenFile { pub readonly edition: Edition, file: io.File, when_opened: unix.Metadata }
 pub type OpenFolder { folder: io.Folder }
 
 // Opens the file that `name` leads to, once its links have been followed.
@@ -22,7 +22,7 @@ pub fn open(root: Path, name: Str) -> OpenFile fails Refusal {
     io.Folder.open_to_read,
     io.Folder.stat,
     io.Folder.open,
-    io.File.stat,
+    file_details.metadata_of,
     io.real_path,
   ]
   claim before io.Folder.open_to_read(path) { path == root }
@@ -87,9 +87,9 @@ fn open_without_links(root: Path, name: Str) -> OpenFile? fails Refusal {
     if kind == :link { return none }
     if kind != :file { fail Refusal.not_found }
     file = folder.open(name)
-    stat = file.stat()
-    edition = Edition { name: as_listed(name), version: version_of(stat), size: stat.size }
-    OpenFile { edition, file }
+    details = file_details.metadata_of(file)
+    edition = Edition { name: as_listed(name), version: version_of(details), size: details.size }
+    OpenFile { edition, file, when_opened: details }
   } catch io.Error(error) {
     if error.reason is :link { return none }
     fail refusal_for(error)
@@ -133,12 +133,14 @@ expect below("/srv/pub", each("/srv/pub-old/a", "/srv", "/x/srv/pub/a")) is none
 pub fn OpenFile.read(self, range: Range) -> List<u8> fails Refusal {
   claim if succeeds { result.size == range.size() }
 
-  // The bytes are from that place in the file, and it was still this edition after they were read.
+  // The bytes are from that place in the file, and it was seen to be unwritten after they were
+  // read.
   claim if succeeds {
     last io.File.read_exact(_, range.start, _) returned some(bytes)
       and bytes == result
       and last io.File.stat(_) returned stat
-      and version_of(stat) == @edition.version
+      and stat.size == @when_opened.size
+      and stat.modified == @when_opened.modified
   }
 
   claim before io.File.read_exact(_, _, _) { not io.File.stat called }
@@ -146,8 +148,13 @@ pub fn OpenFile.read(self, range: Range) -> List<u8> fails Refusal {
   {
     bytes = @file.read_exact(range.start, range.size()) else fail Refusal.changed
 
-    // This comes after the read, so that it also sees a write that was made during the read.
-    if version_of(@file.stat()) != @edition.version { fail Refusal.changed }
+    // This comes after the read, so that it also sees a write that was made during the read. It
+    // can't compare versions, since being replaced changes the old file's too.
+    now = @file.stat()
+    if now.size != @when_opened.size or now.modified != @when_opened.modified {
+      fail Refusal.changed
+    }
+
     bytes
   } catch io.Error(error) {
     fail refusal_for(error)
@@ -174,8 +181,12 @@ pub fn is_hidden(name: Str) -> Bool { name.starts_with(".") or name.contains("/.
 // A Folder takes two spellings of U+FFFD, which mustn't be counted apart.
 fn as_listed(name: Str) -> Text { system.decode_file_name(system.raw_name_bytes(name)) }
 
-fn version_of(stat: io.Stat) -> Text {
-  codec.hex(sha256.sha256("{stat.inode} {stat.size} {stat.modified}")[..8])
+// A disk reuses inodes, and a sync can set any size and modification time, but only the system sets
+// `changed`. A file that's removed as it's opened can share even that with its inode's next file,
+// and then `links` tells them apart. The device is left out, since a reboot can renumber it.
+fn version_of(file: unix.Metadata) -> Text {
+  identity = "{file.inode} {file.size} {file.modified} {file.changed} {file.links}"
+  codec.hex(sha256.sha256(identity)[..8])
 }
 
 fn refusal_for(error: io.Error) -> Refusal {

@@ -119,15 +119,10 @@ def syncing(change):
 
 def a_file_that_is_being_replaced_is_listed_once_as_one_of_its_versions():
     with mirror():
-        client, versions = Client(), {}
-        versions[client.version("pub/a.iso")] = "1000"
-        for size in [1000, 2000]:
-            write(f"{size}", bytes(size))
-            versions[client.version(f"{size}")] = f"{size}"
-        sizes = itertools.cycle([2000, 1000])
+        client, size_of, sizes = Client(), {}, itertools.cycle([2000, 1000])
 
         def replace():
-            os.link(f"files/{next(sizes)}", "files/pub/.draft")
+            write("pub/.draft", bytes(next(sizes)))
             os.rename("files/pub/.draft", "files/pub/a.iso")
 
         with syncing(replace):
@@ -135,7 +130,7 @@ def a_file_that_is_being_replaced_is_listed_once_as_one_of_its_versions():
                 lines = client.list("pub")
                 assert names_in(lines) == ["B", "a b", "a.iso", "d", "d-1", "é"]
                 _, size, version, _ = lines[2].split()
-                assert versions[version] == size
+                assert size in ("1000", "2000") and size_of.setdefault(version, size) == size
         assert client.list("pub")[2].split()[2] == client.version("pub/a.iso")
 
 
