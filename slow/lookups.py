@@ -8,10 +8,14 @@ It takes some minutes, and needs three cores free:
 import os
 import sys
 import tempfile
+import time
 
 sys.path.insert(0, os.path.join(os.path.dirname(os.path.abspath(__file__)), "../test"))
 from harness import Client, server
-from load import NOT_FOUND, asking, downloading, make_linked_mirror, networks, speeds
+from load import (
+    LIST_END, NOT_FOUND, asking, downloading, listing, make_folders_to_list, make_linked_mirror,
+    networks, slow_down, speeds, together,
+)
 
 ME, MB, SECONDS = "127.0.1.1", 1_000_000, 4
 failures = []
@@ -41,9 +45,62 @@ def long_names_leave_a_download_its_share():
                 )
 
 
+WALK = [f"LIST pool/{i}" for i in range(5000)]
+
+
+def time_walk(limit):
+    """Returns how long the walk takes, or about the limit if that's less."""
+    client, began, ends, tail = Client(ME), time.monotonic(), 0, b""
+    client.send("\n".join(WALK))
+    while ends < len(WALK) and time.monotonic() - began < limit:
+        data = tail + client.socket.recv(1 << 16)
+        ends, tail = ends + data.count(LIST_END), data[-3:]
+    return time.monotonic() - began
+
+
+def a_walker_gets_its_share_beside_other_listers():
+    make_folders_to_list()
+    with server("--rate", 100 * MB):
+        alone = sorted(time_walk(60) for _ in range(3))[1]
+        [lister_alone] = speeds([listing("127.0.2.1", "big")], SECONDS)
+    for folder, callers, connections, most in [
+        ("big", 1, 1, 5), ("big", 1, 2, 5), ("big", 1, 30, 5), ("dangling", 1, 2, 5), ("big", 10, 2, 30)
+    ]:
+        rivals = [listing(address, folder, connections) for address in networks(callers)]
+        with server("--rate", 100 * MB, crashes=True), together(rivals):
+            time.sleep(0.3)
+            times = time_walk(2 * most * alone) / alone
+            report(times <= most, f"{times:.1f} x {alone:.2f} s beside {callers} x {connections} of {folder}")
+    with server("--rate", 100 * MB, crashes=True):
+        walker = asking(ME, WALK, LIST_END, ahead=len(WALK))
+        _, lister = speeds([walker, listing("127.0.2.1", "big")], SECONDS)
+        part = lister.bytes / lister_alone.bytes
+        report(part >= 1 / 4, f"the lister got {part:.2f} of {lister_alone.bytes / MB:.1f} MB/s")
+
+
+def a_slowed_lister_gets_an_eighth_and_what_is_unused():
+    make_folders_to_list(small_folders=0)
+    slowed = "127.0.2.1"
+    for connections in [1, 30]:
+        with server("--rate", 125 * MB, "--slow-after", 1, crashes=True):
+            slow_down(slowed)
+            theirs, mine = speeds([listing(slowed, "big", connections), listing(ME, "big")], SECONDS)
+            times = mine.bytes / max(theirs.bytes, 1)
+            report(4 <= times <= 16, f"1/{times:.1f} of {mine.bytes / MB:.1f} MB/s on {connections}")
+        alone = []
+        for address, count in [(ME, 1), (slowed, connections)]:
+            with server("--rate", 125 * MB, "--slow-after", 1, crashes=True):
+                slow_down(slowed)
+                alone += speeds([listing(address, "big", count)], SECONDS)
+        part = alone[1].bytes / alone[0].bytes
+        report(part >= 1 / 2, f"{part:.2f} of {alone[0].bytes / MB:.1f} MB/s alone on {connections}")
+
+
 os.environ["PROGRAM"] = os.path.abspath(os.environ["PROGRAM"])
 for check in [
     long_names_leave_a_download_its_share,
+    a_walker_gets_its_share_beside_other_listers,
+    a_slowed_lister_gets_an_eighth_and_what_is_unused,
 ]:
     if check.__name__ in sys.argv or len(sys.argv) == 1:
         print(check.__name__, flush=True)

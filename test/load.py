@@ -88,3 +88,24 @@ def make_linked_mirror():
     write("huge", size=1 << 40)  # It's sparse, and takes no room.
     os.symlink("v1", "files/latest")
     os.symlink(".", "files/ubuntu")
+
+
+def make_folders_to_list(small_folders=5000):
+    """Makes `big`, `dangling` and `pool/N`, and lets them get old, as most folders are."""
+    for folder in ["big", "dangling", *(f"pool/{i}" for i in range(small_folders))]:
+        os.makedirs(f"files/{folder}")
+    for i in range(30_000):
+        write(f"big/package-{i:05}.tar.gz")
+    for i in range(20_000):
+        os.symlink("nothing", f"files/dangling/{i}")
+    for i, name in itertools.product(range(small_folders), "abc"):
+        write(f"pool/{i}/{name}")
+    write("huge", size=1 << 40)
+    time.sleep(2)
+
+
+def slow_down(address):
+    """It takes a server with --slow-after 1."""
+    client = Client(address)
+    for _ in range(4):
+        client.get("huge", 0, MIB)
