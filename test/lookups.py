@@ -4,13 +4,17 @@
 The rates are low and the margins wide, so that it passes on a busy machine. slow/lookups.py has the
 exact figures.
 """
+import itertools
 import os
 import random
 import subprocess
 import tempfile
 
 from harness import server
-from load import asking, downloading, make_linked_mirror, networks, speeds
+from load import (
+    LIST_END, asking, downloading, listing, make_folders_to_list, make_linked_mirror, networks,
+    slow_down, speeds,
+)
 
 ME, MB = "127.0.1.1", 1_000_000
 
@@ -38,8 +42,36 @@ def whatever_names_others_ask_for_a_download_gets_its_share():
     subprocess.run(["rm", "-r", "files/d"], check=True)  # It's too deep for Python.
 
 
+def whatever_others_list_the_time_goes_by_network_and_class():
+    """A rival's part is measured against a twin's, since the machine's speed comes and goes.
+
+    The walker and the twin are in networks of their own, and list on one connection each.
+    """
+    make_folders_to_list(small_folders=100)
+    walk = [f"LIST pool/{i}" for i in range(100)]
+    rng = random.Random(1)
+    for folder, is_slowed in itertools.product(["big", "dangling", "pool/0"], [False, True]):
+        addresses = [f"127.0.3.{i}" for i in range(1, rng.choice([2, 4]))]
+        connections = rng.choice([2, 30])
+        with server("--rate", 100 * MB, "--slow-after", 1, crashes=True):
+            for address in addresses * is_slowed:
+                slow_down(address)
+            walker, twin, *rivals = speeds([
+                asking(ME, walk, LIST_END, ahead=1000),
+                listing("127.0.2.1", "big"),
+                *(listing(address, folder, connections) for address in addresses),
+            ], 2)
+
+        # A small folder is about as much work as 6 entries of the big one, which have 45 bytes each.
+        case = (folder, is_slowed, len(addresses), connections, walker, twin, rivals)
+        assert 1 / 4 < walker.replies * 6 * 45 / twin.bytes < 4, case
+        theirs = sum(rival.bytes for rival in rivals) / (walker if folder == "pool/0" else twin).bytes
+        assert theirs < (1 / 3 if is_slowed else 2), case
+
+
 for check in [
     whatever_names_others_ask_for_a_download_gets_its_share,
+    whatever_others_list_the_time_goes_by_network_and_class,
 ]:
     print(check.__name__, flush=True)
     with tempfile.TemporaryDirectory() as folder:
