@@ -99,11 +99,11 @@ fn answer(edit connection: listener.Connection, seat: Seat, root: Path, request:
 
   match request {
     :stat(name) => {
-      file = shelf.open(root, name)
+      file = seat.look_up(() => shelf.open(root, name))
       send_line(edit connection, seat, protocol.file_reply(file.edition.size, file.edition.version))
     }
     :get(name, version, offset, length) => {
-      file = shelf.open(root, name)
+      file = seat.look_up(() => shelf.open(root, name))
       if file.edition.version != version { fail Refusal.changed }
       range = ranges.within(file.edition.size, offset, length) else fail Refusal.bad_range
       send_range(edit connection, seat, file, range)
@@ -199,7 +199,8 @@ fn send_listing(
   take listing: Listing,
 ) {
   while not listing.has_ended {
-    lines = seat.work_on_listing(edit connection, () => listing.next_lines(root, sharing.pause))
+    lines =
+      seat.wait_in_line(() => seat.look_up(() => listing.next_lines(root, () => seat.pause())))
     send_lines(edit connection, seat, lines)
   }
 }

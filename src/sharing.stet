@@ -3,6 +3,8 @@
 // Only one turn is out at a time. Tasks switch only when they wait, so a connection that's given a
 // turn reads, sends and asks again before the next one is chosen. That's what lets one connection
 // take all of its caller's share. If its socket is full it waits instead, and the others go on.
+//
+// A turn is either to send a reply or to go on with a lookup, and a connection waits for only one.
 import addr { Net }
 import net
 import tasks
@@ -18,23 +20,25 @@ import ./places { Places }
 import ./protocol { Refusal, ReplySize }
 import ./ranges { Range }
 import ./shelf { Edition }
+import ./shifts { Shifts }
 import ./turns { Class, Ticket, Turns }
 
 // Bytes per second. The upper limit is a Bucket's.
 pub type Rate = Int where 1 <= it <= 2_000_000_000
 
 const dispatcher_needed = tasks.Notify.new()
-const news = tasks.Notify.new()  // A connection has been given its turn, or has been put out.
+const news = tasks.Notify.new()     // A connection has been given its turn, or has been put out.
+const put_out = tasks.Notify.new()  // Only the second of those.
 const someone_left = tasks.Notify.new()
 
 // How long a connection without a place may keep its slot in the listener. Few slots are set aside
 // for those, so this limits how fast newcomers can come.
 const time_to_leave = 2s
 
-// A small listing does less work than this, so it can ask for its turn without a rest.
-const shortest_rest = 4ms
-
 data Leaver { socket: net.ConnId, deadline: MonotonicTime }
+
+// The turn that the dispatcher has given, or else the longest that it may wait for someone to ask.
+type Choice = send(Ticket) | work(Ticket) | wait(Duration)
 
 pub shared port Hub = State {
   admit,
@@ -46,8 +50,9 @@ pub shared port Hub = State {
   take_turn,
   leave,
   next_leaver,
-  resume_listing,
-  rest_owed,
+  resume_work,
+  add_work,
+  ask_to_work,
   record,
   fade,
   pardon,
@@ -67,7 +72,7 @@ pub type State {
   leavers: Deque<Leaver> = Deque(),
   turns: Turns = Turns(),
   turn: Ticket? = none,  // the turn that has been given, until its connection wakes
-  rests: Rests = Rests {},
+  shifts: Shifts = Shifts(),
   needs_save: Bool = false,  // whether the saved marks may differ from those in force
 }
 
@@ -90,6 +95,7 @@ fn State.admit(edit self, caller: Caller, socket: net.ConnId) -> Int? {
   if admission.put_out is some(place) {
     @leave(place.caller, place.connection_id)
     news.derive(place.connection_id).wake_all()
+    put_out.derive(place.connection_id).wake_all()
   }
 
   admission.connection_id
@@ -115,8 +121,27 @@ fn State.ask(edit self, caller: Caller, ticket: Ticket) {
   dispatcher_needed.wake_all()
 }
 
-fn State.give_turn(edit self) -> Ticket? {
-  ticket = (try @turns.next(host => @ledger.class_of(host))).ticket
+// While both kinds of turn are wanted, each gets half of the time. Lookups also get what's spare.
+fn State.give_turn(edit self, next_reply_at: MonotonicTime) -> Choice {
+  now = Clock.monotonic()
+  @shifts.add_rest(now)
+  if @shifts.is_rested() and @give_work_turn() is some(ticket) { return :work(ticket) }
+  if now >= next_reply_at and @give_send_turn() is some(ticket) { return :send(ticket) }
+
+  until_reply = if now < next_reply_at { next_reply_at - now } else { forever }
+  if @shifts.rest_left() > 0s { return :wait(min(until_reply, @shifts.rest_left())) }
+  if @give_work_turn() is some(ticket) { :work(ticket) } else { :wait(until_reply) }
+}
+
+fn State.give_send_turn(edit self) -> Ticket? {
+  @hand_over((try @turns.next(host => @ledger.class_of(host))).ticket)
+}
+
+fn State.give_work_turn(edit self) -> Ticket? {
+  @hand_over(try @shifts.next(host => @ledger.class_of(host)))
+}
+
+fn State.hand_over(edit self, ticket: Ticket) -> Ticket {
   @turn = ticket
   news.derive(ticket.connection_id).wake_all()
   ticket
@@ -143,12 +168,21 @@ fn State.leave(edit self, caller: Caller, connection_id: Int) {
   @places.release(connection_id)
   if @sockets.swap_remove(connection_id) is some(socket) { @close_soon(socket) }
   @turns.withdraw(caller, connection_id)
+  @shifts.leave(caller, connection_id)
   _ = @take_turn(connection_id)
 }
 
-fn State.resume_listing(edit self) { @rests.resume(Clock.monotonic()) }
+fn State.resume_work(edit self) { @shifts.add_rest(Clock.monotonic()) }
 
-fn State.rest_owed(edit self) -> Duration { @rests.add_work(Clock.monotonic(), @turns.is_idle()) }
+fn State.add_work(edit self, connection_id: Int) {
+  @shifts.add_work(connection_id, Clock.monotonic())
+}
+
+fn State.ask_to_work(edit self, caller: Caller, connection_id: Int) -> Bool {
+  has_asked = @shifts.ask(caller, connection_id)
+  if has_asked { dispatcher_needed.wake_all() }
+  has_asked
+}
 
 fn State.record(edit self, caller: Caller, edition: Edition, piece: Range) -> Evidence? {
   // The piece is added to this caller's count of its part, and no other count rises. None is lost
@@ -250,7 +284,7 @@ fn Seat.leave_if_lost(self, edit connection: listener.Connection) {
 pub fn Seat.wait_for_request(self, edit connection: listener.Connection) -> List<u8> {
   @leave_if_lost(edit connection)
   Hub.set_busy(@connection_id, false)
-  line = tasks.cancel_on_wake(news.derive(@connection_id), () => {
+  line = tasks.cancel_on_wake(put_out.derive(@connection_id), () => {
     connection.read_line(protocol.max_request_size)
   }) catch reason {
     @leave_if_lost(edit connection)
@@ -295,43 +329,43 @@ pub fn Seat.wait_for_turn(
   }
 }
 
-// Runs some of a listing's work on the disk, which has to call `pause` after each small step.
-//
-// That work takes far longer than sending its lines does, so turns can't share it out. One listing
-// works at a time, and they wait in line by caller and then by network, so that more connections
-// gain nothing. If nobody else is listing, there's no wait.
-pub fn Seat.work_on_listing(
-  self,
-  edit connection: listener.Connection,
-  work: fn() -> Text fails Refusal,
-) -> Text {
-  @leave_if_lost(edit connection)
-  tasks.cancel_on_wake(news.derive(@connection_id), () => {
-    one_at_a_time("caller {@caller.host}", () => {
-      one_at_a_time("network {@caller.network}", () => {
-        one_at_a_time("all", () => {
-          Hub.resume_listing()
-          work()
-        })
-      })
-    })
-  })
-}
-
-// A connection that's canceled by being put out learns so when it asks for its refusal's turn.
-fn one_at_a_time(line: Str, work: fn() -> Text fails Refusal) -> Text fails Refusal {
-  slots.run_when_free(line, () => 1, forever, f: work) else fail Refusal.unavailable
-}
-
-// Lets the downloads go on. Only yielding would leave them one piece for each step of a listing.
-pub fn pause() fails Refusal {
-  rest = Hub.rest_owed()
-  if rest >= shortest_rest {
-    _ = tasks.sleep(rest)
-    Hub.resume_listing()
+// Runs a lookup on the disk, and waits until its time has been paid for, even if it's refused. It
+// mustn't wait, except by calling `pause`, which a long one has to do after each small step.
+pub fn Seat.look_up<T: Owned>(self, work: fn() -> T fails Refusal) -> T fails Refusal {
+  @wait_to_work()
+  found = work() catch refusal {
+    @pause()
+    fail refusal
   }
 
-  if not tasks.yield_now() { fail :unavailable }
+  @pause()
+  found
+}
+
+pub fn Seat.pause(self) fails Refusal {
+  Hub.add_work(@connection_id)
+  @wait_to_work()
+}
+
+// A reset doesn't end this wait, or hanging up would be a way not to pay. A connection that has
+// been put out learns so when it asks for its refusal's turn.
+fn Seat.wait_to_work(self) fails Refusal {
+  id = @connection_id
+  if @is_lost() { fail :unavailable }
+  Hub.resume_work()
+  while Hub.ask_to_work(@caller, id) {
+    _ = news.derive(id).wait_until(() => Hub.has_turn(id) or @is_lost())
+    _ = Hub.take_turn(id) else fail :unavailable
+    Hub.resume_work()
+  }
+}
+
+// Runs `work` once the caller's other connections have finished theirs.
+pub fn Seat.wait_in_line(self, work: fn() -> Text fails Refusal) -> Text fails Refusal {
+  if @is_lost() { fail :unavailable }
+  tasks.cancel_on_wake(put_out.derive(@connection_id), () => {
+    slots.run_when_free("{@caller.host}", () => 1, forever, f: work) else fail Refusal.unavailable
+  })
 }
 
 // The counts will fade, so the log keeps the evidence as it stood when the slowdown began.
@@ -360,11 +394,25 @@ pub fn fade_counts(half_life: Duration) {
 // whoever is due by the time that there's room for it.
 pub fn dispatch(rate: Rate) {
   var pace = Pace { rate }
-  while dispatcher_needed.wait_for_item(() => Hub.give_turn()) is :ok(ticket) {
-    if not dispatcher_needed.wait_until(() => not Hub.has_turn(ticket.connection_id)) { return }
-    delay = pace.pay(ticket.size, Clock.monotonic())
-    if delay > 0s and tasks.sleep(delay) is not :woke { return }
+  loop {
+    match Hub.give_turn(pace.paid_until) {
+      :send(ticket) => {
+        if not is_taken(ticket) { return }
+        _ = pace.pay(ticket.size, Clock.monotonic())
+      }
+      :work(ticket) => if not is_taken(ticket) { return }
+      :wait(time) => {
+        // A Notify's own timeout is in whole milliseconds, which would close up the gaps.
+        _ = tasks.cancel_on_wake(dispatcher_needed, () => tasks.sleep(time))
+        if tasks.is_canceled() { return }
+      }
+    }
   }
+}
+
+// Waits for that, and returns false if it's canceled first.
+fn is_taken(ticket: Ticket) -> Bool {
+  dispatcher_needed.wait_until(() => not Hub.has_turn(ticket.connection_id))
 }
 
 // A rate_limit.Bucket waits for whole milliseconds. A fast server would then send several pieces in
@@ -383,19 +431,4 @@ fn Pace.pay(edit self, size: ReplySize, now: MonotonicTime) -> Duration {
   @paid_until = max(@paid_until, now - burst) + owed / @rate * 1us
   @remainder = owed % @rate
   @paid_until - now
-}
-
-// While anyone is being sent something, listings rest for as long as they work, all together.
-type Rests { since: MonotonicTime = MonotonicTime.distant_past(), owed: Duration = 0s }
-
-fn Rests.resume(edit self, now: MonotonicTime) {
-  @owed = max(@owed - (now - @since), 0s)
-  @since = now
-}
-
-// Returns the rest that's owed now.
-fn Rests.add_work(edit self, now: MonotonicTime, is_idle: Bool) -> Duration {
-  @owed = if is_idle { 0s } else { @owed + (now - @since) }
-  @since = now
-  @owed
 }

@@ -1,6 +1,9 @@
 // These tests run the real main, with clients on simulated machines that have their own addresses.
 import net
+import sim
+import system
 import tasks
+import unix { FileInfo }
 import server/scenarios {
   checkpoint, close, host, main_host, send_sigterm, server_log, wait, write_bytes, write_file,
 }
@@ -371,14 +374,48 @@ test "once the burst is spent, each reply takes just its own time, and none is l
   }
 }
 
-test "listings owe a rest as long as their work, less their time away, unless the mirror is idle" {
-  var rests = Rests {}
-  start = Clock.monotonic()
-  rests.resume(start)
-  expect rests.add_work(start + 3ms, is_idle: false) == 3ms
-  rests.resume(start + 4ms)
-  expect rests.add_work(start + 9ms, is_idle: false) == 7ms
-  rests.resume(start + 1h)
-  expect rests.add_work(start + 1h + 2ms, is_idle: false) == 2ms
-  expect rests.add_work(start + 1h + 3ms, is_idle: true) == 0s
+// Each look at an empty file holds the server's core for a while.
+shared type SlowDisk { time: Duration }
+
+SlowDisk is FileInfo {
+  forward stat,
+    id_of,
+    open_parent,
+    read_folder,
+    read_names,
+    read_link_in,
+    disk_space,
+    get_attribute,
+    read_attributes,
+    check_access,
+    has_writer_in,
+    real_path_of,
+    take_cause,
+    forget_causes,
+    are_new_files_private
+
+  fn stat_of(self, f: system.OpenFile) -> FileInfo.stat_of {
+    found = FileInfo.stat_of(f)
+    if found is :ok(details) and details.kind is :file and details.size == 0 {
+      sim.block_core(@time)
+    }
+
+    found
+  }
+}
+
+test "however long others' lookups take, a download gets its share" {
+  time = each(2ms, 100ms)
+  scenarios.run(
+    () => {
+      with FileInfo = SlowDisk { time } { main.main() }
+    },
+    settings: ["--listen", "0.0.0.0:8090", "--root", "files", "--rate", "1000000"],
+    files: [("files/image", List.filled(file_size, u8(7))), ("files/empty", [])],
+    () => {
+      rival = Client { machine: "b", connections: each(1, 4), habit: :lists }
+      received = compete([Client { machine: "a" }, rival])
+      expect received[0] >= 5 * rate / 2 - 2 * 65_636 and received[1] > 0
+    },
+  )
 }

@@ -56,9 +56,6 @@ pub type Turns { networks: Networks = Rota() }
 
 pub fn Turns.new() -> Turns { Turns {} }
 
-// Whether the last search for a turn found nobody, and nobody has asked since.
-pub fn Turns.is_idle(self) -> Bool { @networks.members.is_empty() }
-
 // What the caller's network has left to spend, and what the caller has within that network.
 spec fn Turns.credits(self, caller: Caller) -> (Int, Int) {
   (
