@@ -11,7 +11,7 @@ import tempfile
 import time
 
 sys.path.insert(0, os.path.join(os.path.dirname(os.path.abspath(__file__)), "../test"))
-from harness import Client, server
+from harness import Client, server, write
 from load import (
     LIST_END, NOT_FOUND, asking, downloading, listing, make_folders_to_list, make_linked_mirror,
     networks, slow_down, speeds, together,
@@ -96,11 +96,34 @@ def a_slowed_lister_gets_an_eighth_and_what_is_unused():
         report(part >= 1 / 2, f"{part:.2f} of {alone[0].bytes / MB:.1f} MB/s alone on {connections}")
 
 
+def one_connection_lists_as_much_as_sixteen():
+    """Sixteen get a fifth of the rate, less a little for the least that a reply costs."""
+    make_linked_mirror()
+    for size in [70, 200]:
+        os.mkdir(f"files/{size}")
+        for i in range(size):
+            write(f"{size}/package-{i:05}.tar.gz")
+        time.sleep(2)
+        due = 1.4 * MB
+        for connections in [16, 1]:
+            with server("--rate", 10 * MB, crashes=True):
+                rivals = [downloading(address) for address in networks(4)]
+                mine, *theirs = speeds([listing(ME, size, connections), *rivals], SECONDS)
+            least = min(speed.bytes for speed in theirs)
+            report(
+                mine.bytes >= due and least >= 1.8 * MB,
+                f"{mine.replies:.0f} listings of {size} a second on {connections}, "
+                f"beside {least / MB:.2f} MB/s",
+            )
+            due = 0.9 * mine.bytes
+
+
 os.environ["PROGRAM"] = os.path.abspath(os.environ["PROGRAM"])
 for check in [
     long_names_leave_a_download_its_share,
     a_walker_gets_its_share_beside_other_listers,
     a_slowed_lister_gets_an_eighth_and_what_is_unused,
+    one_connection_lists_as_much_as_sixteen,
 ]:
     if check.__name__ in sys.argv or len(sys.argv) == 1:
         print(check.__name__, flush=True)
