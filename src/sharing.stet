@@ -73,7 +73,8 @@ pub type State {
   turns: Turns = Turns(),
   turn: Ticket? = none,  // the turn that has been given, until its connection wakes
   shifts: Shifts = Shifts(),
-  needs_save: Bool = false,  // whether the saved marks may differ from those in force
+  passed_over: List<Caller> = [],  // who would have had a reply waiting, but for its lookup
+  needs_save: Bool = false,        // whether the saved marks may differ from those in force
 }
 
 pub fn State.new(policy: Policy, max_connections: Size, take marks: Marks = Marks()) -> State {
@@ -118,19 +119,38 @@ fn State.ask(edit self, caller: Caller, ticket: Ticket) {
   claim @turns.line(caller) == (old @turns).line(caller) + [ticket]
 
   @turns.ask(caller, ticket)
+  if @shifts.was_passed_over(ticket.connection_id) { @passed_over.push(caller) }
   dispatcher_needed.wake_all()
 }
 
 // While both kinds of turn are wanted, each gets half of the time. Lookups also get what's spare.
-fn State.give_turn(edit self, next_reply_at: MonotonicTime) -> Choice {
+fn State.give_turn(edit self, pace: Pace) -> Choice {
   now = Clock.monotonic()
   @shifts.add_rest(now)
   if @shifts.is_rested() and @give_work_turn() is some(ticket) { return :work(ticket) }
-  if now >= next_reply_at and @give_send_turn() is some(ticket) { return :send(ticket) }
 
-  until_reply = if now < next_reply_at { next_reply_at - now } else { forever }
-  if @shifts.rest_left() > 0s { return :wait(min(until_reply, @shifts.rest_left())) }
-  if @give_work_turn() is some(ticket) { :work(ticket) } else { :wait(until_reply) }
+  if now >= pace.paid_until {
+    @shifts.begin_gap()
+    @passed_over.clear()
+  }
+
+  due = if @may_send_early() { pace.paid_until - pace.longest_gap() } else { pace.paid_until }
+  if now >= due and @give_send_turn() is some(ticket) { return :send(ticket) }
+
+  until_due = if now < due { due - now } else { forever }
+  if @shifts.rest_left() > 0s { return :wait(min(until_due, @shifts.rest_left())) }
+  if @give_work_turn() is some(ticket) { :work(ticket) } else { :wait(until_due) }
+}
+
+// A caller that was passed over needn't wait out the piece that took its place, so long as it has
+// credit. Otherwise one connection would get only one reply for each of its rivals' pieces.
+fn State.may_send_early(edit self) -> Bool {
+  while @passed_over.last() is some(caller) {
+    if @turns.can_pay(caller) { return true }
+    _ = @passed_over.pop()
+  }
+
+  false
 }
 
 fn State.give_send_turn(edit self) -> Ticket? {
@@ -395,12 +415,15 @@ pub fn fade_counts(half_life: Duration) {
 pub fn dispatch(rate: Rate) {
   var pace = Pace { rate }
   loop {
-    match Hub.give_turn(pace.paid_until) {
+    match Hub.give_turn(pace) {
       :send(ticket) => {
         if not is_taken(ticket) { return }
         _ = pace.pay(ticket.size, Clock.monotonic())
       }
-      :work(ticket) => if not is_taken(ticket) { return }
+      :work(ticket) => {
+        // Without the sleep, a request that has arrived waits another millisecond to be read.
+        if not is_taken(ticket) or tasks.sleep(0s) is not :woke { return }
+      }
       :wait(time) => {
         // A Notify's own timeout is in whole milliseconds, which would close up the gaps.
         _ = tasks.cancel_on_wake(dispatcher_needed, () => tasks.sleep(time))
@@ -423,10 +446,12 @@ type Pace {
   remainder: Size = 0,  // millionths of a byte that didn't make up a whole microsecond
 }
 
+fn Pace.longest_gap(self) -> Duration { 1s * protocol.max_reply_size / @rate }
+
 // Returns how long it is until the reply has been paid for, which is negative if it already has.
 fn Pace.pay(edit self, size: ReplySize, now: MonotonicTime) -> Duration {
   // The burst makes up for a sleep that ends late.
-  burst = 20ms + 1s * protocol.max_reply_size / @rate
+  burst = 20ms + @longest_gap()
   owed = 1_000_000 * size + @remainder
   @paid_until = max(@paid_until, now - burst) + owed / @rate * 1us
   @remainder = owed % @rate

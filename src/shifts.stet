@@ -23,14 +23,26 @@ const harmless_delay = 10ms
 // A step that takes longer has met a disk or a machine that stalled, which nobody should pay for.
 const longest_step = 1s
 
+// A gap is the time from one reply that's sent on time to the next.
+type Account {
+  unpaid: Int = 0,              // its time, in bytes
+  asked_in: Int = 0,            // the gap in which it last asked for a turn
+  passed_over_in: Int? = none,  // the last gap that began while it waited for one
+}
+
 pub type Shifts {
   turns: Turns = Turns(),
-  unpaid: Map<Int, Int> = Map(),  // each connection's time, in bytes
+  accounts: Map<Int, Account> = Map(),  // by connection
+  gap: Int = 0,  // how many have begun
   rest: Duration = 0s,  // how much longer lookups have had than everything else
   since: MonotonicTime = MonotonicTime.distant_past(),  // when those were brought up to date
 }
 
 pub fn Shifts.new() -> Shifts { Shifts {} }
+
+fn Shifts.account(edit self, connection_id: Int) -> edit Account {
+  @accounts.get_or_insert(connection_id, Account {})
+}
 
 // The time since the last call went on something other than a lookup.
 pub fn Shifts.add_rest(edit self, now: MonotonicTime) {
@@ -41,15 +53,16 @@ pub fn Shifts.add_rest(edit self, now: MonotonicTime) {
 // The time since the last call went on this connection's lookup.
 pub fn Shifts.add_work(edit self, connection_id: Int, now: MonotonicTime) {
   work = min(now - @since, longest_step)
-  @unpaid.get_or_insert(connection_id, 0) += work.micros() * bytes_per_micro
+  @account(connection_id).unpaid += work.micros() * bytes_per_micro
   @rest += work
   @since = now
 }
 
 // Asks for a turn, unless the connection may go on without one. Returns whether it asked.
 pub fn Shifts.ask(edit self, caller: Caller, connection_id: Int) -> Bool {
-  unpaid = @unpaid.get(connection_id) else 0
+  unpaid = @account(connection_id).unpaid
   if unpaid < slice and @rest <= harmless_delay { return false }
+  @account(connection_id).asked_in = @gap
   @turns.ask(caller, Ticket { connection_id, size: unpaid.clamp(slice, protocol.max_reply_size) })
   true
 }
@@ -63,12 +76,22 @@ pub fn Shifts.rest_left(self) -> Duration { @rest - harmless_delay }
 // Any rest that's still owed is given up, since sending has no use for it.
 pub fn Shifts.next(edit self, class_of: fn(Net) -> Class) -> Ticket? {
   ticket = (try @turns.next(class_of)).ticket
-  @unpaid.get_or_insert(ticket.connection_id, 0) -= ticket.size
   @rest = 0s
+  gap = @gap
+  edit account = @account(ticket.connection_id)
+  account.unpaid -= ticket.size
+  if account.asked_in < gap { account.passed_over_in = gap }
   ticket
+}
+
+pub fn Shifts.begin_gap(edit self) { @gap += 1 }
+
+// Whether the present gap began while this connection had a request, but was looking it up.
+pub fn Shifts.was_passed_over(self, connection_id: Int) -> Bool {
+  @accounts.get(connection_id)?.passed_over_in == @gap
 }
 
 pub fn Shifts.leave(edit self, caller: Caller, connection_id: Int) {
   @turns.withdraw(caller, connection_id)
-  _ = @unpaid.swap_remove(connection_id)
+  _ = @accounts.swap_remove(connection_id)
 }

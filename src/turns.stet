@@ -56,6 +56,13 @@ pub type Turns { networks: Networks = Rota() }
 
 pub fn Turns.new() -> Turns { Turns {} }
 
+// Whether the caller has a ticket waiting, and can pay for it before anyone is given more credit.
+pub fn Turns.can_pay(self, caller: Caller) -> Bool {
+  network = @networks.members.get(caller.network) else return false
+  host = network.value.members.get(caller.host) else return false
+  not host.value.is_empty() and host.credit > 0 and network.credit > -rota.max_overdraft
+}
+
 // What the caller's network has left to spend, and what the caller has within that network.
 spec fn Turns.credits(self, caller: Caller) -> (Int, Int) {
   (
