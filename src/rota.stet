@@ -32,6 +32,7 @@ pub type Rota<K: Key + Copy + Owned, V: Owned> {
   pub readonly asking: Set<K> = Set(),  // who has joined since they last passed
   ready: Set<K> = Set(),  // who may be served before the next visit, the next one last
   unvisited: Set<K> = Set(),  // who is still to be visited in this round, likewise
+  expected: Set<K> = Set(),  // who is about to ask, and so stays a member at their next visit
   granted: ProofOnly<Total> = proof_only(Total { value: 0 }),  // a quantum for each round so far
 }
   claim every key in @asking { @members.has(key) }
@@ -132,6 +133,11 @@ pub fn Rota.join(edit self, key: K, take value: V) -> edit V {
   @members.get_or_insert(key, Member { value }).value
 }
 
+// Keeps a member's place for another round. It gains no more credit by that.
+pub fn Rota.expect_soon(edit self, key: K) {
+  if @members.has(key) { @expected.add(key) }
+}
+
 pub fn Rota.get(self, key: K) -> edit V? {
   edit member = @members.get(key) else return none
   member.value
@@ -203,15 +209,16 @@ pub fn Rota.due(edit self, overdraft: Overdraft = 0, may_give_credit: Bool = tru
   none
 }
 
-// A member leaves when it hasn't spent any of a full credit since its last visit. That's the only
-// way to leave, so nobody can shed a debt by leaving and joining again.
+// A member leaves when it hasn't spent any of a full credit since its last visit, and isn't
+// expected. That's the only way to leave, so nobody can shed a debt by leaving and joining again.
 fn Rota.visit(edit self, key: K) {
   proved require @members.has(key)
   proved require not @asking.has(key) or @credit(key) <= 0
 
   @unvisited.swap_remove(key)
   credit = @credit(key)
-  if credit == quantum {
+  is_expected = @expected.swap_remove(key)
+  if credit == quantum and not is_expected {
     _ = @members.swap_remove(key)
   } else {
     @members[key].credit = min(credit + quantum, quantum)

@@ -199,9 +199,10 @@ fn State.add_work(edit self, connection_id: Int) {
 }
 
 fn State.ask_to_work(edit self, caller: Caller, connection_id: Int) -> Bool {
-  has_asked = @shifts.ask(caller, connection_id)
-  if has_asked { dispatcher_needed.wake_all() }
-  has_asked
+  if not @shifts.ask(caller, connection_id) { return false }
+  @turns.expect_soon(caller)
+  dispatcher_needed.wake_all()
+  true
 }
 
 fn State.record(edit self, caller: Caller, edition: Edition, piece: Range) -> Evidence? {

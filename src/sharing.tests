@@ -404,18 +404,36 @@ SlowDisk is FileInfo {
   }
 }
 
-test "however long others' lookups take, a download gets its share" {
-  time = each(2ms, 100ms)
+// The root's listing has ten lines, and each is two looks at an empty file.
+fn with_slow_disk(time: Duration, scenario: fn()) {
   scenarios.run(
     () => {
       with FileInfo = SlowDisk { time } { main.main() }
     },
     settings: ["--listen", "0.0.0.0:8090", "--root", "files", "--rate", "1000000"],
-    files: [("files/image", List.filled(file_size, u8(7))), ("files/empty", [])],
+    files: [("files/image", List.filled(file_size, u8(7)))],
     () => {
-      rival = Client { machine: "b", connections: each(1, 4), habit: :lists }
-      received = compete([Client { machine: "a" }, rival])
-      expect received[0] >= 5 * rate / 2 - 2 * 65_636 and received[1] > 0
+      for i in 0..10 { write_file("files/{"{i}".pad_end(250, 'x')}", "") }
+      scenario()
     },
   )
+}
+
+test "however long others' lookups take, a download gets its share" {
+  with_slow_disk(each(2ms, 100ms), () => {
+    rival = Client { machine: "b", connections: each(1, 4), habit: :lists }
+    received = compete([Client { machine: "a" }, rival])
+    expect received[0] >= 5 * rate / 2 - 2 * 65_636 and received[1] > 0
+  })
+}
+
+test "a lister's one connection gets what its six do, though rivals' pieces begin as it looks" {
+  with_slow_disk(1ms, () => {
+    received = [1, 6].map(connections => {
+      wait(1s)
+      compete([Client { machine: "a" }, Client { machine: "b", connections, habit: :lists }], 2s)[1]
+    })
+
+    expect 10 * received[0] >= 9 * received[1] and received[1] > 100_000
+  })
 }

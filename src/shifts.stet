@@ -3,8 +3,6 @@
 // A short reply can take far longer to look up than to send, so its bytes don't pay for it. Lookups
 // are timed instead, and that time is shared by a scheduler of its own, by the same rules as bytes.
 // A connection works for a slice, and then waits for turns until it has paid for that.
-must only panic explicitly
-
 import addr { Net }
 import ./callers { Caller }
 import ./protocol

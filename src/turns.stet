@@ -56,11 +56,12 @@ pub type Turns { networks: Networks = Rota() }
 
 pub fn Turns.new() -> Turns { Turns {} }
 
-// Whether the caller has a ticket waiting, and can pay for it before anyone is given more credit.
+// Whether the caller has a ticket waiting, and its network can pay before it's given more credit.
 pub fn Turns.can_pay(self, caller: Caller) -> Bool {
   network = @networks.members.get(caller.network) else return false
   host = network.value.members.get(caller.host) else return false
-  not host.value.is_empty() and host.credit > 0 and network.credit > -rota.max_overdraft
+  overdraft = if host.credit > 0 { rota.max_overdraft } else { 0 }
+  not host.value.is_empty() and network.credit > -overdraft
 }
 
 // What the caller's network has left to spend, and what the caller has within that network.
@@ -154,6 +155,16 @@ pub fn Turns.ask(edit self, caller: Caller, ticket: Ticket) {
   }
 
   @networks.join(caller.network, Rota()).join(caller.host, Deque()).push_back(ticket)
+}
+
+// Notes that a reply is on its way, so that its caller won't have to wait as a newcomer does.
+pub fn Turns.expect_soon(edit self, caller: Caller) {
+  claim every anyone: Caller { @credits(anyone) == (old self).credits(anyone) }
+  claim every anyone: Caller { @allowances(anyone) == (old self).allowances(anyone) }
+  claim every anyone: Caller { @line(anyone) == (old self).line(anyone) }
+
+  @networks.expect_soon(caller.network)
+  if edit @networks.get(caller.network) is some(hosts) { hosts.expect_soon(caller.host) }
 }
 
 // Withdraws a connection's ticket, if it has one. Its caller's debt stays.

@@ -242,3 +242,28 @@ test "every ticket is served once, and no turn is wasted while one waits" (steps
     and turns.next(_ => :normal) is none
     and turns.networks.members.is_empty()
 }
+
+test "a caller that's expected keeps its credit, however long its lookup takes" {
+  (me, rival) = (caller_at("10.0.0.1"), caller_at(each("10.0.0.2", "10.0.1.1")))
+  is_expected = each(true, false)
+  var turns = Turns()
+  turns.ask(me, Ticket { connection_id: 1, size: 100 })
+  for _ in 0..10 {
+    if is_expected { turns.expect_soon(me) }
+    turns.ask(rival, Ticket { connection_id: 2, size: 65_536 })
+    _ = turns.next(_ => :normal)
+  }
+
+  // Then it takes all that it can before the rival's next piece.
+  var replies = 0
+  expect not turns.can_pay(me)
+  loop {
+    turns.ask(me, Ticket { connection_id: 1, size: 100 })
+    if not turns.can_pay(me) { break }
+    expect turns.next(_ => :normal)?.caller == me
+    replies += 1
+  }
+
+  // With no neighbor, it still has 15 of its own when its network has 16, and can borrow a round.
+  expect replies == if not is_expected { 0 } else if me.network == rival.network { 16 } else { 31 }
+}

@@ -2,8 +2,13 @@
 // They play any events at all on its scheduler, so that their claims cover all that it could do.
 part of turns
 
-// Any connection may ask or hang up, and anyone may be slowed or recover between two turns.
-pub type Event = ask(Caller, Ticket) | withdraw(Caller, connection_id: Int) | next(slowed: Set<Net>)
+// Any connection may be expected, ask or hang up, and anyone may be slowed or recover between two
+// turns.
+pub type Event =
+  | expect_soon(Caller)
+  | ask(Caller, Ticket)
+  | withdraw(Caller, connection_id: Int)
+  | next(slowed: Set<Net>)
 
 // For as long as a network has a ticket waiting at each turn, no rival network is charged for 642
 // KiB more than it is, however many callers and connections the rival has.
@@ -100,6 +105,7 @@ fn Turns.play(edit self, event: Event) -> Turn? {
   }
 
   match event {
+    :expect_soon(caller) => @expect_soon(caller)
     :ask(caller, ticket) => @ask(caller, ticket)
     :withdraw(caller, connection_id) => @withdraw(caller, connection_id)
     :next(slowed) => {
