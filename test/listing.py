@@ -199,6 +199,17 @@ def the_longest_names_fit_in_a_small_servers_memory():
             assert names_in(Client().list("empty")) == names
 
 
+def cpu_ticks(process):
+    return sum(map(int, open(f"/proc/{process.pid}/stat").read().split()[13:15]))
+
+
+def wait_until_idle(process):
+    deadline, used = time.monotonic() + 60, None
+    while used != (used := cpu_ticks(process)):
+        assert time.monotonic() < deadline
+        time.sleep(1)
+
+
 def so_does_a_listing_on_every_connection():
     """The rate is so low that they all have to wait with their names."""
     fill("empty", [f"{i:05}".ljust(255, "x") for i in range(10_000)])
@@ -206,10 +217,7 @@ def so_does_a_listing_on_every_connection():
         clients = [Client(f"127.0.{i}.1") for i in range(1, 201)]
         for client in clients:
             client.send("LIST empty")
-        deadline, used = time.monotonic() + 60, None
-        while used != (used := open(f"/proc/{process.pid}/stat").read().split()[13:15]):
-            assert time.monotonic() < deadline
-            time.sleep(1)
+        wait_until_idle(process)
 
         peak = open(f"/proc/{process.pid}/status").read().split("VmHWM:")[1].split()[0]
         assert 20 * MIB < int(peak) * 1024 < 72 * MIB, peak
@@ -217,6 +225,25 @@ def so_does_a_listing_on_every_connection():
             client.socket.setblocking(False)
             with contextlib.suppress(BlockingIOError):
                 assert client.socket.recv(5) == b"FILE "
+
+
+def others_cannot_take_all_of_the_extra_room():
+    """The server has room for three. Without it, this listing is about four times the work."""
+    def work_to_list():
+        before = cpu_ticks(process)
+        assert len(Client("127.0.1.1").list("empty")) == 30_000
+        return cpu_ticks(process) - before
+
+    fill("empty", [f"{i:05}".ljust(255, "x") for i in range(30_000)])
+    time.sleep(2)
+    for addresses in [["127.0.1.2"] * 4, [f"127.0.2.{i}" for i in range(1, 5)]]:
+        with server("--rate", 1000 * MIB, crashes=True, STET_MEMORY="128M") as process:
+            alone = work_to_list()
+            stalled = [Client(address) for address in addresses]
+            for client in stalled:
+                client.send("LIST empty")
+            wait_until_idle(process)
+            assert (crowded := work_to_list()) < 2 * alone, (addresses, crowded, alone)
 
 
 def a_folder_of_over_100_000_entries_is_unavailable():
@@ -304,6 +331,7 @@ for check in [
     nor_while_a_link_is_pointed_elsewhere_and_its_old_target_removed,
     the_longest_names_fit_in_a_small_servers_memory,
     so_does_a_listing_on_every_connection,
+    others_cannot_take_all_of_the_extra_room,
     a_folder_of_over_100_000_entries_is_unavailable,
     listings_leave_time_for_downloads,
     more_connections_get_no_more_of_the_disk,
