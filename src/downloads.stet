@@ -30,8 +30,19 @@ const connection_options: listener.Options = listener.Options {
 const usual_room = 96 << 10
 const extra_room = 2 << 20
 
-fn roomy_listings() -> slots.Limit {
-  slots.Limit { name: "roomy listings", max_per_key: max_connections() / 64 }
+// Runs `list` and returns true, if there's extra room for it. A caller gets that for one listing at
+// a time, and a network gets only half of it, so that nobody's connections can take it all.
+fn with_extra_room<E>(caller: callers.Caller, list: fn() fails E) -> Bool fails E {
+  total = max_connections() / 64
+  for_caller = slots.Limit { name: "a caller's roomy listings", max_per_key: 1 }
+  for_network = slots.Limit { name: "a network's roomy listings", max_per_key: total.ceil_div(2) }
+
+  for_all = slots.Limit { name: "roomy listings", max_per_key: total }
+  slots.try_run(for_caller, "{caller.host}", () => {
+    slots.try_run(for_network, "{caller.network}", () => {
+      slots.try_run(for_all, "", list) is not none
+    }) == true
+  }) == true
 }
 
 // How many connections there's room for. The operator's listener takes up to half of what fits.
@@ -109,11 +120,11 @@ fn answer(edit connection: listener.Connection, seat: Seat, root: Path, request:
       send_range(edit connection, seat, file, range)
     }
     :list(folder) => {
-      sent = slots.try_run(roomy_listings(), "", () => {
+      is_sent = with_extra_room(seat.caller, () => {
         send_listing(edit connection, seat, root, Listing(folder, extra_room))
       })
 
-      if sent is none {
+      if not is_sent {
         send_listing(edit connection, seat, root, Listing(folder, usual_room))
       }
     }
@@ -198,9 +209,13 @@ fn send_listing(
   root: Path,
   take listing: Listing,
 ) {
+  // A caller's listings with the usual room go one at a time. If they all shared its time with the
+  // roomy one, most of that would go on reading their folders again.
   while not listing.has_ended {
-    lines =
-      seat.wait_in_line(() => seat.look_up(() => listing.next_lines(root, () => seat.pause())))
+    lines = seat.wait_in_line(if listing.room == extra_room { "roomy" } else { "usual" }, () => {
+      seat.look_up(() => listing.next_lines(root, () => seat.pause()))
+    })
+
     send_lines(edit connection, seat, lines)
   }
 }

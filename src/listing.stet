@@ -21,7 +21,7 @@ const enough_bytes = ranges.piece_size - 2000
 
 pub type Listing {
   folder: Text,
-  room: Size,               // for names, in bytes
+  pub readonly room: Size,  // for names, in bytes
   names: List<Text> = [],   // of the present window
   position: Size = 0,       // of the next of those to look up
   next_window: Text? = "",  // where it begins, if there is one

@@ -381,11 +381,12 @@ fn Seat.wait_to_work(self) fails Refusal {
   }
 }
 
-// Runs `work` once the caller's other connections have finished theirs.
-pub fn Seat.wait_in_line(self, work: fn() -> Text fails Refusal) -> Text fails Refusal {
+// Runs `work` once the caller's other connections in that line have finished theirs.
+pub fn Seat.wait_in_line(self, line: Str, work: fn() -> Text fails Refusal) -> Text fails Refusal {
   if @is_lost() { fail :unavailable }
   tasks.cancel_on_wake(put_out.derive(@connection_id), () => {
-    slots.run_when_free("{@caller.host}", () => 1, forever, f: work) else fail Refusal.unavailable
+    slots.run_when_free("{line} {@caller.host}", () => 1, forever, f: work)
+      else fail Refusal.unavailable
   })
 }
 
