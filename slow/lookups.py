@@ -78,6 +78,16 @@ def a_walker_gets_its_share_beside_other_listers():
         report(part >= 1 / 4, f"the lister got {part:.2f} of {lister_alone.bytes / MB:.1f} MB/s")
 
 
+def so_does_a_lister_beside_a_flood_of_quick_requests():
+    make_folders_to_list(small_folders=1)
+    with server("--rate", 100 * MB, crashes=True):
+        [alone] = speeds([listing(ME, "big")], SECONDS)
+        for request in ["STAT huge", "STAT gone", "LIST pool/0"]:
+            flood = asking("127.0.2.1", [request], b"\n" if "STAT" in request else LIST_END, 16)
+            part = speeds([listing(ME, "big"), flood], SECONDS)[0].bytes / alone.bytes
+            report(part >= 0.4, f"{part:.2f} of {alone.bytes / MB:.1f} MB/s beside {request}")
+
+
 def a_slowed_lister_gets_an_eighth_and_what_is_unused():
     make_folders_to_list(small_folders=0)
     slowed = "127.0.2.1"
@@ -122,6 +132,7 @@ os.environ["PROGRAM"] = os.path.abspath(os.environ["PROGRAM"])
 for check in [
     long_names_leave_a_download_its_share,
     a_walker_gets_its_share_beside_other_listers,
+    so_does_a_lister_beside_a_flood_of_quick_requests,
     a_slowed_lister_gets_an_eighth_and_what_is_unused,
     one_connection_lists_as_much_as_sixteen,
 ]:

@@ -50,6 +50,7 @@ pub shared port Hub = State {
   take_turn,
   leave,
   next_leaver,
+  begin_lookup,
   resume_work,
   add_work,
   ask_to_work,
@@ -191,6 +192,8 @@ fn State.leave(edit self, caller: Caller, connection_id: Int) {
   @shifts.leave(caller, connection_id)
   _ = @take_turn(connection_id)
 }
+
+fn State.begin_lookup(edit self, connection_id: Int) { @shifts.begin_lookup(connection_id) }
 
 fn State.resume_work(edit self) { @shifts.add_rest(Clock.monotonic()) }
 
@@ -353,6 +356,7 @@ pub fn Seat.wait_for_turn(
 // Runs a lookup on the disk, and waits until its time has been paid for, even if it's refused. It
 // mustn't wait, except by calling `pause`, which a long one has to do after each small step.
 pub fn Seat.look_up<T: Owned>(self, work: fn() -> T fails Refusal) -> T fails Refusal {
+  Hub.begin_lookup(@connection_id)
   @wait_to_work()
   found = work() catch refusal {
     @pause()

@@ -13,6 +13,10 @@ import ./turns { Class, Ticket, Turns }
 const bytes_per_micro = 64
 const slice = 64 * bytes_per_micro
 
+// About what it takes to read a request and send a short reply. That can't be timed, since it may
+// wait for the socket, but it's as much as a quick lookup takes.
+const overhead = 10 * bytes_per_micro
+
 // One step can't be interrupted. Sending makes up for this much of a delay by its burst, so only a
 // longer one has to be followed by a real rest. That's taken even if no reply is waiting, since a
 // download may only be waiting for its socket.
@@ -46,6 +50,10 @@ fn Shifts.account(edit self, connection_id: Int) -> edit Account {
 pub fn Shifts.add_rest(edit self, now: MonotonicTime) {
   @rest = max(@rest - (now - @since), 0s)
   @since = now
+}
+
+pub fn Shifts.begin_lookup(edit self, connection_id: Int) {
+  @account(connection_id).unpaid += overhead
 }
 
 // The time since the last call went on this connection's lookup.
