@@ -4,11 +4,13 @@ Each caller connects from its own address in 127.0.0.0/8, which Linux treats as 
 """
 import contextlib
 import hashlib
+import multiprocessing
 import os
 import resource
 import signal
 import socket
 import subprocess
+import time
 
 TOKEN = os.urandom(16).hex()
 MIB = 1 << 20
@@ -113,6 +115,29 @@ def refusal(action):
         action()
     except Refused as reason:
         return str(reason)
+
+
+def names_in(lines):
+    return [line.split(" ", 3 if line.startswith("FILE ") else 1)[-1] for line in lines]
+
+
+@contextlib.contextmanager
+def syncing(change):
+    """Makes the change again and again, in a process of its own."""
+    def keep_changing():
+        while not stop.is_set() and time.monotonic() < deadline:
+            change()
+
+    context = multiprocessing.get_context("fork")
+    stop, deadline = context.Event(), time.monotonic() + 60
+    changer = context.Process(target=keep_changing)
+    changer.start()
+    try:
+        yield
+    finally:
+        stop.set()
+        changer.join()
+    assert changer.exitcode == 0
 
 
 def connections_let_in(address, wanted):

@@ -2,7 +2,6 @@
 """Checks the built server's listings on real sockets and a real disk."""
 import contextlib
 import itertools
-import multiprocessing
 import os
 import select
 import shutil
@@ -11,7 +10,7 @@ import tempfile
 import time
 
 from harness import (
-    MIB, TOKEN, Client, ask_operator, connections_let_in, refusal, server, write,
+    MIB, TOKEN, Client, ask_operator, connections_let_in, names_in, refusal, server, syncing, write,
 )
 
 
@@ -28,10 +27,6 @@ def fill(folder, names):
     for name in names:
         os.close(os.open(f"files/{folder}/{name}", os.O_CREAT))
     return names
-
-
-def names_in(lines):
-    return [line.split(" ", 3 if line.startswith("FILE ") else 1)[-1] for line in lines]
 
 
 def files_and_folders_are_sorted_together():
@@ -96,25 +91,6 @@ def a_large_folder_is_listed_and_is_never_repetition():
         for _ in range(5):
             assert names_in(client.list("empty")) == names
         assert [line[2:4] for line in ask_operator("WHY 127.0.0.1")] == [["normal", "repeated=0"]]
-
-
-@contextlib.contextmanager
-def syncing(change):
-    """Makes the change again and again, in a process of its own."""
-    def keep_changing():
-        while not stop.is_set() and time.monotonic() < deadline:
-            change()
-
-    context = multiprocessing.get_context("fork")
-    stop, deadline = context.Event(), time.monotonic() + 60
-    changer = context.Process(target=keep_changing)
-    changer.start()
-    try:
-        yield
-    finally:
-        stop.set()
-        changer.join()
-    assert changer.exitcode == 0
 
 
 def a_file_that_is_being_replaced_is_listed_once_as_one_of_its_versions():
