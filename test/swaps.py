@@ -3,6 +3,8 @@
 import ctypes
 import itertools
 import os
+import random
+import shutil
 import subprocess
 import tempfile
 import time
@@ -85,10 +87,62 @@ def an_ordinary_sync_beside_links_that_lead_nowhere_is_never_unavailable():
     assert count_whole(replace, 0, 200, ["f", "z"]) == 200
 
 
+def no_way_of_swapping_loses_an_entry_whatever_its_links_go_through():
+    """Every name belongs throughout. Only the tree that isn't being served is ever incomplete."""
+    def point_the_root():
+        link("root", next(tops))
+
+    def exchange_the_folder():
+        exchange("a/pub", "b/pub")
+
+    def exchange_the_trees():
+        exchange("a", "b")
+
+    def rebuild_and_point_the_root():
+        top = next(tops)
+        rebuild(top)
+        link("root", top)
+
+    def rebuild_and_exchange_the_folder():
+        rebuild("b")
+        exchange_the_folder()
+
+    def point_a_link_and_remove_its_target():
+        new = next(tops)
+        put(f"a/{new}/f")
+        link("a/latest", new)
+        shutil.rmtree(f"a/{'b' if new == 'a' else 'a'}")
+
+    def rebuild(top):
+        for name in NAMES:
+            os.remove(f"{top}/pub/{name}")
+        make_tree(top, target_in(top))
+
+    def target_in(top):
+        return target.format(here=os.getcwd(), top=top)
+
+    changes = [point_the_root, exchange_the_folder, exchange_the_trees, rebuild_and_point_the_root]
+    changes += [rebuild_and_exchange_the_folder, point_a_link_and_remove_its_target]
+    targets = ["f", "../latest/f", "../../root/latest/f", "{here}/root/latest/f"]
+    cases = [*itertools.product(changes, targets), (point_the_root, "{here}/{top}/latest/f")]
+    rng = random.Random(1)
+    for change, target in cases:
+        os.chdir(tempfile.mkdtemp(dir=folder))
+        for top in "ab":
+            make_tree(top, target_in(top))
+            put(f"{top}/{top}/f")
+            link(f"{top}/latest", top)
+            link(f"{top}/alias", "pub")
+        link("root", "a")
+        tops = itertools.cycle("ba")
+        count_whole(change, 0, 400, folder=rng.choice(["pub", "alias"]))
+
+
 for check in [
     swapping_the_root_loses_no_link,
     exchanging_a_file_with_a_folder_loses_neither,
     an_ordinary_sync_beside_links_that_lead_nowhere_is_never_unavailable,
+    no_way_of_swapping_loses_an_entry_whatever_its_links_go_through,
 ]:
     print(check.__name__, flush=True)
     with tempfile.TemporaryDirectory() as folder:
