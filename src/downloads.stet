@@ -100,7 +100,7 @@ fn answer(edit connection: listener.Connection, seat: Seat, root: Path, request:
       and file.edition.version == version
       and range.start == offset
       and range.end == offset + length
-      and any shelf.open(folder, asked) returned opened {
+      and any shelf.open(folder, asked, _) returned opened {
         folder == root and asked == name and opened.edition == file.edition
       }
   }
@@ -110,11 +110,11 @@ fn answer(edit connection: listener.Connection, seat: Seat, root: Path, request:
 
   match request {
     :stat(name) => {
-      file = seat.look_up(() => shelf.open(root, name))
+      file = seat.look_up(() => shelf.open(root, name, () => seat.pause()))
       send_line(edit connection, seat, protocol.file_reply(file.edition.size, file.edition.version))
     }
     :get(name, version, offset, length) => {
-      file = seat.look_up(() => shelf.open(root, name))
+      file = seat.look_up(() => shelf.open(root, name, () => seat.pause()))
       if file.edition.version != version { fail Refusal.changed }
       range = ranges.within(file.edition.size, offset, length) else fail Refusal.bad_range
       send_range(edit connection, seat, file, range)

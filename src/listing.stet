@@ -102,12 +102,12 @@ fn read_window(root: Path, folder: Str, from: Str, room: Size, pause: fn() fails
   claim if succeeds { result.from == from and are_rising(result.names) }
 
   var window = Window(from, room), whole_readings = 0
-  var opened = if from.is_empty() { open(root, folder) } else { reopen(root, folder) }
+  var opened = if from.is_empty() { open(root, folder, pause) } else { reopen(root, folder, pause) }
   began = Clock.now()
   for _ in 0..max_tries {
     before = opened.metadata()
     offer_names(opened, folder, edit window, pause)
-    opened = reopen(root, folder)
+    opened = reopen(root, folder, pause)
     after = opened.metadata()
 
     // If another folder has taken its place, the sync may have been emptying this one.
@@ -127,14 +127,14 @@ fn read_window(root: Path, folder: Str, from: Str, room: Size, pause: fn() fails
 }
 
 // The first look can land in an old root just as the sync removes it.
-fn open(root: Path, folder: Str) -> OpenFolder fails Refusal {
-  shelf.open_folder(root, folder) catch :not_found { shelf.open_folder(root, folder) }
+fn open(root: Path, folder: Str, pause: fn() fails Refusal) -> OpenFolder fails Refusal {
+  shelf.open_folder(root, folder, pause) catch :not_found { shelf.open_folder(root, folder, pause) }
 }
 
 // A folder that has gone partway may be between two renames. An END would say that the rest of its
 // entries had gone too, which could make another mirror delete its copies.
-fn reopen(root: Path, folder: Str) -> OpenFolder fails Refusal {
-  open(root, folder) catch :not_found { fail :unavailable }
+fn reopen(root: Path, folder: Str, pause: fn() fails Refusal) -> OpenFolder fails Refusal {
+  open(root, folder, pause) catch :not_found { fail :unavailable }
 }
 
 fn offer_names(opened: OpenFolder, folder: Str, edit window: Window, pause: fn() fails Refusal)
@@ -176,10 +176,10 @@ fn may_have_changed(folder: unix.Metadata, since: Moment) -> Bool {
 // the way to it, and many more if it may be replacing the entry itself.
 fn line_for(root: Path, folder: Str, name: Str, pause: fn() fails Refusal) -> Text? fails Refusal {
   for tries in 1..=max_tries {
-    line = look_up(root, folder, name)
+    line = look_up(root, folder, name, pause)
     pause()
     if line is not none { return line }
-    is_changing = may_have_changed(reopen(root, folder).metadata(), since: Clock.now())
+    is_changing = may_have_changed(reopen(root, folder, pause).metadata(), since: Clock.now())
     if tries >= 2 and not is_changing { break }
   }
 
@@ -188,13 +188,13 @@ fn line_for(root: Path, folder: Str, name: Str, pause: fn() fails Refusal) -> Te
 
 // An entry is looked up as a request for it would be, from the root. So it has the size and version
 // that STAT gives, and is left out if it leads to nothing that the mirror serves.
-fn look_up(root: Path, folder: Str, name: Str) -> Text? fails Refusal {
+fn look_up(root: Path, folder: Str, name: Str, pause: fn() fails Refusal) -> Text? fails Refusal {
   path = if folder.is_empty() { name } else { "{folder}/{name}" }
   {
-    file = shelf.open(root, path)
+    file = shelf.open(root, path, pause)
     return protocol.file_line(file.edition.size, file.edition.version, name)
   } catch :not_found {}
 
-  _ = shelf.open_folder(root, path) catch :not_found { return none }
+  _ = shelf.open_folder(root, path, pause) catch :not_found { return none }
   protocol.folder_line(name)
 }

@@ -51,6 +51,8 @@ claim never uses files except [
   shelf.open,
   shelf.OpenFile.read,
   shelf.open_folder,
+  shelf.way_to,
+  shelf.real_name,
   shelf.OpenFolder.metadata,
   shelf.OpenFolder.read_names,
   io.Folder.open_to_read,

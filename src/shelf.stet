@@ -8,6 +8,7 @@ import system
 import unix { FileInfo }
 import ./protocol { Refusal }
 import ./ranges { Range }
+import ./way { Way }
 
 // One version of one file, under its real name.
 pub data Edition { name: Text, version: Text, size: Size }
@@ -16,13 +17,14 @@ pub type OpenFile { pub readonly edition: Edition, file: io.File, when_opened: u
 pub type OpenFolder { folder: io.Folder }
 
 // Opens the file that `name` leads to, once its links have been followed.
-pub fn open(root: Path, name: Str) -> OpenFile fails Refusal {
+pub fn open(root: Path, name: Str, pause: fn() fails Refusal) -> OpenFile fails Refusal {
   // A file is only ever reached through the root folder, and never by a hidden name.
   claim never uses files except [
     io.Folder.open_to_read,
     io.Folder.stat,
     io.Folder.open,
     file_details.metadata_of,
+    way.trace,
     io.real_path,
   ]
   claim before io.Folder.open_to_read(path) { path == root }
@@ -31,7 +33,7 @@ pub fn open(root: Path, name: Str) -> OpenFile fails Refusal {
       and not name.contains("/.")
       and not opened.starts_with(".")
       and not opened.contains("/.")
-      and (opened == name or last real_name(root, name) returned opened)
+      and (opened == name or last real_name(root, name, _) returned opened)
   }
 
   // A Folder follows no link, so the name that's counted has none in it.
@@ -39,54 +41,68 @@ pub fn open(root: Path, name: Str) -> OpenFile fails Refusal {
     last io.Folder.open(_, opened) returned _ and result.edition.name == as_listed(opened)
   }
 
-  through_links(root, name, path => open_without_links(root, path))
+  through_links(root, name, pause, (top, path) => open_without_links(top, path))
 }
 
 // Opens the folder that `name` leads to, by the same rules. The empty name is the root's.
-pub fn open_folder(root: Path, name: Str) -> OpenFolder fails Refusal {
-  claim never uses files except [io.Folder.open_to_read, io.Folder.subfolder, io.real_path]
+pub fn open_folder(root: Path, name: Str, pause: fn() fails Refusal) -> OpenFolder fails Refusal {
+  claim never uses files except [
+    io.Folder.open_to_read,
+    io.Folder.subfolder,
+    way.trace,
+    io.real_path,
+  ]
   claim before io.Folder.open_to_read(path) { path == root }
   claim if succeeds { not name.starts_with(".") and not name.contains("/.") }
   claim before io.Folder.subfolder(_, opened) {
     not opened.starts_with(".")
       and not opened.contains("/.")
-      and (opened == name or last real_name(root, name) returned opened)
+      and (opened == name or last real_name(root, name, _) returned opened)
   }
 
-  through_links(root, name, path => open_folder_without_links(root, path))
+  through_links(root, name, pause, (top, path) => open_folder_without_links(top, path))
 }
 
 // `try_open` returns none if it meets a link, and is then given the real name.
-fn through_links<T: Owned>(root: Path, name: Str, try_open: fn(Str) -> T? fails Refusal) -> T
-    fails Refusal {
-  if try_open(name) is some(opened) { return opened }
+fn through_links<T: Owned>(
+  root: Path,
+  name: Str,
+  pause: fn() fails Refusal,
+  try_open: fn(take io.Folder, Str) -> T? fails Refusal,
+) -> T fails Refusal {
+  if is_hidden(name) { fail :not_found }
+  if try_open(open_root(root), name) is some(opened) { return opened }
 
   // A sync may point a link elsewhere, or swap the root, between finding a file and opening it.
   // That mustn't make a name that's there before and after look missing.
   for _ in 0..3 {
     {
-      if try_open(real_name(root, name)) is some(opened) { return opened }
+      top = open_root(root)
+      real = real_name(root, name, trace(root, top, name, pause))
+      if not is_hidden(real) and try_open(top, real) is some(opened) { return opened }
     } catch :not_found {}
+
+    pause()
   }
 
   fail :not_found
 }
 
+// It's opened for each request, so that the operator can swap in a new one. A missing root isn't
+// `not_found`, which could make another mirror delete its copies.
+fn open_root(root: Path) -> io.Folder fails Refusal {
+  io.Folder.open_to_read(root) catch error { fail log_as_unavailable(error) }
+}
+
 // Returns none if `name` has a link in it. A Folder follows no link and no `..`, so nothing leads
-// out of `root`, whatever changes meanwhile. It's opened for each request, so that the operator can
-// swap in a new one.
-fn open_without_links(root: Path, name: Str) -> OpenFile? fails Refusal {
-  if is_hidden(name) { fail :not_found }
-
-  // A missing root isn't `not_found`, which could make another mirror delete its copies.
-  folder = io.Folder.open_to_read(root) catch error { fail log_as_unavailable(error) }
-
+// out of the root, whatever changes meanwhile.
+fn open_without_links(top: io.Folder, name: Str) -> OpenFile? fails Refusal {
   {
     // Look before opening, because opening a device or a pipe can block or have an effect.
-    kind = folder.stat(name)?.kind
+    kind = top.stat(name)?.kind
     if kind == :link { return none }
     if kind != :file { fail Refusal.not_found }
-    file = folder.open(name)
+    file = top.open(name)
     details = file_details.metadata_of(file)
     edition = Edition { name: as_listed(name), version: version_of(details), size: details.size }
     OpenFile { edition, file, when_opened: details }
@@ -96,9 +112,7 @@ fn open_without_links(root: Path, name: Str) -> OpenFile? fails Refusal {
   }
 }
 
-fn open_folder_without_links(root: Path, name: Str) -> OpenFolder? fails Refusal {
-  if is_hidden(name) { fail :not_found }
-  top = io.Folder.open_to_read(root) catch error { fail log_as_unavailable(error) }
+fn open_folder_without_links(take top: io.Folder, name: Str) -> OpenFolder? fails Refusal {
   if name.is_empty() { return OpenFolder { folder: top } }
 
   folder = top.subfolder(name) catch error {
@@ -109,10 +123,24 @@ fn open_folder_without_links(root: Path, name: Str) -> OpenFolder? fails Refusal
   OpenFolder { folder }
 }
 
+pub fn way_to(root: Path, name: Str, pause: fn() fails Refusal) -> Way fails Refusal {
+  trace(root, open_root(root), name, pause)
+}
+
+fn trace(root: Path, top: io.Folder, name: Str, pause: fn() fails Refusal) -> Way fails Refusal {
+  way.trace(root, top, name, pause) catch io.Error(error) { fail log_as_unavailable(error) }
+}
+
 // Returns the path below `root` that `name` leads to. Its links may leave the root and come back,
 // which takes `any_links`. That path is only resolved, and must never be opened.
-fn real_name(root: Path, name: Str) -> Text fails Refusal {
+pub fn real_name(root: Path, name: Str, traced: Way) -> Text fails Refusal {
   path = root.inside(name) else fail :not_found
+  match traced.end {
+    :at(real) => return real
+    :nowhere => fail :not_found
+    :out_of_sight => {}
+  }
+
   real_root = io.real_path(root) catch error { fail log_as_unavailable(error) }
   target = io.real_path(path.any_links()) catch error { fail refusal_for(error) }
   below(real_root, target) else fail :not_found

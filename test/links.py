@@ -28,13 +28,13 @@ def link(path, target):
     os.rename("draft", path)
 
 
-def debian_mirror(*flags, root="pub"):
+def debian_mirror(*flags, root="pub", log=None):
     put("pub/dists/bookworm/Release", b"b" * 1000)
     put("pub/dists/trixie/Release", b"t" * 1000)
     link("pub/dists/stable", "bookworm")
     link("pub/core/Release", "../dists/stable/Release")
     link("pub/debian", ".")
-    return server("--rate", 1000 * MIB, *flags, root=root)
+    return server("--rate", 1000 * MIB, *flags, root=root, log=log)
 
 
 def every_name_of_a_file_shares_one_allowance():
@@ -109,6 +109,36 @@ def links_may_be_absolute_or_leave_and_come_back_and_the_root_may_be_one():
         for target in targets:
             link("pub/latest", target)
             assert Client().get("latest", 0, 1000) == b"b" * 1000, target
+
+
+def a_name_with_links_has_the_systems_limits():
+    """They count the root's own link, and its own bytes."""
+    release = "dists/bookworm/Release"
+    link("current", "pub")
+    link("pub/deep", folder := "/".join(["d" * 250] * 15 + ["e" * 100]))
+    os.makedirs(f"pub/{folder}")
+    inside = os.open(f"pub/{folder}", os.O_RDONLY)
+    longest = 4095 - len(os.path.realpath(f"pub/{folder}") + "/")
+    for size in [longest, longest + 1]:
+        os.close(os.open("f" * size, os.O_CREAT, dir_fd=inside))
+    with debian_mirror(root="current"):
+        client = Client()
+        assert client.version("debian/" * 39 + release) == client.version(release)
+        assert client.version("deep/" + "f" * longest)
+        assert refusal(lambda: client.version("debian/" * 40 + release)) == "not_found"
+        assert refusal(lambda: client.version("deep/" + "f" * (longest + 1))) == "not_found"
+
+
+def a_links_target_may_be_spelled_in_any_way_that_the_system_takes():
+    rng, parts = random.Random(1), ["dists", "stable", "Release", "core", "pub", "no", ".", "..", ""]
+    with debian_mirror(log=subprocess.DEVNULL):
+        client = Client()
+        for _ in range(3000):
+            link("pub/dists/x", "./" + "/".join(rng.choices(parts, k=rng.randint(1, 5))))
+            is_inside = f"{os.path.realpath('pub/dists/x')}/".startswith(os.path.realpath("pub") + "/")
+            found = [not refusal(lambda: ask("dists/x")) for ask in [client.version, client.list]]
+            due = [is_inside and test("pub/dists/x") for test in [os.path.isfile, os.path.isdir]]
+            assert found == due, os.readlink("pub/dists/x")
 
 
 def any_tangle_of_links_is_served_as_the_system_resolves_it():
@@ -219,6 +249,8 @@ for check in [
     pointing_a_link_elsewhere_changes_its_version,
     links_to_what_is_hidden_outside_or_missing_are_not_found,
     links_may_be_absolute_or_leave_and_come_back_and_the_root_may_be_one,
+    a_name_with_links_has_the_systems_limits,
+    a_links_target_may_be_spelled_in_any_way_that_the_system_takes,
     any_tangle_of_links_is_served_as_the_system_resolves_it,
     changing_a_link_during_a_request_lets_nothing_out,
     nor_does_it_make_a_file_look_missing,

@@ -1,0 +1,111 @@
+// Follows a name's links, and notes all that it passes. The server can't hold the disk still, but
+// if two ways are the same, nothing on them changed in between.
+import file_details
+import io
+import system
+import unix
+import ./protocol { Refusal }
+
+// The system's limits also count the links and the bytes of the root's own path. So near those
+// limits it's the system that decides.
+const max_links = 40
+const safe_links = 32
+const safe_size = 3000
+
+// A file, folder or link, as it was when it was passed.
+type Stop { device: Int, inode: Int, changed: system.FileTime, is_written_folder: Bool }
+
+pub type End =
+  | at(real_name: Text)
+  | nowhere
+  | out_of_sight  // It left the root, or is a case for the system.
+
+pub type Way { pub readonly end: End, stops: List<Stop>, began: Moment }
+
+// `top` is the root, opened. Nothing outside it is looked at.
+pub fn trace(root: Path, top: io.Folder, name: Str, pause: fn() fails Refusal) -> Way
+    fails Refusal | io.Error {
+  var way = Way { stops: [], end: :nowhere, began: Clock.now() }
+  if file_details.metadata(root, follow: false) is some(details) { way.pass(details) }
+  way.pass(file_details.metadata_of(top))
+  way.end = way.follow(top, name, safe_size - root.display().size, pause) catch io.Error(error) {
+    if error.reason is not (:missing | :not_folder | :link | :invalid | :denied) { fail error }
+    End.out_of_sight
+  }
+
+  way
+}
+
+fn Way.follow(edit self, top: io.Folder, name: Str, max_size: Int, pause: fn() fails Refusal) -> End
+    fails Refusal | io.Error {
+  var real = "", ahead: Text? = name, links = 0, is_near_limits = false, has_searched = true
+  while ahead is some(rest) {
+    if real.size + rest.size > max_size or links > safe_links { is_near_limits = true }
+    (part, after) = rest.cut('/')
+    path = if real.is_empty() { part } else { "{real}/{part}" }
+    var next: Text? = after
+    if part == "." or part == ".." {
+      // Even these take the right to search a folder.
+      if not has_searched or (part == ".." and real.is_empty()) { return :out_of_sight }
+      if part == ".." { real.truncate(real.find_last('/') else 0) }
+    } else if not part.is_empty() {
+      details = file_details.metadata_in(top, path) else return :nowhere
+      @pass(details)
+      if @stops.size % 64 == 0 { pause() }
+      has_searched = details.kind is :link
+      if details.kind is :link {
+        links += 1
+        if links > max_links { return :nowhere }
+        target = system.decode_file_name(file_details.link_target_in(top, path))
+        if target.starts_with("/") { return :out_of_sight }
+        next = if after is some(tail) { "{target}/{tail}" } else { target }
+      } else if details.kind is :folder or after is none {
+        real = path
+      } else {
+        return :nowhere
+      }
+    }
+
+    ahead = next
+  }
+
+  if is_near_limits { :out_of_sight } else { :at(real) }
+}
+
+// Writing in a folder sets both of its times. Moving it sets only `changed`.
+fn Way.pass(edit self, details: unix.Metadata) {
+  is_written_folder = details.kind is :folder and details.changed == details.modified
+  @stops.push(Stop {
+    device: details.device,
+    inode: details.inode,
+    changed: details.changed,
+    is_written_folder,
+  })
+}
+
+// Whether nothing on the way was seen to be replaced or moved. Its folders may have been written
+// in.
+pub fn Way.is_same_as(self, earlier: Way) -> Bool {
+  if @end != earlier.end or @stops.size != earlier.stops.size { return false }
+  for i, stop in @stops {
+    was = earlier.stops[i]
+    if (stop.device, stop.inode) != (was.device, was.inode) { return false }
+    if stop.changed != was.changed and not stop.is_written_folder { return false }
+  }
+
+  true
+}
+
+// Whether the two show for certain that the name led nowhere, at some moment between them.
+pub fn Way.proves_absence(self, earlier: Way) -> Bool {
+  @end is :nowhere
+    and earlier.end is :nowhere
+    and @stops == earlier.stops
+    and @stops.all(stop => is_settled(stop.changed, earlier.began))
+}
+
+// Whether a change after `moment` would show, by leaving a time other than this one. A disk's clock
+// ticks at least every 10 ms, unless it keeps only seconds.
+pub fn is_settled(changed: system.FileTime, moment: Moment) -> Bool {
+  changed.moment() < moment - if changed.subsecond_nanos == 0 { 2s } else { 20ms }
+}
