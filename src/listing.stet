@@ -3,17 +3,20 @@
 // A large folder's names wouldn't fit in a connection's memory, so it's read again for each window
 // of them. Each window begins where the last one ended, so no name comes twice.
 import system
-import unix
 import ./protocol { Refusal }
 import ./ranges
 import ./shelf { OpenFolder }
+import ./way { is_settled }
 import ./window { Window, are_rising }
 
 // The work grows with the square of a folder's size. Hidden entries count too.
 const max_entries = 100_000
 
-// How often a folder is read, or an entry looked up, while the sync keeps changing it.
+// How often a folder is read, or an entry looked up, before the listing gives up on being sure.
 const max_tries = 20
+
+// How many lookups in a row have to find no entry and see no change, if two can't prove it absent.
+const enough_misses = 20
 
 // These bound the lookups of one call. The size leaves room in a piece for the last lines.
 const enough_time = 100ms
@@ -88,6 +91,7 @@ pub fn Listing.next_lines(edit self, root: Path, pause: fn() fails Refusal) -> T
   while @position < @names.size and lines.size < enough_bytes and Clock.monotonic() < deadline {
     if line_for(root, @folder, @names[@position], pause) is some(line) { lines.add(line) }
     @position += 1
+    pause()
   }
 
   @has_ended = @position == @names.size and @next_window is none
@@ -102,20 +106,24 @@ fn read_window(root: Path, folder: Str, from: Str, room: Size, pause: fn() fails
   claim if succeeds { result.from == from and are_rising(result.names) }
 
   var window = Window(from, room), whole_readings = 0
-  var opened = if from.is_empty() { open(root, folder, pause) } else { reopen(root, folder, pause) }
-  began = Clock.now()
-  for _ in 0..max_tries {
+  for tries in 0..max_tries {
+    began = Clock.now()
+    is_first = from.is_empty() and tries == 0
+    opened = if is_first { open(root, folder, pause) } else { reopen(root, folder, pause) }
     before = opened.metadata()
+    is_quiet = is_settled(before.changed, began)
+    way = if is_quiet { none } else { shelf.way_to(root, folder, pause) }
     offer_names(opened, folder, edit window, pause)
-    opened = reopen(root, folder, pause)
-    after = opened.metadata()
 
-    // If another folder has taken its place, the sync may have been emptying this one.
-    if not after.is_same_file(before) { continue }
+    // A folder that's changing has to have been the one that's served all along, or the sync may
+    // have been emptying it. It's read twice, since some file systems move a name that's replaced.
+    if way is some(earlier)
+        and reopen(root, folder, pause).metadata().is_same_file(before)
+        and shelf.way_to(root, folder, pause).is_same_as(earlier) {
+      whole_readings += 1
+    }
 
-    // Some file systems move a name that's replaced, and it can then slip past a reading.
-    whole_readings += 1
-    if not may_have_changed(after, since: began) or whole_readings == 2 {
+    if (is_quiet and opened.metadata().changed == before.changed) or whole_readings == 2 {
       window.trim()
       pause()
       return window
@@ -167,29 +175,36 @@ fn can_be_asked_for(name: Str) -> Bool {
     and not system.has_escapes(name)
 }
 
-// A disk's clock can be as coarse as two seconds.
-fn may_have_changed(folder: unix.Metadata, since: Moment) -> Bool {
-  folder.changed.moment() >= since - 2s
-}
-
-// Returns none if the entry is left out. That takes a second look, in case the sync was changing
-// the way to it, and many more if it may be replacing the entry itself.
+// Returns none if the entry is left out. A lookup that fails may only have met the sync, so it
+// takes one during which the way to the entry stayed the same.
 fn line_for(root: Path, folder: Str, name: Str, pause: fn() fails Refusal) -> Text? fails Refusal {
-  for tries in 1..=max_tries {
-    line = look_up(root, folder, name, pause)
+  path = if folder.is_empty() { name } else { "{folder}/{name}" }
+  if look_up(root, path, name, pause) is some(line) { return line }
+
+  var earlier = shelf.way_to(root, path, pause), misses = 0, changes = 0
+  while changes < max_tries {
+    real = shelf.real_name(root, path, earlier) catch :not_found { none }
+    if real is some(found) and look_up(root, found, name, pause) is some(line) { return line }
+    _ = reopen(root, folder, pause)
     pause()
-    if line is not none { return line }
-    is_changing = may_have_changed(reopen(root, folder, pause).metadata(), since: Clock.now())
-    if tries >= 2 and not is_changing { break }
+    way = shelf.way_to(root, path, pause)
+    (misses, changes) = if way.is_same_as(earlier) {
+      (misses + 1, changes)
+    } else {
+      (0, changes + 1)
+    }
+
+    if way.is_surely_same_as(earlier) or misses == enough_misses { return none }
+    earlier = way
   }
 
-  none
+  Log.line("couldn't list {folder}: the way to {name} keeps changing")
+  fail :unavailable
 }
 
 // An entry is looked up as a request for it would be, from the root. So it has the size and version
-// that STAT gives, and is left out if it leads to nothing that the mirror serves.
-fn look_up(root: Path, folder: Str, name: Str, pause: fn() fails Refusal) -> Text? fails Refusal {
-  path = if folder.is_empty() { name } else { "{folder}/{name}" }
+// that STAT gives, and isn't found if it leads to nothing that the mirror serves.
+fn look_up(root: Path, path: Str, name: Str, pause: fn() fails Refusal) -> Text? fails Refusal {
   {
     file = shelf.open(root, path, pause)
     return protocol.file_line(file.edition.size, file.edition.version, name)

@@ -76,7 +76,9 @@ fn is_cut_short(words: [Text]) -> Bool { words == names[..words.size - 1] + ["un
 test "whichever call on the disk fails, the listing is whole or has no END" {
   fill("files/pub")
   io.make_folders("files/pub/f")
-  Fs.failing_calls = [each(0..200)]
+  link("files/pub/c", "a")
+  link("files/pub/cc", "nothing")
+  Fs.failing_calls = [each(0..300)]
   words = list("pub", each(rooms))
   expect words == names + ["f", "END"]
     or words == (names + ["f"])[..words.size - 1] + ["unavailable"]
@@ -107,4 +109,24 @@ test "a call returns what it has if its lookups are slow, so that other listings
   var listing = Listing("pub", 1000)
   expect listing.next_lines("files", () => { _ = tasks.sleep(60ms) }).lines().size == 2
   expect listing.next_lines("files", go_on).lines().size == 4 and listing.has_ended
+}
+
+// Makes the link anew, by way of another name. It leads to the same place.
+fn link(path: Path, target: Path) {
+  file_details.make_symlink(target, "files/.draft")
+  io.rename("files/.draft", path)
+}
+
+test "a link that dangles is left out only once the way to it has stayed the same" {
+  fill("files/pub")
+  link("files/pub/cc", "nothing")
+  var changes_left = each(0, 30, 100_000)
+  is_endless = changes_left == 100_000
+  words = list("pub", 1000, () => {
+    if changes_left == 0 { return }
+    changes_left -= 1
+    link("files/pub/cc", "nothing") catch error { panic("the change failed: {error}") }
+  })
+
+  expect words == if is_endless { ["unavailable"] } else { names + ["END"] }
 }

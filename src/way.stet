@@ -12,8 +12,14 @@ const max_links = 40
 const safe_links = 32
 const safe_size = 3000
 
-// A file, folder or link, as it was when it was passed.
-type Stop { device: Int, inode: Int, changed: system.FileTime, is_written_folder: Bool }
+// A file, folder or link, as it was when it was passed. The stop after a folder is inside it.
+type Stop {
+  device: Int,
+  inode: Int,
+  is_folder: Bool,
+  changed: system.FileTime,
+  modified: system.FileTime,
+}
 
 pub type End =
   | at(real_name: Text)
@@ -72,14 +78,13 @@ fn Way.follow(edit self, top: io.Folder, name: Str, max_size: Int, pause: fn() f
   if is_near_limits { :out_of_sight } else { :at(real) }
 }
 
-// Writing in a folder sets both of its times. Moving it sets only `changed`.
 fn Way.pass(edit self, details: unix.Metadata) {
-  is_written_folder = details.kind is :folder and details.changed == details.modified
   @stops.push(Stop {
     device: details.device,
     inode: details.inode,
+    is_folder: details.kind is :folder,
     changed: details.changed,
-    is_written_folder,
+    modified: details.modified,
   })
 }
 
@@ -87,19 +92,28 @@ fn Way.pass(edit self, details: unix.Metadata) {
 // in.
 pub fn Way.is_same_as(self, earlier: Way) -> Bool {
   if @end != earlier.end or @stops.size != earlier.stops.size { return false }
+  var is_in_untouched_folder = false
   for i, stop in @stops {
     was = earlier.stops[i]
     if (stop.device, stop.inode) != (was.device, was.inode) { return false }
-    if stop.changed != was.changed and not stop.is_written_folder { return false }
+
+    // Writing in a folder sets both of its times. Moving it away and back sets only `changed`.
+    is_written = stop.is_folder and stop.changed == stop.modified
+    if stop.changed != was.changed and not is_written and not is_in_untouched_folder {
+      return false
+    }
+
+    is_in_untouched_folder = stop.is_folder and stop.changed == was.changed
   }
 
   true
 }
 
-// Whether the two show for certain that the name led nowhere, at some moment between them.
-pub fn Way.proves_absence(self, earlier: Way) -> Bool {
-  @end is :nowhere
-    and earlier.end is :nowhere
+// Whether it's certain that nothing changed, since all of the way was seen and any change would
+// show.
+pub fn Way.is_surely_same_as(self, earlier: Way) -> Bool {
+  @end is not :out_of_sight
+    and @end == earlier.end
     and @stops == earlier.stops
     and @stops.all(stop => is_settled(stop.changed, earlier.began))
 }

@@ -82,9 +82,15 @@ def an_ordinary_sync_beside_links_that_lead_nowhere_is_never_unavailable():
 
     put("root/.hidden/f")
     os.mkfifo("root/pub/pipe")
-    for i, target in enumerate(["/nothing", "../..", "../.hidden", "pipe", "z/x", "../../root/no"]):
+    for i, target in enumerate(["/nothing", "../..", "../.hidden", "pipe", "f/x", "../../root/no"]):
         link(f"root/pub/{i}", target)
     assert count_whole(replace, 0, 200, ["f", "z"]) == 200
+
+    def replace_and_pin_the_folders_time():
+        replace()
+        os.utime("root/pub", (0, 0))
+
+    assert count_whole(replace_and_pin_the_folders_time, 0, 200, ["f", "z"]) == 200
 
 
 def no_way_of_swapping_loses_an_entry_whatever_its_links_go_through():
@@ -126,7 +132,7 @@ def no_way_of_swapping_loses_an_entry_whatever_its_links_go_through():
     targets = ["f", "../latest/f", "../../root/latest/f", "{here}/root/latest/f"]
     cases = [*itertools.product(changes, targets), (point_the_root, "{here}/{top}/latest/f")]
     rng = random.Random(1)
-    for change, target in cases:
+    for (change, target), pause in itertools.product(cases, [0, 0.05]):
         os.chdir(tempfile.mkdtemp(dir=folder))
         for top in "ab":
             make_tree(top, target_in(top))
@@ -135,7 +141,8 @@ def no_way_of_swapping_loses_an_entry_whatever_its_links_go_through():
             link(f"{top}/alias", "pub")
         link("root", "a")
         tops = itertools.cycle("ba")
-        count_whole(change, 0, 400, folder=rng.choice(["pub", "alias"]))
+        whole = count_whole(change, pause, 400, folder=rng.choice(["pub", "alias"]))
+        assert whole >= 396 or not pause, (change.__name__, target, whole)
 
 
 for check in [
