@@ -6,7 +6,7 @@ import system
 import ./protocol { Refusal }
 import ./ranges
 import ./shelf { OpenFolder }
-import ./way { is_settled }
+import ./way { Way, is_settled }
 import ./window { Window, are_rising }
 
 // The work grows with the square of a folder's size. Hidden entries count too.
@@ -178,6 +178,10 @@ fn can_be_asked_for(name: Str) -> Bool {
 // Returns none if the entry is left out. A lookup that fails may only have met the sync, so it
 // takes one during which the way to the entry stayed the same.
 fn line_for(root: Path, folder: Str, name: Str, pause: fn() fails Refusal) -> Text? fails Refusal {
+  claim if succeeds and result is none {
+    last Way.is_same_as(_, _) returned true or last Way.is_surely_same_as(_, _) returned true
+  }
+
   path = if folder.is_empty() { name } else { "{folder}/{name}" }
   if look_up(root, path, name, pause) is some(line) { return line }
 

@@ -375,6 +375,9 @@ pub fn Seat.pause(self) fails Refusal {
 // A reset doesn't end this wait, or hanging up would be a way not to pay. A connection that has
 // been put out learns so when it asks for its refusal's turn.
 fn Seat.wait_to_work(self) fails Refusal {
+  claim before Hub.ask_to_work(caller, id) { caller == @caller and id == @connection_id }
+  claim if succeeds { last Hub.ask_to_work(_, _) returned false }
+
   id = @connection_id
   if @is_lost() { fail :unavailable }
   Hub.resume_work()

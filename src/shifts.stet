@@ -66,6 +66,9 @@ pub fn Shifts.add_work(edit self, connection_id: Int, now: MonotonicTime) {
 
 // Asks for a turn, unless the connection may go on without one. Returns whether it asked.
 pub fn Shifts.ask(edit self, caller: Caller, connection_id: Int) -> Bool {
+  // A connection goes on only while it owes less than 64 microseconds.
+  claim result or (@accounts.get(connection_id)?.unpaid else 0) < 64 * bytes_per_micro
+
   unpaid = @account(connection_id).unpaid
   if unpaid < slice and @rest <= harmless_delay { return false }
   @account(connection_id).asked_in = @gap
