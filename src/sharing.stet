@@ -427,7 +427,7 @@ pub fn dispatch(rate: Rate) {
     match Hub.give_turn(pace) {
       :send(ticket) => {
         if not is_taken(ticket) { return }
-        _ = pace.pay(ticket.size, Clock.monotonic())
+        pace.pay(ticket.size, Clock.monotonic())
       }
       :work(ticket) => {
         // Without the sleep, a request that has arrived waits another millisecond to be read.
@@ -457,12 +457,10 @@ type Pace {
 
 fn Pace.longest_gap(self) -> Duration { 1s * protocol.max_reply_size / @rate }
 
-// Returns how long it is until the reply has been paid for, which is negative if it already has.
-fn Pace.pay(edit self, size: ReplySize, now: MonotonicTime) -> Duration {
+fn Pace.pay(edit self, size: ReplySize, now: MonotonicTime) {
   // The burst makes up for a sleep that ends late.
   burst = 20ms + @longest_gap()
   owed = 1_000_000 * size + @remainder
   @paid_until = max(@paid_until, now - burst) + owed / @rate * 1us
   @remainder = owed % @rate
-  @paid_until - now
 }

@@ -361,7 +361,11 @@ test "once the burst is spent, each reply takes just its own time, and none is l
   sizes: List<ReplySize>,
 ) {
   var pace = Pace { rate: bytes_per_second }, now = Clock.monotonic(), burst = 0
-  while pace.pay(protocol.max_reply_size, now) <= 0s { burst += protocol.max_reply_size }
+  loop {
+    pace.pay(protocol.max_reply_size, now)
+    if pace.paid_until > now { break }
+    burst += protocol.max_reply_size
+  }
 
   // The burst is one reply and 20 ms, and under a microsecond is carried to the next reply.
   expect burst <= protocol.max_reply_size + bytes_per_second * 20_001 / 1_000_000
@@ -369,7 +373,8 @@ test "once the burst is spent, each reply takes just its own time, and none is l
   began = pace.paid_until
   now = began
   for i, size in sizes {
-    now += pace.pay(size, now)
+    pace.pay(size, now)
+    now = pace.paid_until
     expect (now - began - 1s * sizes[..=i].sum() / bytes_per_second).abs() <= 1us
   }
 }
