@@ -1,10 +1,10 @@
 # Notes
 
 ## Open questions
-None.
+- Rule 13 is to have no exception, yet an ordinary sync or a dangling link mustn't make a listing unavailable. Those clash where the server can't see a change: outside the root, on a file system that moves a replaced name, and for a folder that's moved away and back and then written in. There it repeats its looks, and ends in `END` if they agree. Should such a listing be `ERR unavailable` instead? That would refuse every folder with an absolute link that dangles, and a large one whenever the sync is busy in it.
 
 ## Rules that must always hold
-1. Opening more connections never increases my share, even if I ask for one small thing at a time, and nor does reconnecting. More callers never increase a network's share.
+1. Opening more connections never increases my share, even if I ask for one small thing at a time, and nor does reconnecting. More callers never increase a network's share. Nobody takes my share, or gains on it, by the names that they ask for or the folders that they list.
 2. Fetching each release of a file once, in any order and with the allowed retries, never counts as repetition.
 3. Capacity that others leave unused is offered to me, even if I'm slowed. The server never sits idle for a caller that hasn't asked, and nobody saves up a share by staying away.
 4. Someone who fetches the same bytes without end is slowed, but never cut off, and recovers after stopping.
@@ -16,14 +16,14 @@ None.
 10. What I fetched within my allowance never becomes repetition because a mark is added, changed or ended.
 11. A mark never gets anyone more than a normal share.
 12. A change to the marks that was answered `OK` survives any crash. README.md says what remains possible if the disk fails partway through a later save.
-13. A listing that ends in `END` has no name twice, and misses nothing that belonged in it from start to finish, even while the sync is running. README.md gives the limits that remain, for a sync that changes the same thing again during each retry.
+13. A listing that ends in `END` has no name twice, and misses nothing that belonged in it from start to finish, even while the sync is running. One that can't be sure ends in `ERR unavailable`, which an ordinary sync or a link that simply dangles never causes.
 
 ## Other rules
 - A caller is an IPv4 address or an IPv6 /64. People behind one NAT divide one share, marked or not, and can be slowed together.
 - Of the connections that could be put out, the caller's oldest goes. One that has been put out no longer counts as held, even while it's closing.
 - After `ERR full` or `ERR bad_request`, the server reads on for at most two seconds. A client that sends after that may lose what it hasn't read.
 - A checked range means its bounds, its version and a SHA-256 of the bytes that were read. A file that is already wrong on the disk is served as it is.
-- Shares are given in rounds, 64 KiB at a time. A caller keeps what's left between its requests, but never more than 64 KiB, and is forgotten after a whole round of not touching that. A newcomer waits for the next round.
+- Shares are given in rounds, 64 KiB at a time. A caller keeps what's left between its requests, but never more than 64 KiB, and is forgotten after a whole round of not touching that or looking anything up. A newcomer waits for the next round.
 - A network can borrow 128 KiB from its next rounds, so that a caller can spend what it was given after a neighbor's large piece.
 - Every reply waits for a turn, apart from `bad_request` and `full`. For sharing, a reply costs at least 4 KiB.
 - A slowed caller gets its ranges in pieces of at most 8 KiB, even on connections that were already waiting.
@@ -49,7 +49,9 @@ None.
 - A range that has begun is finished from the old file if a rename replaces it, or its link is pointed elsewhere.
 - A listing has a file if `STAT` would find it, and a folder if `LIST` would. So a link is shown under its own name as what it leads to, and what's hidden, outside the root or unreadable is left out.
 - A listing is sent in turns and paid for by its bytes, as a range is, but never counts as repetition.
-- Listings read the disk one at a time, in rotation by network and then by caller. While anyone is being sent something, they get at most half of the server's time.
+- The time for lookups is given in rounds of about a millisecond. A reply waits until its lookup has been paid for, with 10 microseconds more for the request. No step is counted as over a second.
+- A reply that a rival's piece got ahead of, while it was being looked up, needn't wait for that piece if its caller has credit. So the server can be one piece ahead of its rate.
+- A caller's listings go one batch at a time, apart from the one that has extra room, which gets as much time as the rest together.
 - `LIST` and a space, with nothing after it, lists the root.
 - If a folder is replaced partway through its listing, the rest comes from the new one. If it's found to be gone, the listing ends in `ERR unavailable`, since it may only be between two renames.
 - Files are read one piece at a time on one core, so the disk has to be local. One that hangs holds up the whole server.

@@ -8,13 +8,19 @@ A caller that asks again promptly gets its share on a busy mirror, whether or no
 - It gets at most one reply for each round trip and pause of its own.
 - If a rival's piece begins before its next request arrives, it waits for that piece, which is up to 64 KiB. So it can count on only one reply for each of its rivals' pieces. A full share of 4 KiB replies takes about 16 busy rivals, and with 4 it gets a little under a third of its share.
 
-Sending requests ahead, or asking for larger ranges, lifts both limits. More connections lift them too, but never past the share. A listing is also held to the speed at which its entries are looked up, as "Listings" says.
+Sending requests ahead, or asking for larger ranges, lifts both limits. More connections lift them too, but never past the share. A connection that sends ahead loses nothing by a piece that begins while its request is being looked up. Where the server's core is the limit, and not its rate, it usually got nine tenths or more of what 16 did, and two thirds at worst, for tiny listings at 400 MB/s.
 
 Slowing a caller takes nothing from its neighbor's share, nor from its short requests if it asks again within the time that 8 KiB takes to send. A neighbor that takes longer, and waits for each reply, can get fewer replies than before:
 - It misses the gap after each slowed piece. With one other rival, it gets 8 replies in place of 9.
 - The rounds get shorter, and a caller that pauses for a whole round has to wait for the next. That cost 24% of its replies in the worst crowd that was tried.
 
-Keep `--rate` under what one core can send, which was about 1.2 GB/s, or half of that while callers keep listing folders. A server that can't keep up with its rate looks for new requests only once a millisecond.
+Keep `--rate` under what one core can send, which was about 1.2 GB/s, or half of that while callers keep it busy with lookups. A server that's busy with those, or can't keep up with its rate, looks for new requests only once a millisecond.
+
+## Lookups have shares too
+
+Finding a file or listing a folder can take far longer than sending the reply. So the server times that work, and shares its time as it does its bytes: equally among networks and then callers, with an eighth for a slowed caller, and with whatever is unused going to the others. Sending gets half of the time whenever it wants that much. Slow names and large folders therefore cost only the caller that asks for them.
+
+One call on the disk can't be interrupted, and everyone waits for it. After one of over 10 ms, as on a cold disk or in a tree that's hundreds of folders deep, all lookups rest for about as long, so that downloads catch up.
 
 ## When it's crowded
 
@@ -102,13 +108,19 @@ These limits remain:
 
 One slash at the end of the folder is ignored, so `LIST /` lists the root. A name is the entry's own, and is never quoted or cut. A listing has each file that `STAT` would find, with the same size and version, and each folder that `LIST` would. So a link is shown as what it leads to, and a client that walks the tree can meet a loop. A name is left out if it isn't UTF-8, or has a carriage return or a line feed. So is one with a private-use character from U+10FE80 to U+10FEFF, since in a request those stand for other bytes.
 
-An entry that the sync adds or removes during a listing may be in it or not, and one that it replaces is shown as either version. If the folder or the root is swapped, the rest comes from the new one. Only a listing that ends in `END` is whole. One gets `ERR unavailable` if its folder has **over 100,000 entries**, counting those that are left out, or is found to be gone partway, or is swapped during nearly every one of 20 readings.
+An entry that the sync adds or removes during a listing may be in it or not, and one that it replaces is shown as either version. If the folder or the root is swapped, the rest comes from the new one.
 
-A listing is never repetition, but its bytes are part of its caller's share. Listings read the disk one at a time, and take at most half of the server's time while anyone is being sent something. On an idle server 30,000 files took 0.4 s, or 0.7 s with names of 255 bytes, and on a busy one they took about twice that. For every 64 places, one listing can keep 2 MiB of names. The others keep 96 KiB and read their folder more often, and took 0.6 s and 3 s, or 31 s for 100,000 of the longest names.
+**A listing that ends in `END` misses nothing that belonged in it from start to finish.** One that can't be sure of that ends in `ERR unavailable`. That happens if:
+- Its folder has **over 100,000 entries**, counting those that are left out.
+- Its folder is found to be gone partway, or the disk fails.
+- Its folder is changing, and is also swapped or moved during nearly every one of 20 readings. So it is if a link or a folder above it is.
+- An entry isn't found, and the way to it changes 20 times before the server can confirm that. The way is the entry itself, the root, and the links and folders between them.
 
-The server can't hold the disk still, so it looks again at whatever may have changed. These limits remain:
-- An entry is missed if the sync changes the way to it during every lookup. There are two of those, or 20 if its folder has just changed. Trials lost one only when a loop did nothing but swap the root, or exchange a file with a folder.
-- Some file systems move a name that's replaced, so that a reading can pass it by. A folder that has just changed is read twice, which misses a name only if it's replaced during both readings. No single reading missed one on ext4 or tmpfs.
+The last two take a sync that keeps swapping the same thing with hardly a pause. Adding, replacing and removing files doesn't cause them, and nor does a link that dangles or loops.
+
+An entry is left out once a lookup fails while nothing on the way to it changes. The server can't be certain of that if the way leaves the root or is absolute, or if any of it changed in the last tick of the disk's clock. Then it takes 20 lookups in a row that find nothing and see nothing replaced or moved. A folder that's changing is read twice, with the same check of the way to it. The root's file system has to keep a replaced name in its place while its folder is being read, as ext4 and tmpfs did. On one that moves it, a name that's replaced during both readings can slip past, and the server can't tell.
+
+A listing is never repetition, but its bytes and its time are part of its caller's shares. On an idle server 30,000 files took 0.3 s, or 0.5 s with names of 255 bytes. For every 64 places, one listing can keep 2 MiB of names. A caller can have one of those listings at a time, and a network half of them. The others keep 96 KiB and read their folder more often, and took 0.4 s and 2.4 s, or 23 s for 100,000 of the longest names.
 
 ## The operator's protocol
 
@@ -166,11 +178,13 @@ Proved of the scheduler. A turn's charge is its size, or 4 KiB if that's more, a
 
 Proved of a connection: it asks for turns as the caller that its address was identified as, and each piece waits for a turn of its own, which was asked for at the piece's full size. So does each piece of a listing. A short reply's turn covers its line, whose length is checked on every call. Giving up its place leaves no turn behind.
 
+Proved of lookups: their time is shared by a second copy of that scheduler, with a microsecond counted as 64 bytes. Turns for it are asked for as the connection's own caller. The time of a `STAT`'s or a `GET`'s lookup is recorded, found or not, and a connection is told to go on only while it owes less than 64 microseconds.
+
 Only tested:
 - Which caller and network an address is, that the scheduler is told each caller's real class, that a refusal waits for a turn, that the turn which the scheduler chose is the one that's given, and that it wakes its connection.
 - The shares that callers really get. The bounds above say nothing of a caller that has no reply waiting, as between its requests or while its listing is being looked up. So all of "One connection is enough" is only tested.
-- How listings share the disk and the server's time, which the scheduler doesn't see. REVIEWS.md has two cases where that's unfair.
-- The rate, and the gap after each piece.
+- The rest of "Lookups have shares too", including that the time is measured and paid for correctly, that a listing's is recorded, and that sending gets its half.
+- The rate, the gap after each piece, and which replies may go within that gap.
 
 ### Places
 
@@ -232,14 +246,15 @@ Proved:
 - A listing looks up its entries in the order of their names, and never comes back to one, however the folder changes.
 - A large folder's names are taken in batches. Each batch begins where the last one ended, and every name in it is looked up.
 - A folder is opened only through the root folder, and never by a hidden name.
+- An entry is left out only after a comparison of two ways to it has found them the same.
 - A listing is never counted as repetition.
 - No piece of a listing ends partway through a line.
 
-Only tested: that a listing misses nothing, whether or not the sync is running or the disk fails. So are which entries are left out, the text of the lines, that each line is sent once and in order, that `END` comes only after the last, the limit of 100,000, and the memory that listings take.
+Only tested: that a listing misses nothing, whether or not the sync is running or the disk fails, and that the comparison notices a change. So are which entries are left out, the text of the lines, that each line is sent once and in order, that `END` comes only after the last, the limit of 100,000, and the memory that listings take.
 
 ### Running the checks
 
-Overflow of the byte counts is checked at run time. The gate is `stet prove --thorough` and `stet test --thorough --scripts`. The scripts in `test/` run the built server on real sockets, and need Python, Linux and a hard limit of at least 4,096 descriptors. `slow/fast_mirror.py` checks the gaps again at 250 MB/s, and is run by hand with three cores free. On a virtual machine whose host is busy, it says that it can't tell.
+Overflow of the byte counts is checked at run time. The gate is `stet prove --thorough` and `stet test --thorough --scripts`. The scripts in `test/` run the built server on real sockets, and need Python, Linux and a hard limit of at least 4,096 descriptors. Those in `slow/` are run by hand, with three cores free. `slow/lookups.py` measures the shares beside slow names and large folders at full speed. `slow/fast_mirror.py` checks the gaps again at 250 MB/s. On a virtual machine whose host is busy, it says that it can't tell.
 
 ## The code
 
@@ -248,10 +263,11 @@ Overflow of the byte counts is checked at run time. The gate is `stet prove --th
 | main, downloads, operator | The options, and the loops for the two kinds of connection |
 | commands | The operator's requests |
 | protocol, ranges, shelf, callers | Requests and replies, pieces and parts, files and folders, and who an address is |
+| way | Where a name's links lead, and whether anything on the way has changed |
 | listing, window | The lines of a listing, and the names that it holds at one time |
 | places | Who may connect when it's crowded, and who is put out |
-| rota, turns | Who sends next |
+| rota, turns, shifts | Who sends next, and whose lookup goes on |
 | history, ledger, evidence | The counts, and who is slowed |
 | marks, marking, mark_file | Which mark applies, how marks change and end, and the file that keeps them |
-| sharing | The state that connections share, the line for listings, and the tasks that pace the turns and close the sockets that have no place |
+| sharing | The state that connections share, and the tasks that hand out the turns and close the sockets that have no place |
 | proofs/ | The claims about whole runs of the scheduler and the ledger, and lemmas |
