@@ -5,7 +5,8 @@ import system
 import tasks
 import unix { FileInfo }
 import server/scenarios {
-  checkpoint, close, host, main_host, send_sigterm, server_log, wait, write_bytes, write_file,
+  checkpoint, close, host, main_host, send_sigterm, server_log, wait, write_bytes,
+  write_bytes_until, write_file,
 }
 import ./helpers { caller_at }
 import ./main
@@ -333,7 +334,14 @@ test "so are connections that list at once" {
   with_server([], () => {
     alone = write_bytes("alone", "LIST /\n", 5s).bytes()
     replies = simulate(only: [], () => {
-      tasks.map_index(4, i => write_bytes("client {i}", "LIST /\nLIST /\n", 5s).bytes())
+      tasks.map_index(4, i => {
+        write_bytes_until(
+          "client {i}",
+          "LIST /\nLIST /\n",
+          5s,
+          reply => reply.bytes().size > alone.size,
+        ).bytes()
+      })
     })
 
     expect alone.ends_with(" image\nEND\n") and replies.all(reply => reply == alone + alone)
