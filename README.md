@@ -246,7 +246,7 @@ Proved:
 - A listing looks up its entries in the order of their names, and never comes back to one, however the folder changes.
 - A large folder's names are taken in batches. Each batch begins where the last one ended, and every name in it is looked up.
 - A folder is opened only through the root folder, and never by a hidden name.
-- An entry is left out only after a comparison of two ways to it has found them the same.
+- An entry that's looked up is left out only after a comparison of two ways to it has found them the same.
 - A listing is never counted as repetition.
 - No piece of a listing ends partway through a line.
 

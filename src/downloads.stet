@@ -36,7 +36,6 @@ fn with_extra_room<E>(caller: callers.Caller, list: fn() fails E) -> Bool fails 
   total = max_connections() / 64
   for_caller = slots.Limit { name: "a caller's roomy listings", max_per_key: 1 }
   for_network = slots.Limit { name: "a network's roomy listings", max_per_key: total.ceil_div(2) }
-
   for_all = slots.Limit { name: "roomy listings", max_per_key: total }
   slots.try_run(for_caller, "{caller.host}", () => {
     slots.try_run(for_network, "{caller.network}", () => {

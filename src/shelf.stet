@@ -124,6 +124,8 @@ fn open_folder_without_links(take top: io.Folder, name: Str) -> OpenFolder? fail
 }
 
 pub fn way_to(root: Path, name: Str, pause: fn() fails Refusal) -> Way fails Refusal {
+  claim never uses files except [io.Folder.open_to_read, way.trace]
+
   trace(root, open_root(root), name, pause)
 }
 
@@ -134,6 +136,8 @@ fn trace(root: Path, top: io.Folder, name: Str, pause: fn() fails Refusal) -> Wa
 // Returns the path below `root` that `name` leads to. Its links may leave the root and come back,
 // which takes `any_links`. That path is only resolved, and must never be opened.
 pub fn real_name(root: Path, name: Str, traced: Way) -> Text fails Refusal {
+  claim never uses files except [io.real_path]
+
   path = root.inside(name) else fail :not_found
   match traced.end {
     :at(real) => return real

@@ -25,7 +25,6 @@ const harmless_delay = 10ms
 // A step that takes longer has met a disk or a machine that stalled, which nobody should pay for.
 const longest_step = 1s
 
-// A gap is the time from one reply that's sent on time to the next.
 type Account {
   unpaid: Int = 0,              // its time, in bytes
   asked_in: Int = 0,            // the gap in which it last asked for a turn
@@ -35,7 +34,7 @@ type Account {
 pub type Shifts {
   turns: Turns = Turns(),
   accounts: Map<Int, Account> = Map(),  // by connection
-  gap: Int = 0,  // how many have begun
+  gap: Int = 0,  // how many have begun, each with a reply that's sent on time
   rest: Duration = 0s,  // how much longer lookups have had than everything else
   since: MonotonicTime = MonotonicTime.distant_past(),  // when those were brought up to date
 }

@@ -31,6 +31,14 @@ pub type Way { pub readonly end: End, stops: List<Stop>, began: Moment }
 // `top` is the root, opened. Nothing outside it is looked at.
 pub fn trace(root: Path, top: io.Folder, name: Str, pause: fn() fails Refusal) -> Way
     fails Refusal | io.Error {
+  // It only looks at names and links, and opens no file.
+  claim never uses files except [
+    file_details.metadata,
+    file_details.metadata_of,
+    file_details.metadata_in,
+    file_details.link_target_in,
+  ]
+
   var way = Way { stops: [], end: :nowhere, began: Clock.now() }
   if file_details.metadata(root, follow: false) is some(details) { way.pass(details) }
   way.pass(file_details.metadata_of(top))
