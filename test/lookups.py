@@ -69,6 +69,24 @@ def whatever_others_list_the_time_goes_by_network_and_class():
         assert theirs < (1 / 3 if is_slowed else 2), case
 
 
+def a_name_that_is_slow_in_one_step_leaves_a_walker_its_share():
+    """The walker keeps leaving the line for lookups, to send its replies between a download's."""
+    make_folders_to_list(small_folders=100)
+    os.symlink("..", "files/up")
+    walk = [f"LIST pool/{i}" for i in range(100)]
+
+    def walk_beside(rival):
+        walker = asking(ME, walk, LIST_END, ahead=1000)
+        return speeds([walker, downloading("127.0.2.1"), rival], 1.5)[0].replies
+
+    for depth, connections in [(2000, 1), (300, 1), (2000, 200)]:
+        request = "STAT up/" + "a/" * depth + "b"
+        with server("--rate", 100 * MB, crashes=True, log=subprocess.DEVNULL):
+            usual = walk_beside(listing("127.0.3.1", "big"))
+            mine = walk_beside(asking("127.0.3.1", [request], b"\n", connections, ahead=2))
+        assert mine > usual / 4, (depth, connections, mine, usual)
+
+
 def whatever_it_sends_ahead_one_connection_gets_what_sixteen_do():
     """The two callers ask at the same time, and the link is what limits them."""
     make_linked_mirror()
@@ -94,6 +112,7 @@ def whatever_it_sends_ahead_one_connection_gets_what_sixteen_do():
 for check in [
     whatever_names_others_ask_for_a_download_gets_its_share,
     whatever_others_list_the_time_goes_by_network_and_class,
+    a_name_that_is_slow_in_one_step_leaves_a_walker_its_share,
     whatever_it_sends_ahead_one_connection_gets_what_sixteen_do,
 ]:
     print(check.__name__, flush=True)
