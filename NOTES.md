@@ -49,7 +49,7 @@
 - A range that has begun is finished from the old file if a rename replaces it, or its link is pointed elsewhere.
 - A listing has a file if `STAT` would find it, and a folder if `LIST` would. So a link is shown under its own name as what it leads to, and what's hidden, outside the root or unreadable is left out.
 - A listing is sent in turns and paid for by its bytes, as a range is, but never counts as repetition.
-- The time for lookups is given in rounds of about a millisecond. A reply waits until its lookup has been paid for, with 10 microseconds more for the request. No step is counted as over a second.
+- The time for lookups is given in rounds of about a millisecond. A caller's lookups wait until its earlier ones have been paid for, even if it has hung up since. Each costs 10 microseconds more, for its request. No step is counted as over a second.
 - A reply that a rival's piece got ahead of, while it was being looked up, needn't wait for that piece if its caller has credit. So the server can be one piece ahead of its rate.
 - A caller's listings go one batch at a time, apart from the one that has extra room, which gets as much time as the rest together.
 - `LIST` and a space, with nothing after it, lists the root.

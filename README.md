@@ -8,7 +8,7 @@ A caller that asks again promptly gets its share on a busy mirror, whether or no
 - It gets at most one reply for each round trip and pause of its own.
 - If a rival's piece begins before its next request arrives, it waits for that piece, which is up to 64 KiB. So it can count on only one reply for each of its rivals' pieces. A full share of 4 KiB replies takes about 16 busy rivals, and with 4 it gets a little under a third of its share.
 
-Sending requests ahead, or asking for larger ranges, lifts both limits. More connections lift them too, but never past the share. A connection that sends ahead loses nothing by a piece that begins while its request is being looked up. Where the server's core is the limit, and not its rate, it usually got nine tenths or more of what 16 did, and two thirds at worst, for tiny listings at 400 MB/s.
+Sending requests ahead, or asking for larger ranges, lifts both limits. More connections lift them too, but never past the share. A connection that sends ahead loses nothing by a piece that begins while its request is being looked up. Where the server's core is the limit, and not its rate, it usually got nine tenths or more of what 16 did, and seven tenths at worst, for tiny listings at 400 MB/s.
 
 Slowing a caller takes nothing from its neighbor's share, nor from its short requests if it asks again within the time that 8 KiB takes to send. A neighbor that takes longer, and waits for each reply, can get fewer replies than before:
 - It misses the gap after each slowed piece. With one other rival, it gets 8 replies in place of 9.
@@ -18,9 +18,9 @@ Keep `--rate` under what one core can send, which was about 1.2 GB/s, or half of
 
 ## Lookups have shares too
 
-Finding a file or listing a folder can take far longer than sending the reply. So the server times that work, and shares its time as it does its bytes: equally among networks and then callers, with an eighth for a slowed caller, and with whatever is unused going to the others. Sending gets half of the time whenever it wants that much. Slow names and large folders therefore cost only the caller that asks for them.
+Finding a file or listing a folder can take far longer than sending the reply. So the server times that work, and shares its time as it does its bytes: equally among networks and then callers, with an eighth for a slowed caller, and with whatever is unused going to the others. Sending gets half of the time whenever it wants that much. So slow names and large folders get nobody more than their share.
 
-One call on the disk can't be interrupted, and everyone waits for it. After one of over 10 ms, as on a cold disk or in a tree that's hundreds of folders deep, all lookups rest for about as long, so that downloads catch up.
+One call on the disk can't be interrupted, and everyone waits for it. Its caller then sits out for as long as it took, if others are looking things up too. After one of over 10 ms, as on a cold disk or in a tree that's hundreds of folders deep, all lookups rest for the time that it ran over, so that downloads catch up.
 
 ## When it's crowded
 
@@ -178,7 +178,7 @@ Proved of the scheduler. A turn's charge is its size, or 4 KiB if that's more, a
 
 Proved of a connection: it asks for turns as the caller that its address was identified as, and each piece waits for a turn of its own, which was asked for at the piece's full size. So does each piece of a listing. A short reply's turn covers its line, whose length is checked on every call. Giving up its place leaves no turn behind.
 
-Proved of lookups: their time is shared by a second copy of that scheduler, with a microsecond counted as 64 bytes. Turns for it are asked for as the connection's own caller. The time of a `STAT`'s or a `GET`'s lookup is recorded, found or not, and a connection is told to go on only while it owes less than 64 microseconds.
+Proved of lookups: their time is shared by a second copy of that scheduler, with a microsecond counted as 64 bytes. The time of a `STAT`'s or a `GET`'s lookup is recorded, found or not, and against the connection's own caller. A connection is told that it needn't wait only while its caller owes less than 64 microseconds.
 
 Only tested:
 - Which caller and network an address is, that the scheduler is told each caller's real class, that a refusal waits for a turn, that the turn which the scheduler chose is the one that's given, and that it wakes its connection.

@@ -65,6 +65,7 @@ pub fn handle_connection(
   // Turns, pieces and time are all put down to whoever this connection's address belongs to.
   claim before Hub.ask(caller, _) { is_peer(caller, networks) }
   claim before Hub.record(caller, _, _) { is_peer(caller, networks) }
+  claim before Hub.add_work(caller) { is_peer(caller, networks) }
   claim before Hub.ask_to_work(caller, _) { is_peer(caller, networks) }
 
   address = connection.address() else fail listener.EndReason.closed
@@ -94,7 +95,7 @@ spec fn is_peer(caller: callers.Caller, networks: [callers.ListedNetwork]) -> Bo
 fn answer(edit connection: listener.Connection, seat: Seat, root: Path, request: Request) {
   claim never uses listener.Connection.send except [send_line, send_range, send_lines]
 
-  // Whether or not a name is found, the time that it took is put down to this connection.
+  // Whether or not a name is found, the time that it took is put down to the caller.
   claim after shelf.open(_, _, _) returned _ { Hub.add_work called }
   claim after shelf.open(_, _, _) failed { Hub.add_work called }
 

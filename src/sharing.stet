@@ -38,7 +38,7 @@ const time_to_leave = 2s
 data Leaver { socket: net.ConnId, deadline: MonotonicTime }
 
 // The turn that the dispatcher has given, or else the longest that it may wait for someone to ask.
-type Choice = send(Ticket) | work(Ticket) | wait(Duration)
+type Choice = send(Ticket) | work(connection_id: Int) | wait(Duration)
 
 pub shared port Hub = State {
   admit,
@@ -128,38 +128,30 @@ fn State.ask(edit self, caller: Caller, ticket: Ticket) {
 fn State.give_turn(edit self, pace: Pace) -> Choice {
   now = Clock.monotonic()
   @shifts.add_rest(now)
-  if @shifts.is_rested() and @give_work_turn() is some(ticket) { return :work(ticket) }
+  if @shifts.is_rested() and @give_work_turn() is some(id) { return :work(id) }
 
   if now >= pace.paid_until {
     @shifts.begin_gap()
     @passed_over.clear()
   }
 
-  due = if @may_send_early() { pace.paid_until - pace.longest_gap() } else { pace.paid_until }
+  // A caller that was passed over needn't wait out the piece that took its place, so long as it has
+  // credit. Otherwise one connection would get only one reply for each of its rivals' pieces.
+  lead = if @turns.can_any_pay(edit @passed_over) { pace.longest_gap() } else { 0s }
+  due = pace.paid_until - lead
   if now >= due and @give_send_turn() is some(ticket) { return :send(ticket) }
-
-  until_due = if now < due { due - now } else { forever }
-  if @shifts.rest_left() > 0s { return :wait(min(until_due, @shifts.rest_left())) }
-  if @give_work_turn() is some(ticket) { :work(ticket) } else { :wait(until_due) }
-}
-
-// A caller that was passed over needn't wait out the piece that took its place, so long as it has
-// credit. Otherwise one connection would get only one reply for each of its rivals' pieces.
-fn State.may_send_early(edit self) -> Bool {
-  while @passed_over.last() is some(caller) {
-    if @turns.can_pay(caller) { return true }
-    _ = @passed_over.pop()
-  }
-
-  false
+  if @give_work_turn() is some(id) { return :work(id) }
+  :wait(if now < due { min(due - now, @shifts.delay()) } else { @shifts.delay() })
 }
 
 fn State.give_send_turn(edit self) -> Ticket? {
   @hand_over((try @turns.next(host => @ledger.class_of(host))).ticket)
 }
 
-fn State.give_work_turn(edit self) -> Ticket? {
-  @hand_over(try @shifts.next(host => @ledger.class_of(host)))
+// Only a turn to send has any use for its ticket's size.
+fn State.give_work_turn(edit self) -> Int? {
+  connection_id = try @shifts.next(host => @ledger.class_of(host))
+  @hand_over(Ticket { connection_id, size: 1 }).connection_id
 }
 
 fn State.hand_over(edit self, ticket: Ticket) -> Ticket {
@@ -193,13 +185,11 @@ fn State.leave(edit self, caller: Caller, connection_id: Int) {
   _ = @take_turn(connection_id)
 }
 
-fn State.begin_lookup(edit self, connection_id: Int) { @shifts.begin_lookup(connection_id) }
+fn State.begin_lookup(edit self, caller: Caller) { @shifts.begin_lookup(caller) }
 
 fn State.resume_work(edit self) { @shifts.add_rest(Clock.monotonic()) }
 
-fn State.add_work(edit self, connection_id: Int) {
-  @shifts.add_work(connection_id, Clock.monotonic())
-}
+fn State.add_work(edit self, caller: Caller) { @shifts.add_work(caller, Clock.monotonic()) }
 
 fn State.ask_to_work(edit self, caller: Caller, connection_id: Int) -> Bool {
   if not @shifts.ask(caller, connection_id) { return false }
@@ -353,39 +343,40 @@ pub fn Seat.wait_for_turn(
   }
 }
 
-// Runs a lookup on the disk, and waits until its time has been paid for, even if it's refused. It
-// mustn't wait, except by calling `pause`, which a long one has to do after each small step.
+// Runs a lookup on the disk, and puts its time down to the caller, even if it's refused. It mustn't
+// wait, except by calling `pause`, which a long one has to do after each small step.
 pub fn Seat.look_up<T: Owned>(self, work: fn() -> T fails Refusal) -> T fails Refusal {
-  Hub.begin_lookup(@connection_id)
+  Hub.begin_lookup(@caller)
   @wait_to_work()
   found = work() catch refusal {
-    @pause()
+    Hub.add_work(@caller)
     fail refusal
   }
 
-  @pause()
+  Hub.add_work(@caller)
   found
 }
 
 pub fn Seat.pause(self) fails Refusal {
-  Hub.add_work(@connection_id)
+  Hub.add_work(@caller)
   @wait_to_work()
 }
 
-// A reset doesn't end this wait, or hanging up would be a way not to pay. A connection that has
-// been put out learns so when it asks for its refusal's turn.
+// A connection that has been put out learns so when it asks for its refusal's turn.
 fn Seat.wait_to_work(self) fails Refusal {
-  claim before Hub.ask_to_work(caller, id) { caller == @caller and id == @connection_id }
-  claim if succeeds { last Hub.ask_to_work(_, _) returned false }
+  claim if succeeds {
+    last Hub.ask_to_work(@caller, @connection_id) returned false
+      or last Hub.take_turn(@connection_id) returned some(_)
+  }
 
   id = @connection_id
   if @is_lost() { fail :unavailable }
   Hub.resume_work()
-  while Hub.ask_to_work(@caller, id) {
-    _ = news.derive(id).wait_until(() => Hub.has_turn(id) or @is_lost())
-    _ = Hub.take_turn(id) else fail :unavailable
-    Hub.resume_work()
-  }
+  if not Hub.ask_to_work(@caller, id) { return }
+  _ = news.derive(id).wait_until(() => Hub.has_turn(id) or @is_lost())
+  has_turn = Hub.take_turn(id) is not none
+  Hub.resume_work()
+  if not has_turn { fail :unavailable }
 }
 
 // Runs `work` once the caller's other connections in that line have finished theirs.
@@ -426,12 +417,12 @@ pub fn dispatch(rate: Rate) {
   loop {
     match Hub.give_turn(pace) {
       :send(ticket) => {
-        if not is_taken(ticket) { return }
+        if not is_taken(ticket.connection_id) { return }
         pace.pay(ticket.size, Clock.monotonic())
       }
-      :work(ticket) => {
+      :work(connection_id) => {
         // Without the sleep, a request that has arrived waits another millisecond to be read.
-        if not is_taken(ticket) or tasks.sleep(0s) is not :woke { return }
+        if not is_taken(connection_id) or tasks.sleep(0s) is not :woke { return }
       }
       :wait(time) => {
         // A Notify's own timeout is in whole milliseconds, which would close up the gaps.
@@ -443,8 +434,8 @@ pub fn dispatch(rate: Rate) {
 }
 
 // Waits for that, and returns false if it's canceled first.
-fn is_taken(ticket: Ticket) -> Bool {
-  dispatcher_needed.wait_until(() => not Hub.has_turn(ticket.connection_id))
+fn is_taken(connection_id: Int) -> Bool {
+  dispatcher_needed.wait_until(() => not Hub.has_turn(connection_id))
 }
 
 // A rate_limit.Bucket waits for whole milliseconds. A fast server would then send several pieces in

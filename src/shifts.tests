@@ -2,19 +2,31 @@ import ./helpers { caller_at }
 
 test "lookups owe a rest as long as their work, less their time away, until they're given a turn" {
   var shifts = Shifts()
+  (a, b) = (caller_at("10.0.0.1"), caller_at("10.0.0.2"))
   start = Clock.monotonic()
   shifts.add_rest(start)
-  shifts.add_work(1, start + 3ms)
+  shifts.add_work(a, start + 3ms)
   expect shifts.rest == 3ms
   shifts.add_rest(start + 4ms)
-  shifts.add_work(2, start + 9ms)
+  shifts.add_work(b, start + 9ms)
   expect shifts.rest == 7ms
   shifts.add_rest(start + 1h)
   expect shifts.is_rested()
-  shifts.add_work(1, start + 1h + 2ms)
+  shifts.add_work(a, start + 1h + 2ms)
   expect shifts.rest == 2ms
-  expect shifts.ask(caller_at("10.0.0.1"), 1) and shifts.next(_ => :normal) is not none
-  expect shifts.is_rested()
+  expect shifts.ask(a, 1)
+  var now = start + 1h + 2ms
+  expect next_to_work(edit shifts, edit now, _ => :normal) == 1 and shifts.is_rested()
+}
+
+// Lets time pass until someone may go on, as the dispatcher does.
+fn next_to_work(edit shifts: Shifts, edit now: MonotonicTime, class_of: fn(Net) -> Class) -> Int {
+  loop {
+    if shifts.next(class_of) is some(connection_id) { return connection_id }
+    expect shifts.delay() < 1h
+    now += shifts.delay()
+    shifts.add_rest(now)
+  }
 }
 
 type Micros = Int where 1 <= it <= 5000
@@ -35,14 +47,16 @@ fn compete(addresses: [Str], lookers: [Looker]) -> List<Int> {
 
   shifts.add_rest(now)
   while worked.sum() < 2_000_000 {
-    id = running.pop()
-      else shifts.next(host => classes[host])?.connection_id
-      else panic("someone is always waiting")
-    while not shifts.ask(callers[id / 100], id) {
-      now += lookers[id / 100].step * 1us
-      worked[id / 100] += lookers[id / 100].step
-      shifts.add_work(id, now)
+    while running.pop() is some(id) {
+      if not shifts.ask(callers[id / 100], id) {
+        now += lookers[id / 100].step * 1us
+        worked[id / 100] += lookers[id / 100].step
+        shifts.add_work(callers[id / 100], now)
+        running.push(id)
+      }
     }
+
+    running.push(next_to_work(edit shifts, edit now, host => classes[host]))
   }
 
   worked
@@ -55,13 +69,28 @@ test "time is shared by class, whatever the lengths of the steps and the number 
   worked = compete(["10.0.0.1", each("10.0.0.2", "10.0.1.2")], [a, b])
   due = 2_000_000 * b.class.price / (a.class.price + b.class.price)
 
-  // Each connection can be one step ahead of what it has paid for.
-  unpaid = [a, b].sum(looker => looker.connections * (looker.step + 64))
-  expect (worked[0] - due).abs() <= unpaid + 5000
+  // A caller can be one step ahead of what it has paid for, however many connections it has.
+  expect (worked[0] - due).abs() <= a.step + b.step + 5000
 }
 
 test "more callers get a network no more time" {
   looker = Looker { step: 100, connections: 2, class: :normal }
   worked = compete(["10.0.0.1", "10.0.1.1", "10.0.1.2", "10.0.1.3"], List.filled(4, looker))
   expect (worked[0] - 1_000_000).abs() <= 5000
+}
+
+test "a debt outlasts its connection, and is forgotten once it's paid" {
+  var shifts = Shifts()
+  (caller, start) = (caller_at("10.0.0.1"), Clock.monotonic())
+  shifts.add_rest(start)
+  shifts.add_work(caller, start + 5ms)
+  shifts.leave(caller, 1)
+  expect shifts.ask(caller, 2)
+  shifts.leave(caller, 2)
+  for seconds in 1..20 {
+    shifts.add_rest(start + seconds * 1s)
+    expect shifts.next(_ => :normal) is none
+  }
+
+  expect shifts.debts.is_empty() and shifts.gaps.is_empty()
 }

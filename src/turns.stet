@@ -57,11 +57,21 @@ pub type Turns { networks: Networks = Rota() }
 pub fn Turns.new() -> Turns { Turns {} }
 
 // Whether the caller has a ticket waiting, and its network can pay before it's given more credit.
-pub fn Turns.can_pay(self, caller: Caller) -> Bool {
+fn Turns.can_pay(self, caller: Caller) -> Bool {
   network = @networks.members.get(caller.network) else return false
   host = network.value.members.get(caller.host) else return false
   overdraft = if host.credit > 0 { rota.max_overdraft } else { 0 }
   not host.value.is_empty() and network.credit > -overdraft
+}
+
+// Drops callers from the end of the list until it finds one that can.
+pub fn Turns.can_any_pay(self, edit callers: List<Caller>) -> Bool {
+  while callers.last() is some(caller) {
+    if @can_pay(caller) { return true }
+    _ = callers.pop()
+  }
+
+  false
 }
 
 // What the caller's network has left to spend, and what the caller has within that network.
