@@ -130,3 +130,14 @@ test "a link that dangles is left out only once the way to it has stayed the sam
 
   expect words == if is_endless { ["unavailable"] } else { names + ["END"] }
 }
+
+// The folder is away only while it's read, so it's always the same one when the server checks.
+test "a changing folder's names aren't trusted on a few readings, in case it was away for them" {
+  fill("files/pub")
+  for _ in 0..each(2, 19) {
+    FileInfo.read_names.answer_next(:ok([unix.Entry { name: "b".bytes, kind: :file }]))
+    FileInfo.read_names.answer_next(:ok([]))
+  }
+
+  expect list("pub", 1000) == names + ["END"]
+}
