@@ -1,7 +1,7 @@
 # Notes
 
 ## Open questions
-- Rule 13 is to have no exception, yet an ordinary sync or a dangling link mustn't make a listing unavailable. Those clash where the server can't see a change: outside the root, on a file system that moves a replaced name, and for a folder that's moved away and back and then written in. There it repeats its looks, and ends in `END` if they agree. Should such a listing be `ERR unavailable` instead? That would refuse every folder with an absolute link that dangles, and a large one whenever the sync is busy in it.
+- Rule 13 is to have no exception, yet an ordinary sync or a dangling link mustn't make a listing unavailable. Those clash where the server can't see a change: outside the root, on a file system that moves a replaced name, and for a folder that's moved away and back, which looks like one that was written in. There it repeats its looks, and ends in `END` if they agree. Should such a listing be `ERR unavailable` instead? That would refuse every folder with an absolute link that dangles, and any that the sync is busy in.
 
 ## Rules that must always hold
 1. Opening more connections never increases my share, even if I ask for one small thing at a time, and nor does reconnecting. More callers never increase a network's share. Nobody takes my share, or gains on it, by the names that they ask for or the folders that they list.

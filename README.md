@@ -113,12 +113,12 @@ An entry that the sync adds or removes during a listing may be in it or not, and
 **A listing that ends in `END` misses nothing that belonged in it from start to finish.** One that can't be sure of that ends in `ERR unavailable`. That happens if:
 - Its folder has **over 100,000 entries**, counting those that are left out.
 - Its folder is found to be gone partway, or the disk fails.
-- Its folder is changing, and is also swapped or moved during nearly every one of 20 readings. So it is if a link or a folder above it is.
+- Its folder has just changed, and 20 readings of it are spoiled because it, or a link or folder on the way to it, is swapped.
 - An entry isn't found, and the way to it changes 20 times before the server can confirm that. The way is the entry itself, the root, and the links and folders between them.
 
 The last two take a sync that keeps swapping the same thing with hardly a pause. Adding, replacing and removing files doesn't cause them, and nor does a link that dangles or loops.
 
-An entry is left out once a lookup fails while nothing on the way to it changes. The server can't be certain of that if the way leaves the root or is absolute, or if any of it changed in the last tick of the disk's clock. Then it takes 20 lookups in a row that find nothing and see nothing replaced or moved. A folder that's changing is read twice, with the same check of the way to it. The root's file system has to keep a replaced name in its place while its folder is being read, as ext4 and tmpfs did. On one that moves it, a name that's replaced during both readings can slip past, and the server can't tell.
+The server can't hold the disk still, so it goes by change times. An entry is left out if they show that nothing on the way to it changed while its lookup failed, and a folder's names are taken if they show that it didn't change as it was read. They can't show that while the sync is writing there, or for a way that leaves the root or is absolute. It then takes 20 looks that see nothing replaced, and for a folder at least two whole readings. A sync could only hide a name by taking it out of sight and putting it back within every one of those. The root's file system has to keep a replaced name in its place while its folder is being read, as ext4 and tmpfs did. On one that moves it, a name that's replaced during both readings can slip past, and the server can't tell.
 
 A listing is never repetition, but its bytes and its time are part of its caller's shares. On an idle server 30,000 files took 0.3 s, or 0.5 s with names of 255 bytes. For every 64 places, one listing can keep 2 MiB of names. A caller can have one of those listings at a time, and a network half of them. The others keep 96 KiB and read their folder more often, and took 0.4 s and 2.4 s, or 23 s for 100,000 of the longest names.
 

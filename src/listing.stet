@@ -12,11 +12,12 @@ import ./window { Window, are_rising }
 // The work grows with the square of a folder's size. Hidden entries count too.
 const max_entries = 100_000
 
-// How often a folder is read, or an entry looked up, before the listing gives up on being sure.
+// How often the sync may spoil the reading of a folder, or the lookup of an entry.
 const max_tries = 20
 
-// How many lookups in a row have to find no entry and see no change, if two can't prove it absent.
-const enough_misses = 20
+// Where no look can be certain, this many have to see nothing replaced. To go unseen, the sync
+// would have to take a thing away and put it back within every one of them.
+const enough_looks = 20
 
 // These bound the lookups of one call. The size leaves room in a piece for the last lines.
 const enough_time = 100ms
@@ -105,25 +106,26 @@ fn read_window(root: Path, folder: Str, from: Str, room: Size, pause: fn() fails
     fails Refusal {
   claim if succeeds { result.from == from and are_rising(result.names) }
 
-  var window = Window(from, room), whole_readings = 0
-  for tries in 0..max_tries {
+  var window = Window(from, room), spoiled = 0, whole_readings = 0, looks = 0
+  while spoiled < max_tries {
     began = Clock.now()
-    is_first = from.is_empty() and tries == 0
+    is_first = from.is_empty() and spoiled + whole_readings == 0
     opened = if is_first { open(root, folder, pause) } else { reopen(root, folder, pause) }
     before = opened.metadata()
-    is_quiet = is_settled(before.changed, began)
-    way = if is_quiet { none } else { shelf.way_to(root, folder, pause) }
-    offer_names(opened, folder, edit window, pause)
-
-    // A folder that's changing has to have been the one that's served all along, or the sync may
-    // have been emptying it. It's read twice, since some file systems move a name that's replaced.
-    if way is some(earlier)
-        and reopen(root, folder, pause).metadata().is_same_file(before)
-        and shelf.way_to(root, folder, pause).is_same_as(earlier) {
-      whole_readings += 1
+    var is_sure = false
+    if is_settled(before.changed, began) {
+      offer_names(opened, folder, edit window, pause)
+      is_sure = opened.metadata().changed == before.changed
+      if not is_sure { spoiled += 1 }
+    } else if read_while_served(root, folder, opened, edit window, pause) is some(batches) {
+      // It takes two, since some file systems move a name that's replaced.
+      (whole_readings, looks) = (whole_readings + 1, looks + max(batches, 1))
+      is_sure = whole_readings >= 2 and looks >= enough_looks
+    } else {
+      spoiled += 1
     }
 
-    if (is_quiet and opened.metadata().changed == before.changed) or whole_readings == 2 {
+    if is_sure {
       window.trim()
       pause()
       return window
@@ -132,6 +134,27 @@ fn read_window(root: Path, folder: Str, from: Str, room: Size, pause: fn() fails
 
   Log.line("couldn't list {folder}: it keeps being replaced")
   fail :unavailable
+}
+
+// Reads a folder that's changing, and returns how many batches of names that took. It's none unless
+// this was the folder being served after each of them, or else the sync may have been emptying it.
+fn read_while_served(
+  root: Path,
+  folder: Str,
+  opened: OpenFolder,
+  edit window: Window,
+  pause: fn() fails Refusal,
+) -> Int? fails Refusal {
+  (details, earlier) = (opened.metadata(), shelf.way_to(root, folder, pause))
+  var batches = 0, was_away = false
+  offer_names(opened, folder, edit window, () => {
+    if not reopen(root, folder, pause).metadata().is_same_file(details) { was_away = true }
+    batches += 1
+    pause()
+  })
+
+  if was_away or not reopen(root, folder, pause).metadata().is_same_file(details) { return none }
+  if shelf.way_to(root, folder, pause).is_same_as(earlier) { batches } else { none }
 }
 
 // The first look can land in an old root just as the sync removes it.
@@ -198,7 +221,7 @@ fn line_for(root: Path, folder: Str, name: Str, pause: fn() fails Refusal) -> Te
       (0, changes + 1)
     }
 
-    if way.is_surely_same_as(earlier) or misses == enough_misses { return none }
+    if way.is_surely_same_as(earlier) or misses == enough_looks { return none }
     earlier = way
   }
 

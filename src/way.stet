@@ -1,5 +1,5 @@
 // Follows a name's links, and notes all that it passes. The server can't hold the disk still, but
-// if two ways are the same, nothing on them changed in between.
+// comparing two ways shows whether anything on them changed in between.
 import file_details
 import io
 import system
@@ -12,14 +12,8 @@ const max_links = 40
 const safe_links = 32
 const safe_size = 3000
 
-// A file, folder or link, as it was when it was passed. The stop after a folder is inside it.
-type Stop {
-  device: Int,
-  inode: Int,
-  is_folder: Bool,
-  changed: system.FileTime,
-  modified: system.FileTime,
-}
+// A file, folder or link, as it was when it was passed.
+type Stop { device: Int, inode: Int, is_folder: Bool, changed: system.FileTime }
 
 pub type End =
   | at(real_name: Text)
@@ -92,26 +86,17 @@ fn Way.pass(edit self, details: unix.Metadata) {
     inode: details.inode,
     is_folder: details.kind is :folder,
     changed: details.changed,
-    modified: details.modified,
   })
 }
 
-// Whether nothing on the way was seen to be replaced or moved. Its folders may have been written
-// in.
+// Whether nothing on the way was seen to be replaced. Its folders may have changed, and one that
+// was moved away and back looks just like one that was written in.
 pub fn Way.is_same_as(self, earlier: Way) -> Bool {
   if @end != earlier.end or @stops.size != earlier.stops.size { return false }
-  var is_in_untouched_folder = false
   for i, stop in @stops {
     was = earlier.stops[i]
     if (stop.device, stop.inode) != (was.device, was.inode) { return false }
-
-    // Writing in a folder sets both of its times. Moving it away and back sets only `changed`.
-    is_written = stop.is_folder and stop.changed == stop.modified
-    if stop.changed != was.changed and not is_written and not is_in_untouched_folder {
-      return false
-    }
-
-    is_in_untouched_folder = stop.is_folder and stop.changed == was.changed
+    if stop.changed != was.changed and not stop.is_folder { return false }
   }
 
   true
