@@ -12,8 +12,14 @@ const max_links = 40
 const safe_links = 32
 const safe_size = 3000
 
-// A file, folder or link, as it was when it was passed.
-type Stop { device: Int, inode: Int, is_folder: Bool, changed: system.FileTime }
+// A file, folder or link, as it was when it was passed. The stop after a folder is inside it.
+type Stop {
+  device: Int,
+  inode: Int,
+  is_folder: Bool,
+  changed: system.FileTime,
+  modified: system.FileTime,
+}
 
 pub type End =
   | at(real_name: Text)
@@ -86,17 +92,25 @@ fn Way.pass(edit self, details: unix.Metadata) {
     inode: details.inode,
     is_folder: details.kind is :folder,
     changed: details.changed,
+    modified: details.modified,
   })
 }
 
-// Whether nothing on the way was seen to be replaced. Its folders may have changed, and one that
-// was moved away and back looks just like one that was written in.
+// Whether nothing on the way was seen to be replaced. Its folders may have been written in.
 pub fn Way.is_same_as(self, earlier: Way) -> Bool {
   if @end != earlier.end or @stops.size != earlier.stops.size { return false }
+  var is_in_changed_folder = true
   for i, stop in @stops {
     was = earlier.stops[i]
+    has_changed = stop.changed != was.changed
     if (stop.device, stop.inode) != (was.device, was.inode) { return false }
-    if stop.changed != was.changed and not stop.is_folder { return false }
+    if has_changed and not stop.is_folder { return false }
+
+    // The system starts from the root at each step, so a folder that's moved away and back can make
+    // it fail every time. That changes its parent, and its own `changed` but not its `modified`.
+    was_moved = has_changed and is_in_changed_folder and stop.changed != stop.modified
+    if was_moved and @end is :out_of_sight { return false }
+    is_in_changed_folder = has_changed or not stop.is_folder
   }
 
   true
