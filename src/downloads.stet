@@ -65,8 +65,7 @@ pub fn handle_connection(
   // Turns, pieces and time are all put down to whoever this connection's address belongs to.
   claim before Hub.ask(caller, _) { is_peer(caller, networks) }
   claim before Hub.record(caller, _, _) { is_peer(caller, networks) }
-  claim before Hub.add_work(caller) { is_peer(caller, networks) }
-  claim before Hub.ask_to_work(caller, _) { is_peer(caller, networks) }
+  claim before answer(_, asker, _, _) { is_peer(asker.caller, networks) }
 
   address = connection.address() else fail listener.EndReason.closed
   seat =
@@ -96,6 +95,8 @@ fn answer(edit connection: listener.Connection, seat: Seat, root: Path, request:
   claim never uses listener.Connection.send except [send_line, send_range, send_lines]
 
   // Whether or not a name is found, the time that it took is put down to the caller.
+  claim before Hub.add_work(caller) { caller == seat.caller }
+  claim before Hub.ask_to_work(caller, _) { caller == seat.caller }
   claim after shelf.open(_, _, _) returned _ { Hub.add_work called }
   claim after shelf.open(_, _, _) failed { Hub.add_work called }
 
