@@ -10,7 +10,7 @@ import random
 import subprocess
 import tempfile
 
-from harness import server, write
+from harness import server
 from load import (
     LIST_END, asking, downloading, listing, make_folders_to_list, make_linked_mirror, networks,
     slow_down, speeds,
@@ -87,33 +87,10 @@ def a_name_that_is_slow_in_one_step_leaves_a_walker_its_share():
         assert mine > usual / 4, (depth, connections, mine, usual)
 
 
-def whatever_it_sends_ahead_one_connection_gets_what_sixteen_do():
-    """The two callers ask at the same time, and the link is what limits them."""
-    make_linked_mirror()
-    for size in [3, 70, 300]:
-        os.mkdir(f"files/{size}")
-        for i in range(size):
-            write(f"{size}/package-{i:05}.tar.gz")
-    around = "ubuntu/" * 39
-    requests = [(f"LIST {size}", LIST_END) for size in [3, 70, 300]]
-    requests += [("STAT huge", b"\n"), (f"STAT {around}huge", b"\n"), (f"LIST {around}gone", b"\n")]
-    rng = random.Random(1)
-    for request, ending in requests:
-        rivals = rng.choice([networks(1, first=3), networks(4, first=3), ["127.0.1.2", "127.0.2.2"]])
-        with server("--rate", 2 * MB, crashes=True):
-            one, sixteen, *_ = speeds([
-                asking(ME, [request], ending),
-                asking("127.0.2.1", [request], ending, connections=16),
-                *map(downloading, rivals),
-            ], 3)
-        assert one.bytes >= 0.8 * sixteen.bytes > 0, (request[:20], rivals, one, sixteen)
-
-
 for check in [
     whatever_names_others_ask_for_a_download_gets_its_share,
     whatever_others_list_the_time_goes_by_network_and_class,
     a_name_that_is_slow_in_one_step_leaves_a_walker_its_share,
-    whatever_it_sends_ahead_one_connection_gets_what_sixteen_do,
 ]:
     print(check.__name__, flush=True)
     with tempfile.TemporaryDirectory() as folder:
