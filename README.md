@@ -178,12 +178,12 @@ Proved of the scheduler. A turn's charge is its size, or 4 KiB if that's more, a
 
 Proved of a connection: it asks for turns as the caller that its address was identified as, and each piece waits for a turn of its own, which was asked for at the piece's full size. So does each piece of a listing. A short reply's turn covers its line, whose length is checked on every call. Giving up its place leaves no turn behind.
 
-Proved of lookups: their time is shared by a second copy of that scheduler, with a microsecond counted as 64 bytes. The time of a `STAT`'s or a `GET`'s lookup is recorded, found or not, and against the connection's own caller. A connection is told that it needn't wait only while its caller owes less than 64 microseconds.
+Proved of lookups: the time of a `STAT`'s or a `GET`'s lookup is recorded, found or not, and against the connection's own caller. A connection is told that it needn't wait only while its caller owes less than 64 microseconds.
 
 Only tested:
 - Which caller and network an address is, that the scheduler is told each caller's real class, that a refusal waits for a turn, that the turn which the scheduler chose is the one that's given, and that it wakes its connection.
 - The shares that callers really get. The bounds above say nothing of a caller that has no reply waiting, as between its requests or while its listing is being looked up. So all of "One connection is enough" is only tested.
-- The rest of "Lookups have shares too", including that the time is measured and paid for correctly, that a listing's is recorded, and that sending gets its half.
+- The rest of "Lookups have shares too", which uses a second copy of the scheduler. That includes that the time is measured and paid for correctly, that a listing's is recorded, and that sending gets its half.
 - The rate, the gap after each piece, and which replies may go within that gap.
 
 ### Places
