@@ -141,3 +141,14 @@ test "a changing folder's names aren't trusted on a few readings, in case it was
 
   expect list("pub", 1000) == names + ["END"]
 }
+
+// On a busy mirror, a listing waits at each pause for longer than the folder takes to look quiet.
+test "a folder that's quiet as each reading begins, and has a file replaced during it, is listed" {
+  fill("files/pub")
+  words = list("pub", each(rooms), () => {
+    io.save("files/pub/c", "a new version") catch error { panic("the change failed: {error}") }
+    _ = tasks.sleep(3s)
+  })
+
+  expect words == names + ["END"]
+}

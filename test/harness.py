@@ -122,14 +122,14 @@ def names_in(lines):
 
 
 @contextlib.contextmanager
-def syncing(change):
+def syncing(change, seconds=60):
     """Makes the change again and again, in a process of its own."""
     def keep_changing():
         while not stop.is_set() and time.monotonic() < deadline:
             change()
 
     context = multiprocessing.get_context("fork")
-    stop, deadline = context.Event(), time.monotonic() + 60
+    stop, deadline = context.Event(), time.monotonic() + seconds
     changer = context.Process(target=keep_changing)
     changer.start()
     try:

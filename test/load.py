@@ -15,7 +15,7 @@ LIST_END, NOT_FOUND = b"END\n", b"ERR not_found\n"
 
 
 @contextlib.contextmanager
-def asking(address, requests, ending=None, connections=1, ahead=30):
+def asking(address, requests, ending=None, connections=1, ahead=30, seconds=120):
     """Keeps requests sent ahead on each connection, and yields its counts of bytes and replies.
 
     Each reply has to finish with `ending`. Without one, the requests are sent once.
@@ -38,7 +38,7 @@ def asking(address, requests, ending=None, connections=1, ahead=30):
                     socket.sendall("".join(itertools.islice(lines, replies)).encode())
 
     context = multiprocessing.get_context("fork")
-    counts, deadline = context.RawArray("q", 2), time.monotonic() + 120
+    counts, deadline = context.RawArray("q", 2), time.monotonic() + seconds
     clients = [Client(address) for _ in range(connections)]
     process = context.Process(target=keep_asking)
     process.start()

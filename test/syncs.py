@@ -1,0 +1,42 @@
+#!/usr/bin/env python3
+"""Checks that an ordinary sync never keeps a folder from being listed.
+
+slow/syncs.py has larger folders and more rivals.
+"""
+import os
+import tempfile
+
+from pool import (
+    adding_and_removing, busy_mirror, expect_no_link_lost_while_the_root_is_swapped,
+    expect_unavailable_once_moved_away, expect_whole, fill, packages, replacing, syncing_throughout,
+)
+
+
+def a_slowed_caller_on_a_busy_mirror_gets_the_whole_folder():
+    fill("big", packages(3000))
+    names = fill("pool", packages(10_000))
+    for change in [replacing(names), adding_and_removing()]:
+        with busy_mirror(10, is_slowed=True) as client, syncing_throughout(change, 4):
+            expect_whole(client, names, 1)
+
+
+def but_not_one_that_is_moved_away():
+    fill("big", packages(3000))
+    fill("pool", packages(10_000))
+    with busy_mirror(10) as client:
+        expect_unavailable_once_moved_away(client)
+
+
+def swapping_the_root_of_a_busy_mirror_loses_no_link():
+    expect_no_link_lost_while_the_root_is_swapped(rivals=3, big=3000, count=100)
+
+
+for check in [
+    a_slowed_caller_on_a_busy_mirror_gets_the_whole_folder,
+    but_not_one_that_is_moved_away,
+    swapping_the_root_of_a_busy_mirror_loses_no_link,
+]:
+    print(check.__name__, flush=True)
+    with tempfile.TemporaryDirectory() as folder:
+        os.chdir(folder)
+        check()
