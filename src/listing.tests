@@ -152,3 +152,41 @@ test "a folder that's quiet as each reading begins, and has a file replaced duri
 
   expect words == names + ["END"]
 }
+
+// An ordinary sync does only these, and the names that it replaces are there throughout.
+type Spot = Int where 0 <= it < 4
+type SyncStep = replace(Spot) | add(Spot) | remove(Spot)
+
+const replaced: List<Text> = ["a", "c", "d", "e"]
+const passing: List<Text> = ["0", "b", "cc", "z"]
+
+fn SyncStep.run(self) {
+  match self {
+    :replace(spot) => io.save("files/pub/{replaced[spot]}", "")
+    :add(spot) => io.save("files/pub/{passing[spot]}", "")
+    :remove(spot) => {
+      if io.exists("files/pub/{passing[spot]}") { io.remove("files/pub/{passing[spot]}") }
+    }
+  }
+}
+
+// The sync goes round its steps without end, and takes one at each of the listing's pauses.
+test "whatever an ordinary sync does, and however long a listing waits, it's whole" (
+  steps: List<SyncStep>,
+) {
+  fill("files/pub")
+  wait = each(0s, 7ms, 30ms, 3s)
+  var pauses = 0
+  words = list("pub", each(rooms), () => {
+    if pauses == 10_000 { panic("the listing doesn't finish") }
+    if not steps.is_empty() {
+      steps[pauses % steps.size].run() catch error { panic("the change failed: {error}") }
+    }
+
+    pauses += 1
+    _ = tasks.sleep(wait)
+  })
+
+  expect words.filter(word => not passing.has(word)) == replaced + ["END"]
+  expect words == Set.of(words[..words.size - 1]).keys().sorted() + ["END"]
+}
