@@ -1,8 +1,5 @@
 # Notes
 
-## Open questions
-- Rule 13 is to have no exception, yet an ordinary sync or a dangling link mustn't make a listing unavailable. Those clash where the server can't see a change: outside the root, on a file system that moves a replaced name, and for a folder that's moved away and back, which looks like one that was written in. There it repeats its looks, and ends in `END` if they agree. Should such a listing be `ERR unavailable` instead? That would refuse every folder with an absolute link that dangles, and any that the sync is busy in.
-
 ## Rules that must always hold
 1. Opening more connections never increases my share, even if I ask for one small thing at a time, and nor does reconnecting. More callers never increase a network's share. Nobody takes my share, or gains on it, by the names that they ask for or the folders that they list.
 2. Fetching each release of a file once, in any order and with the allowed retries, never counts as repetition.
@@ -16,7 +13,8 @@
 10. What I fetched within my allowance never becomes repetition because a mark is added, changed or ended.
 11. A mark never gets anyone more than a normal share.
 12. A change to the marks that was answered `OK` survives any crash. README.md says what remains possible if the disk fails partway through a later save.
-13. A listing that ends in `END` has no name twice, and misses nothing that belonged in it from start to finish, even while the sync is running. One that can't be sure ends in `ERR unavailable`, which an ordinary sync or a link that simply dangles never causes.
+13. A listing that ends in `END` has no name twice, and misses nothing that belonged in it from start to finish, even while the sync is running. One that can't be sure ends in `ERR unavailable`, which a link that simply dangles never causes. Where the server can't see a change, it ends in `END` once its repeated looks agree, and README.md gives that limit.
+14. Adding, replacing and removing files never makes a folder within the limit unavailable, at any pace, whatever other callers do, and even if I'm slowed. My listing may take longer, but it finishes while the sync is still running.
 
 ## Other rules
 - A caller is an IPv4 address or an IPv6 /64. People behind one NAT divide one share, marked or not, and can be slowed together.

@@ -12,7 +12,7 @@ import ./window { Window, are_rising }
 // The work grows with the square of a folder's size. Hidden entries count too.
 const max_entries = 100_000
 
-// How often the sync may spoil the reading of a folder, or the lookup of an entry.
+// How often a swap may spoil the reading of a folder, or the lookup of an entry.
 const max_tries = 20
 
 // Where no look can be certain, this many have to see nothing replaced. To go unseen, the sync
@@ -106,30 +106,33 @@ fn read_window(root: Path, folder: Str, from: Str, room: Size, pause: fn() fails
     fails Refusal {
   claim if succeeds { result.from == from and are_rising(result.names) }
 
-  var window = Window(from, room), spoiled = 0, whole_readings = 0, looks = 0
+  var window = Window(from, room), is_first = true, spoiled = 0, whole_readings = 0, looks = 0
   while spoiled < max_tries {
     began = Clock.now()
-    is_first = from.is_empty() and spoiled + whole_readings == 0
-    opened = if is_first { open(root, folder, pause) } else { reopen(root, folder, pause) }
+    is_opening = is_first and from.is_empty()
+    opened = if is_opening { open(root, folder, pause) } else { reopen(root, folder, pause) }
     before = opened.metadata()
-    var is_sure = false
-    if is_settled(before.changed, began) {
+    was_quiet = is_settled(before.changed, began)
+
+    // A reading that isn't watched is wasted if anything is written during it. On a busy mirror
+    // that may happen every time, however quiet the folder looks, so only the first takes the risk.
+    if is_first and was_quiet {
       offer_names(opened, folder, edit window, pause)
-      is_sure = opened.metadata().changed == before.changed
-      if not is_sure { spoiled += 1 }
     } else if read_while_served(root, folder, opened, edit window, pause) is some(batches) {
-      // It takes two, since some file systems move a name that's replaced.
       (whole_readings, looks) = (whole_readings + 1, looks + max(batches, 1))
-      is_sure = whole_readings >= 2 and looks >= enough_looks
     } else {
       spoiled += 1
     }
 
-    if is_sure {
+    // A folder that was touched takes two, since some file systems move a name that's replaced.
+    is_untouched = was_quiet and opened.metadata().changed == before.changed
+    if is_untouched or (whole_readings >= 2 and looks >= enough_looks) {
       window.trim()
       pause()
       return window
     }
+
+    is_first = false
   }
 
   Log.line("couldn't list {folder}: it keeps being replaced")
