@@ -153,6 +153,16 @@ test "a folder that's quiet as each reading begins, and has a file replaced duri
   expect words == names + ["END"]
 }
 
+test "a link to a hidden file is left out, however often that file is replaced" {
+  fill("files/pub")
+  link("files/pub/cc", "../.state")
+  words = list("pub", 1000, () => {
+    io.save("files/.state", "") catch error { panic("the change failed: {error}") }
+  })
+
+  expect words == names + ["END"]
+}
+
 // An ordinary sync does only these, and the names that it replaces are there throughout.
 type Spot = Int where 0 <= it < 4
 type SyncStep = replace(Spot) | add(Spot) | remove(Spot)

@@ -6,6 +6,7 @@ slow/syncs.py has larger folders and more rivals.
 import os
 import tempfile
 
+from harness import write
 from pool import (
     adding_and_removing, busy_mirror, expect_no_link_lost_while_the_root_is_swapped,
     expect_unavailable_once_moved_away, expect_whole, fill, packages, replacing, syncing_throughout,
@@ -31,10 +32,21 @@ def swapping_the_root_of_a_busy_mirror_loses_no_link():
     expect_no_link_lost_while_the_root_is_swapped(rivals=3, big=3000, count=100)
 
 
+def a_file_that_keeps_coming_and_going_spoils_no_listing():
+    def add_and_remove():
+        write("pool/new-lock")
+        os.remove("files/pool/new-lock")
+
+    names = fill("pool", ["a", "z"])
+    with busy_mirror(0) as client, syncing_throughout(add_and_remove):
+        expect_whole(client, names, 300)
+
+
 for check in [
     a_slowed_caller_on_a_busy_mirror_gets_the_whole_folder,
     but_not_one_that_is_moved_away,
     swapping_the_root_of_a_busy_mirror_loses_no_link,
+    a_file_that_keeps_coming_and_going_spoils_no_listing,
 ]:
     print(check.__name__, flush=True)
     with tempfile.TemporaryDirectory() as folder:
