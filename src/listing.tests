@@ -165,19 +165,26 @@ test "a link to a hidden file is left out, however often that file is replaced" 
 
 // An ordinary sync does only these, and the names that it replaces are there throughout.
 type Spot = Int where 0 <= it < 4
-type SyncStep = replace(Spot) | add(Spot) | remove(Spot)
+type SyncStep = replace(Spot) | add(Spot, Kind) | remove(Spot)
+type Kind = plain | unreadable | pipe
 
 const replaced: List<Text> = ["a", "c", "d", "e"]
-const passing: List<Text> = ["0", "b", "cc", "z"]
+const passing: List<Text> = [".hidden", "b", "cc", "z"]
 
 fn SyncStep.run(self) {
   match self {
-    :replace(spot) => io.save("files/pub/{replaced[spot]}", "")
-    :add(spot) => io.save("files/pub/{passing[spot]}", "")
+    :replace(spot) => put(replaced[spot], :plain)
+    :add(spot, kind) => put(passing[spot], kind)
     :remove(spot) => {
       if io.exists("files/pub/{passing[spot]}") { io.remove("files/pub/{passing[spot]}") }
     }
   }
+}
+
+fn put(name: Str, kind: Kind) {
+  if kind is :pipe { file_details.make_pipe("draft", 0o600) } else { io.save("draft", "") }
+  if kind is :unreadable { file_details.chmod("draft", 0o200) }
+  io.rename("draft", "files/pub/{name}")
 }
 
 // The sync goes round its steps without end, and takes one at each of the listing's pauses.
@@ -185,6 +192,10 @@ test "whatever an ordinary sync does, and however long a listing waits, it's who
   steps: List<SyncStep>,
 ) {
   fill("files/pub")
+  link("files/pub/to-.hidden", ".hidden")
+  link("files/pub/to-b", "b")
+  link("files/pub/through-a", "a/x")
+  link("files/pub/through-z", "z/x")
   wait = each(0s, 7ms, 30ms, 3s)
   var pauses = 0
   words = list("pub", each(rooms), () => {
@@ -197,6 +208,6 @@ test "whatever an ordinary sync does, and however long a listing waits, it's who
     _ = tasks.sleep(wait)
   })
 
-  expect words.filter(word => not passing.has(word)) == replaced + ["END"]
+  expect words.filter(word => not passing.has(word.trim_prefix("to-"))) == replaced + ["END"]
   expect words == Set.of(words[..words.size - 1]).keys().sorted() + ["END"]
 }

@@ -3,7 +3,9 @@
 
 slow/syncs.py has larger folders and more rivals.
 """
+import itertools
 import os
+import stat
 import tempfile
 
 from harness import write
@@ -42,11 +44,31 @@ def a_file_that_keeps_coming_and_going_spoils_no_listing():
         expect_whole(client, names, 300)
 
 
+def nor_does_any_file_that_is_changed_with_no_pause_whatever_leads_to_it():
+    """These changes come between the server's calls on the disk, as a simulation's can't."""
+    def change():
+        os.mknod("draft", 0o600 | kind)
+        os.rename("draft", f"files/{path}")
+        if is_removed:
+            os.remove(f"files/{path}")
+
+    names = fill("pool", ["a", "z"])
+    paths, kinds = ["pool/new-file", ".hidden", "other"], [stat.S_IFREG, stat.S_IFIFO]
+    for i, path in enumerate(paths):
+        os.symlink(f"../{path}", f"files/pool/new-link-{i}")
+        os.symlink(f"../{path}/x", f"files/pool/through-{i}")
+    with busy_mirror(0) as client:
+        for path, kind, is_removed in itertools.product(paths, kinds, [False, True]):
+            with syncing_throughout(change):
+                expect_whole(client, names, 50)
+
+
 for check in [
     a_slowed_caller_on_a_busy_mirror_gets_the_whole_folder,
     but_not_one_that_is_moved_away,
     swapping_the_root_of_a_busy_mirror_loses_no_link,
     a_file_that_keeps_coming_and_going_spoils_no_listing,
+    nor_does_any_file_that_is_changed_with_no_pause_whatever_leads_to_it,
 ]:
     print(check.__name__, flush=True)
     with tempfile.TemporaryDirectory() as folder:
