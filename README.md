@@ -114,11 +114,11 @@ An entry that the sync adds or removes during a listing may be in it or not, and
 - Its folder has **over 100,000 entries**, counting those that are left out.
 - Its folder is found to be gone partway, or the disk fails.
 - Its folder has just changed, and 20 readings of it are spoiled because it, or a link or folder on the way to it, is swapped.
-- An entry isn't found, and the way to it changes 20 times before the server can confirm that. The way is the entry itself, the root, and the links and folders between them.
+- An entry isn't found, and the way to it changes 20 times before the server can confirm that. The way is the root, and the links and folders from there to the entry or its target. A file at the end of it doesn't count.
 
-The last two take a sync that keeps swapping the same thing with hardly a pause. Adding, replacing and removing files doesn't cause them, and nor does a link that dangles or loops.
+The last two take a sync that keeps swapping the same thing with hardly a pause. Adding, replacing and removing files doesn't cause them, at any pace and however busy the mirror is, and nor does a link that dangles or loops.
 
-The server can't hold the disk still, so it goes by change times. An entry is left out if they show that nothing on the way to it changed while its lookup failed, and a folder's names are taken if they show that it didn't change as it was read. They can't show that while the sync is writing there, or for a way that leaves the root or is absolute. It then takes 20 looks that see nothing replaced, and for a folder at least two whole readings. A sync could only hide a name by taking it out of sight and putting it back within every one of those. The root's file system has to keep a replaced name in its place while its folder is being read, as ext4 and tmpfs did. On one that moves it, a name that's replaced during both readings can slip past, and the server can't tell.
+The server can't hold the disk still, so it goes by change times. An entry is left out if they show that nothing on the way to it changed while its lookup failed, and a folder's names are taken if they show that it didn't change as it was read. They can't show that while the sync is writing there, or for a way that leaves the root or is absolute. It then takes 20 looks that see no link or folder replaced, and for a folder at least two whole readings. A sync could only hide a name by taking it out of sight and putting it back within every one of those. The root's file system has to keep a replaced name in its place while its folder is being read, as ext4 and tmpfs did. On one that moves it, a name that's replaced during both readings can slip past, and the server can't tell.
 
 A listing is never repetition, but its bytes and its time are part of its caller's shares. On an idle server 30,000 files took 0.3 s, or 0.5 s with names of 255 bytes. For every 64 places, one listing can keep 2 MiB of names. A caller can have one of those listings at a time, and a network half of them. The others keep 96 KiB and read their folder more often, and took 0.4 s and 2.4 s, or 23 s for 100,000 of the longest names.
 
@@ -246,7 +246,7 @@ Proved:
 - A listing looks up its entries in the order of their names, and never comes back to one, however the folder changes.
 - A large folder's names are taken in batches. Each batch begins where the last one ended, and every name in it is looked up.
 - A folder is opened only through the root folder, and never by a hidden name.
-- An entry that's looked up is left out only after a comparison of two ways to it has found them the same.
+- An entry that's looked up is left out only after a comparison of two ways to it has found the same links and folders, and either the same end or an end that isn't served.
 - A listing is never counted as repetition.
 - No piece of a listing ends partway through a line.
 

@@ -157,7 +157,8 @@ fn read_while_served(
   })
 
   if was_away or not reopen(root, folder, pause).metadata().is_same_file(details) { return none }
-  if shelf.way_to(root, folder, pause).is_same_as(earlier) { batches } else { none }
+  way = shelf.way_to(root, folder, pause)
+  if way.has_same_approach(earlier) and way.has_same_end(earlier) { batches } else { none }
 }
 
 // The first look can land in an old root just as the sync removes it.
@@ -205,7 +206,9 @@ fn can_be_asked_for(name: Str) -> Bool {
 // takes one during which the way to the entry stayed the same.
 fn line_for(root: Path, folder: Str, name: Str, pause: fn() fails Refusal) -> Text? fails Refusal {
   claim if succeeds and result is none {
-    last Way.is_same_as(_, _) returned true or last Way.is_surely_same_as(_, _) returned true
+    last Way.is_surely_same_as(_, _) returned true
+      or (last Way.has_same_approach(_, _) returned true
+        and (last Way.has_same_end(_, _) returned true or last is_dead_end(_, _) returned true))
   }
 
   path = if folder.is_empty() { name } else { "{folder}/{name}" }
@@ -215,13 +218,16 @@ fn line_for(root: Path, folder: Str, name: Str, pause: fn() fails Refusal) -> Te
   while changes < max_tries {
     real = shelf.real_name(root, path, earlier) catch :not_found { none }
     if real is some(found) and look_up(root, found, name, pause) is some(line) { return line }
+    was_dead_end = is_dead_end(root, real)
     _ = reopen(root, folder, pause)
     pause()
     way = shelf.way_to(root, path, pause)
-    (misses, changes) = if way.is_same_as(earlier) {
-      (misses + 1, changes)
-    } else {
-      (0, changes + 1)
+
+    // A file that comes, goes or is replaced is no swap. At worst, the look has shown nothing.
+    if not way.has_same_approach(earlier) {
+      (misses, changes) = (0, changes + 1)
+    } else if was_dead_end or way.has_same_end(earlier) {
+      misses += 1
     }
 
     if way.is_surely_same_as(earlier) or misses == enough_looks { return none }
@@ -230,6 +236,12 @@ fn line_for(root: Path, folder: Str, name: Str, pause: fn() fails Refusal) -> Te
 
   Log.line("couldn't list {folder}: the way to {name} keeps changing")
   fail :unavailable
+}
+
+// Whether a way was seen to end in nothing that's served. Unlike a lookup that fails, that can't
+// come of a file being exchanged for a folder.
+fn is_dead_end(root: Path, real_name: Text?) -> Bool fails Refusal {
+  real_name is not some(real) or shelf.is_withheld(root, real)
 }
 
 // An entry is looked up as a request for it would be, from the root. So it has the size and version

@@ -51,6 +51,7 @@ claim never uses files except [
   shelf.open,
   shelf.OpenFile.read,
   shelf.open_folder,
+  shelf.is_withheld,
   shelf.way_to,
   shelf.real_name,
   shelf.OpenFolder.metadata,

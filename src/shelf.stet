@@ -123,6 +123,26 @@ fn open_folder_without_links(take top: io.Folder, name: Str) -> OpenFolder? fail
   OpenFolder { folder }
 }
 
+// Whether that real name is hidden, or is there but is unreadable or a special file.
+pub fn is_withheld(root: Path, real: Str) -> Bool fails Refusal {
+  claim never uses files except [io.Folder.open_to_read, io.Folder.stat, io.Folder.open]
+  claim before io.Folder.open_to_read(path) { path == root }
+  claim before io.Folder.open(_, opened) {
+    not opened.starts_with(".") and not opened.contains("/.")
+  }
+
+  if is_hidden(real) { return true }
+  top = open_root(root)
+  {
+    kind = top.stat(real)?.kind else return false
+    if kind is :file { _ = top.open(real) }
+    kind is not (:file | :folder | :link)
+  } catch io.Error(error) {
+    if refusal_for(error) is :unavailable { fail Refusal.unavailable }
+    error.reason is :denied
+  }
+}
+
 pub fn way_to(root: Path, name: Str, pause: fn() fails Refusal) -> Way fails Refusal {
   claim never uses files except [io.Folder.open_to_read, way.trace]
 

@@ -16,7 +16,7 @@ const safe_size = 3000
 type Stop {
   device: Int,
   inode: Int,
-  is_folder: Bool,
+  kind: system.FileKind,
   changed: system.FileTime,
   modified: system.FileTime,
 }
@@ -90,30 +90,42 @@ fn Way.pass(edit self, details: unix.Metadata) {
   @stops.push(Stop {
     device: details.device,
     inode: details.inode,
-    is_folder: details.kind is :folder,
+    kind: details.kind,
     changed: details.changed,
     modified: details.modified,
   })
 }
 
-// Whether nothing on the way was seen to be replaced. Its folders may have been written in.
-pub fn Way.is_same_as(self, earlier: Way) -> Bool {
-  if @end != earlier.end or @stops.size != earlier.stops.size { return false }
+// The folders and links. Anything else is a file, which can only be the last stop.
+fn Way.approach(self) -> [Stop] {
+  ends_in_file = @stops.last() is some(stop) and stop.kind is not (:folder | :link)
+  @stops[..@stops.size - if ends_in_file { 1 } else { 0 }]
+}
+
+// Whether no folder or link on the way was seen to be replaced. The folders may have been written
+// in, and a file at the end may have been added, replaced or removed.
+pub fn Way.has_same_approach(self, earlier: Way) -> Bool {
+  if @approach().size != earlier.approach().size { return false }
   var is_in_changed_folder = true
-  for i, stop in @stops {
+  for i, stop in @approach() {
     was = earlier.stops[i]
     has_changed = stop.changed != was.changed
     if (stop.device, stop.inode) != (was.device, was.inode) { return false }
-    if has_changed and not stop.is_folder { return false }
+    if has_changed and stop.kind is :link { return false }
 
     // The system starts from the root at each step, so a folder that's moved away and back can make
     // it fail every time. That changes its parent, and its own `changed` but not its `modified`.
     was_moved = has_changed and is_in_changed_folder and stop.changed != stop.modified
-    if was_moved and @end is :out_of_sight { return false }
-    is_in_changed_folder = has_changed or not stop.is_folder
+    if was_moved and (@end is :out_of_sight or earlier.end is :out_of_sight) { return false }
+    is_in_changed_folder = has_changed or stop.kind is :link
   }
 
   true
+}
+
+// Whether it ends as the earlier one did, and at the same untouched file if there is one.
+pub fn Way.has_same_end(self, earlier: Way) -> Bool {
+  @end == earlier.end and @stops[@approach().size..] == earlier.stops[earlier.approach().size..]
 }
 
 // Whether it's certain that nothing changed, since all of the way was seen and any change would
