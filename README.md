@@ -111,7 +111,7 @@ One slash at the end of the folder is ignored, so `LIST /` lists the root. A nam
 An entry that the sync adds or removes during a listing may be in it or not, and one that it replaces is shown as either version. If the folder or the root is swapped, the rest comes from the new one.
 
 **A listing that ends in `END` misses nothing that belonged in it from start to finish.** One that can't be sure of that ends in `ERR unavailable`. That happens if:
-- Its folder has **over 100,000 entries**, counting those that are left out.
+- Its folder has **over 100,000 entries**, counting those that are left out. While the sync is writing there, it's counted up to 20 more times, and entries that come or go meanwhile may not count.
 - Its folder is found to be gone partway, or the disk fails.
 - Its folder has just changed, and 20 readings of it are spoiled because it, or a link or folder on the way to it, is swapped.
 - An entry isn't found, and the way to it changes 20 times before the server can confirm that. The way is the root, and the links and folders from there to the entry or its target. A file at the end of it doesn't count.

@@ -3,6 +3,7 @@
 // A large folder's names wouldn't fit in a connection's memory, so it's read again for each window
 // of them. Each window begins where the last one ended, so no name comes twice.
 import system
+import xxh
 import ./protocol { Refusal }
 import ./ranges
 import ./shelf { OpenFolder }
@@ -11,6 +12,9 @@ import ./window { Window, are_rising }
 
 // The work grows with the square of a folder's size. Hidden entries count too.
 const max_entries = 100_000
+
+// A changing folder's entries are counted in this many groups, to tell whether it's over that.
+const groups = 1024
 
 // How often a swap may spoil the reading of a folder, or the lookup of an entry.
 const max_tries = 20
@@ -174,22 +178,53 @@ fn reopen(root: Path, folder: Str, pause: fn() fails Refusal) -> OpenFolder fail
 
 fn offer_names(opened: OpenFolder, folder: Str, edit window: Window, pause: fn() fails Refusal)
     fails Refusal {
+  began = Clock.now()
+  if visit_names(opened, max_entries, pause, bytes => offer(bytes, edit window)) { return }
+  if is_settled(opened.metadata().changed, began) or stays_too_large(opened, pause) {
+    Log.line("couldn't list {folder}: it has over {max_entries} entries")
+    fail :unavailable
+  }
+
+  _ = visit_names(opened, Int.max_value(), pause, bytes => offer(bytes, edit window))
+}
+
+fn offer(bytes: [u8], edit window: Window) {
+  if bytes.utf8() is some(name) and window.covers(name) and can_be_asked_for(name) {
+    window.offer(name)
+  }
+}
+
+// One reading can meet both a file that's then removed and the one that takes its place. So this
+// counts the names by their hashes, and keeps each group's lowest count. An entry that stays is in
+// every count, and one that comes or goes soon drops out.
+fn stays_too_large(opened: OpenFolder, pause: fn() fails Refusal) -> Bool fails Refusal {
+  var lowest = [2 * max_entries; groups]
+  for _ in 0..enough_looks {
+    var counts = [0; groups]
+
+    // Twice the limit is plenty to go by, however large the folder is.
+    _ = visit_names(opened, 2 * max_entries, pause, name => {
+      counts[Int(xxh.xxh32(name)) % groups] += 1
+    })
+
+    for i, count in counts { lowest[i] = min(lowest[i], count) }
+    if lowest.sum() <= max_entries { return false }
+  }
+
+  true
+}
+
+// Reads the folder from its start. It stops, and returns false, if there are more names than
+// `most`.
+fn visit_names(opened: OpenFolder, most: Int, pause: fn() fails Refusal, visit: fn([u8])) -> Bool
+    fails Refusal {
   var count = 0
   loop {
     names = opened.read_names(is_first: count == 0)
-    if names.is_empty() { return }
+    if names.is_empty() { return true }
     count += names.size
-    if count > max_entries {
-      Log.line("couldn't list {folder}: it has over {max_entries} entries")
-      fail :unavailable
-    }
-
-    for bytes in names {
-      if bytes.utf8() is some(name) and window.covers(name) and can_be_asked_for(name) {
-        window.offer(name)
-      }
-    }
-
+    if count > most { return false }
+    for name in names { visit(name) }
     pause()
   }
 }
