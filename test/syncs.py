@@ -63,12 +63,29 @@ def nor_does_any_file_that_is_changed_with_no_pause_whatever_leads_to_it():
                 expect_whole(client, names, 50)
 
 
+def a_listing_does_not_chase_the_names_that_the_sync_adds():
+    """The server is too small to give it extra room, so they fill many windows."""
+    def drop_the_oldest_for_a_new_one():
+        number = next(numbers)
+        os.rename(f"files/pool/{dated(number)}", f"files/pool/{dated(number + 5000)}")
+
+    def dated(number):
+        return f"new-{number:09}".ljust(200, "x")
+
+    names, numbers = fill("pool", ["a", "z"]), itertools.count()
+    fill("pool", map(dated, range(5000)))
+    with busy_mirror(0, STET_MEMORY="32M") as client:
+        with syncing_throughout(drop_the_oldest_for_a_new_one, seconds=30):
+            expect_whole(client, names, 1)
+
+
 for check in [
     a_slowed_caller_on_a_busy_mirror_gets_the_whole_folder,
     but_not_one_that_is_moved_away,
     swapping_the_root_of_a_busy_mirror_loses_no_link,
     a_file_that_keeps_coming_and_going_spoils_no_listing,
     nor_does_any_file_that_is_changed_with_no_pause_whatever_leads_to_it,
+    a_listing_does_not_chase_the_names_that_the_sync_adds,
 ]:
     print(check.__name__, flush=True)
     with tempfile.TemporaryDirectory() as folder:
