@@ -211,3 +211,38 @@ test "whatever an ordinary sync does, and however long a listing waits, it's who
   expect words.filter(word => not passing.has(word.trim_prefix("to-"))) == replaced + ["END"]
   expect words == Set.of(words[..words.size - 1]).keys().sorted() + ["END"]
 }
+
+// Each series has a few files at a time, and at every pause its oldest makes way for a later one.
+type Series { stem: Stem, first: u16, stride: u8 }
+type Stem = Int where 0 <= it < 6
+
+fn Series.path(self, index: Int) -> Path {
+  stem = ["", "a", "b-", "c", "é", "z"][@stem]
+  "files/pub/{stem}{(Int(@first) + index * (Int(@stride) + 1)).zero_pad(9)}.log"
+}
+
+test "a listing comes to an end, and is whole, however the sync numbers the files that it adds" (
+  one: Series,
+  other: Series,
+) {
+  fill("files/pub")
+  all = if one.stem == other.stem { [one] } else { List.filled(1, one) + [other] }
+  for series in all {
+    for index in 0..4 { io.save(series.path(index), "") }
+  }
+
+  var pauses = 0
+  words = list("pub", each(0, 120), () => {
+    if pauses == 10_000 { panic("the listing doesn't finish") }
+    for series in all {
+      io.rename(series.path(pauses), series.path(pauses + 4)) catch error {
+        panic("the change failed: {error}")
+      }
+    }
+
+    pauses += 1
+  })
+
+  expect words.filter(word => not word.ends_with(".log")) == names + ["END"]
+  expect words == Set.of(words[..words.size - 1]).keys().sorted() + ["END"]
+}
