@@ -51,6 +51,6 @@
 - A reply that a rival's piece got ahead of, while it was being looked up, needn't wait for that piece if its caller has credit. So the server can be one piece ahead of its rate.
 - A caller's listings go one batch at a time, apart from the one that has extra room, which gets as much time as the rest together.
 - `LIST` and a space, with nothing after it, lists the root.
-- If a folder is replaced partway through its listing, the rest comes from the new one. If it's found to be gone, the listing ends in `ERR unavailable`, since it may only be between two renames.
+- If a folder is replaced partway through its listing, the rest comes from the new one, whose other names count as added. If it's found to be gone, the listing ends in `ERR unavailable`, since it may only be between two renames.
 - Files are read one piece at a time on one core, so the disk has to be local. One that hangs holds up the whole server.
 - A request can be 4,200 bytes long. A connection is closed after a minute without a request, or after an hour in which it isn't seen to read, which can happen to a steady reader under 100 bytes a second. At SIGTERM, downloads have under four seconds to finish.

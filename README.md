@@ -108,7 +108,7 @@ These limits remain:
 
 One slash at the end of the folder is ignored, so `LIST /` lists the root. A name is the entry's own, and is never quoted or cut. A listing has each file that `STAT` would find, with the same size and version, and each folder that `LIST` would. So a link is shown as what it leads to, and a client that walks the tree can meet a loop. A name is left out if it isn't UTF-8, or has a carriage return or a line feed. So is one with a private-use character from U+10FE80 to U+10FEFF, since in a request those stand for other bytes.
 
-An entry that the sync adds or removes during a listing may be in it or not, and one that it replaces is shown as either version. If the folder or the root is swapped, the rest comes from the new one.
+An entry that the sync adds or removes during a listing may be in it or not, and one that it replaces is shown as either version. So a listing doesn't chase dated or numbered files that are added ahead of it, and ends while the sync is still running. If the folder or the root is swapped, the rest comes from the new one, though names that only the new one has may be left out.
 
 **A listing that ends in `END` misses nothing that belonged in it from start to finish.** One that can't be sure of that ends in `ERR unavailable`. That happens if:
 - Its folder has **over 100,000 entries**, counting those that are left out. While the sync is writing there, it's counted up to 20 more times, and entries that come or go meanwhile may not count.
@@ -264,7 +264,7 @@ Overflow of the byte counts is checked at run time. The gate is `stet prove --th
 | commands | The operator's requests |
 | protocol, ranges, shelf, callers | Requests and replies, pieces and parts, files and folders, and who an address is |
 | way | Where a name's links lead, and whether anything on the way has changed |
-| listing, window | The lines of a listing, and the names that it holds at one time |
+| listing, window, horizon | The lines of a listing, the names that it holds at one time, and the new ones that it needn't chase |
 | places | Who may connect when it's crowded, and who is put out |
 | rota, turns, shifts | Who sends next, and whose lookup goes on |
 | history, ledger, evidence | The counts, and who is slowed |

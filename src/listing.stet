@@ -4,6 +4,7 @@
 // of them. Each window begins where the last one ended, so no name comes twice.
 import system
 import xxh
+import ./horizon { Horizon }
 import ./protocol { Refusal }
 import ./ranges
 import ./shelf { OpenFolder }
@@ -33,6 +34,7 @@ pub type Listing {
   names: List<Text> = [],   // of the present window
   position: Size = 0,       // of the next of those to look up
   next_window: Text? = "",  // where it begins, if there is one
+  horizon: Horizon = Horizon(),
   pub readonly has_ended: Bool = false,
 }
   claim @position <= @names.size and are_rising(@names)
@@ -63,13 +65,13 @@ pub fn Listing.next_lines(edit self, root: Path, pause: fn() fails Refusal) -> T
   }
 
   // A window is read only when the last one is used up, and begins where that ended.
-  claim before read_window(_, _, from, _, _) {
+  claim before read_window(_, _, from, _, _, _) {
     old @position == old @names.size and old @next_window == from
   }
 
   claim if succeeds {
     (read_window called or (@names == old @names and @next_window == old @next_window))
-      and every read_window(_, _, _, _, _) returned window {
+      and every read_window(_, _, _, _, _, _) returned window {
         @names == window.names and @next_window == window.until
       }
   }
@@ -87,7 +89,7 @@ pub fn Listing.next_lines(edit self, root: Path, pause: fn() fails Refusal) -> T
 
   if @position == @names.size and @next_window is some(from) {
     (@position, @names) = (0, [])
-    window = read_window(root, @folder, from, @room, pause)
+    window = read_window(root, @folder, from, @room, edit @horizon, pause)
     (@next_window, @names) = (window.until, window.names)
   }
 
@@ -106,10 +108,17 @@ pub fn Listing.next_lines(edit self, root: Path, pause: fn() fails Refusal) -> T
 
 // A name that's read in error does no harm, since each is looked up later. So whenever a reading
 // may have missed one, the folder is read again into the same window.
-fn read_window(root: Path, folder: Str, from: Str, room: Size, pause: fn() fails Refusal) -> Window
-    fails Refusal {
+fn read_window(
+  root: Path,
+  folder: Str,
+  from: Str,
+  room: Size,
+  edit horizon: Horizon,
+  pause: fn() fails Refusal,
+) -> Window fails Refusal {
   claim if succeeds { result.from == from and are_rising(result.names) }
 
+  horizon.move_to(from)
   var window = Window(from, room), is_first = true, spoiled = 0, whole_readings = 0, looks = 0
   while spoiled < max_tries {
     began = Clock.now()
@@ -121,8 +130,9 @@ fn read_window(root: Path, folder: Str, from: Str, room: Size, pause: fn() fails
     // A reading that isn't watched is wasted if anything is written during it. On a busy mirror
     // that may happen every time, however quiet the folder looks, so only the first takes the risk.
     if is_first and was_quiet {
-      offer_names(opened, folder, edit window, pause)
-    } else if read_while_served(root, folder, opened, edit window, pause) is some(batches) {
+      offer_names(opened, folder, edit window, edit horizon, pause)
+    } else if read_while_served(root, folder, opened, edit window, edit horizon, pause)
+        is some(batches) {
       (whole_readings, looks) = (whole_readings + 1, looks + max(batches, 1))
     } else {
       spoiled += 1
@@ -150,11 +160,12 @@ fn read_while_served(
   folder: Str,
   opened: OpenFolder,
   edit window: Window,
+  edit horizon: Horizon,
   pause: fn() fails Refusal,
 ) -> Int? fails Refusal {
   (details, earlier) = (opened.metadata(), shelf.way_to(root, folder, pause))
   var batches = 0, was_away = false
-  offer_names(opened, folder, edit window, () => {
+  offer_names(opened, folder, edit window, edit horizon, () => {
     if not reopen(root, folder, pause).metadata().is_same_file(details) { was_away = true }
     batches += 1
     pause()
@@ -176,19 +187,28 @@ fn reopen(root: Path, folder: Str, pause: fn() fails Refusal) -> OpenFolder fail
   open(root, folder, pause) catch :not_found { fail :unavailable }
 }
 
-fn offer_names(opened: OpenFolder, folder: Str, edit window: Window, pause: fn() fails Refusal)
-    fails Refusal {
+fn offer_names(
+  opened: OpenFolder,
+  folder: Str,
+  edit window: Window,
+  edit horizon: Horizon,
+  pause: fn() fails Refusal,
+) fails Refusal {
   began = Clock.now()
-  if visit_names(opened, max_entries, pause, bytes => offer(bytes, edit window)) { return }
+  if visit_names(opened, max_entries, pause, bytes => offer(bytes, edit window, edit horizon)) {
+    return
+  }
+
   if is_settled(opened.metadata().changed, began) or stays_too_large(opened, pause) {
     Log.line("couldn't list {folder}: it has over {max_entries} entries")
     fail :unavailable
   }
 
-  _ = visit_names(opened, Int.max_value(), pause, bytes => offer(bytes, edit window))
+  _ = visit_names(opened, Int.max_value(), pause, bytes => offer(bytes, edit window, edit horizon))
 }
 
-fn offer(bytes: [u8], edit window: Window) {
+fn offer(bytes: [u8], edit window: Window, edit horizon: Horizon) {
+  if not horizon.meet(bytes) { return }
   if bytes.utf8() is some(name) and window.covers(name) and can_be_asked_for(name) {
     window.offer(name)
   }
@@ -251,6 +271,8 @@ fn line_for(root: Path, folder: Str, name: Str, pause: fn() fails Refusal) -> Te
 
   var earlier = shelf.way_to(root, path, pause), misses = 0, changes = 0
   while changes < max_tries {
+    invariant misses < enough_looks
+
     real = shelf.real_name(root, path, earlier) catch :not_found { none }
     if real is some(found) and look_up(root, found, name, pause) is some(line) { return line }
     was_dead_end = is_dead_end(root, real)
