@@ -11,7 +11,8 @@ import tempfile
 from harness import write
 from pool import (
     adding_and_removing, busy_mirror, expect_no_link_lost_while_the_root_is_swapped,
-    expect_unavailable_once_moved_away, expect_whole, fill, packages, replacing, syncing_throughout,
+    expect_unavailable_once_moved_away, expect_whole, fill, packages, replace, replacing,
+    syncing_throughout,
 )
 
 
@@ -79,6 +80,20 @@ def a_listing_does_not_chase_the_names_that_the_sync_adds():
             expect_whole(client, names, 1)
 
 
+def a_sync_that_puts_back_its_folders_times_is_an_ordinary_one():
+    """That looks like a move, which matters where a link is absolute."""
+    def replace_and_pin():
+        for name, folder in [("index", "files"), ("pool/a", "files/pool")]:
+            replace(name)
+            os.utime(folder, (0, 0))
+
+    names = fill("real", ["a", "z"])
+    os.symlink(os.path.abspath("files/real"), "files/pool")
+    os.symlink("/nothing", "files/real/dangles")
+    with busy_mirror(0) as client, syncing_throughout(replace_and_pin):
+        expect_whole(client, names, 50)
+
+
 for check in [
     a_slowed_caller_on_a_busy_mirror_gets_the_whole_folder,
     but_not_one_that_is_moved_away,
@@ -86,6 +101,7 @@ for check in [
     a_file_that_keeps_coming_and_going_spoils_no_listing,
     nor_does_any_file_that_is_changed_with_no_pause_whatever_leads_to_it,
     a_listing_does_not_chase_the_names_that_the_sync_adds,
+    a_sync_that_puts_back_its_folders_times_is_an_ordinary_one,
 ]:
     print(check.__name__, flush=True)
     with tempfile.TemporaryDirectory() as folder:
