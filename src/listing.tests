@@ -187,21 +187,33 @@ fn put(name: Str, kind: Kind) {
   io.rename("draft", "files/pub/{name}")
 }
 
+fn pin_times() {
+  time = system.FileTime.from_seconds(0)
+  file_details.set_times("files", time, time)
+  file_details.set_times("files/pub", time, time)
+}
+
 // The sync goes round its steps without end, and takes one at each of the listing's pauses.
 test "whatever an ordinary sync does, and however long a listing waits, it's whole" (
   steps: List<SyncStep>,
+  pins_times: Bool,
 ) {
   fill("files/pub")
   link("files/pub/to-.hidden", ".hidden")
   link("files/pub/to-b", "b")
   link("files/pub/through-a", "a/x")
   link("files/pub/through-z", "z/x")
+  link("files/pub/absolute", "/nothing")
+  link("files/alias", "/here/files/pub")
   wait = each(0s, 7ms, 30ms, 3s)
   var pauses = 0
-  words = list("pub", each(rooms), () => {
+  words = list(each("pub", "alias"), each(rooms), () => {
     if pauses == 10_000 { panic("the listing doesn't finish") }
-    if not steps.is_empty() {
-      steps[pauses % steps.size].run() catch error { panic("the change failed: {error}") }
+    {
+      if not steps.is_empty() { steps[pauses % steps.size].run() }
+      if pins_times { pin_times() }
+    } catch error {
+      panic("the change failed: {error}")
     }
 
     pauses += 1
