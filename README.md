@@ -118,7 +118,7 @@ An entry that the sync adds or removes during a listing may be in it or not, and
 
 The last two take a sync that keeps swapping the same thing with hardly a pause. Adding, replacing and removing files doesn't cause them, at any pace and however busy the mirror is, and nor does a link that dangles or loops.
 
-The server can't hold the disk still, so it goes by change times. An entry is left out if they show that nothing on the way to it changed while its lookup failed, and a folder's names are taken if they show that it didn't change as it was read. They can't show that while the sync is writing there, or for a way that leaves the root or is absolute. It then takes 20 looks that see no link or folder replaced, and for a folder at least two whole readings. A sync could only hide a name by taking it out of sight and putting it back within every one of those. The root's file system has to keep a replaced name in its place while its folder is being read, as ext4 and tmpfs did. On one that moves it, a name that's replaced during both readings can slip past, and the server can't tell.
+The server can't hold the disk still, so it goes by change times. An entry is left out if they show that nothing on the way to it changed while its lookup failed, and a folder's names are taken if they show that it didn't change as it was read. They can't show that while the sync is writing there, or for a way that leaves the root or is absolute. It then takes 20 looks that see no link or folder replaced, and for a folder at least two whole readings. An entry takes 200 if its way leaves the root or is absolute, and a folder on it may have been moved away and back, which is also how one looks if the sync puts back its time. A sync could only hide a name by taking it out of sight and putting it back within every one of those. The root's file system has to keep a replaced name in its place while its folder is being read, as ext4 and tmpfs did. On one that moves it, a name that's replaced during both readings can slip past, and the server can't tell.
 
 A listing is never repetition, but its bytes and its time are part of its caller's shares. On an idle server 30,000 files took 0.3 s, or 0.5 s with names of 255 bytes. For every 64 places, one listing can keep 2 MiB of names. A caller can have one of those listings at a time, and a network half of them. The others keep 96 KiB and read their folder more often, and took 0.4 s and 2.4 s, or 23 s for 100,000 of the longest names.
 

@@ -24,6 +24,9 @@ const max_tries = 20
 // would have to take a thing away and put it back within every one of them.
 const enough_looks = 20
 
+// It takes this many where a swap could fail every lookup, and so has only to be missed each time.
+const enough_doubtful_looks = 200
+
 // These bound the lookups of one call. The size leaves room in a piece for the last lines.
 const enough_time = 100ms
 const enough_bytes = ranges.piece_size - 2000
@@ -257,8 +260,8 @@ fn can_be_asked_for(name: Str) -> Bool {
     and not system.has_escapes(name)
 }
 
-// Returns none if the entry is left out. A lookup that fails may only have met the sync, so it
-// takes one during which the way to the entry stayed the same.
+// Returns none if the entry is left out. A lookup that fails may only have met a swap, so it takes
+// one during which the links and folders on the way to the entry stayed the same.
 fn line_for(root: Path, folder: Str, name: Str, pause: fn() fails Refusal) -> Text? fails Refusal {
   claim if succeeds and result is none {
     last Way.is_surely_same_as(_, _) returned true
@@ -269,9 +272,9 @@ fn line_for(root: Path, folder: Str, name: Str, pause: fn() fails Refusal) -> Te
   path = if folder.is_empty() { name } else { "{folder}/{name}" }
   if look_up(root, path, name, pause) is some(line) { return line }
 
-  var earlier = shelf.way_to(root, path, pause), misses = 0, changes = 0
+  var earlier = shelf.way_to(root, path, pause), misses = 0, needed = enough_looks, changes = 0
   while changes < max_tries {
-    invariant misses < enough_looks
+    invariant misses < needed <= enough_doubtful_looks
 
     real = shelf.real_name(root, path, earlier) catch :not_found { none }
     if real is some(found) and look_up(root, found, name, pause) is some(line) { return line }
@@ -285,9 +288,10 @@ fn line_for(root: Path, folder: Str, name: Str, pause: fn() fails Refusal) -> Te
       (misses, changes) = (0, changes + 1)
     } else if was_dead_end or way.has_same_end(earlier) {
       misses += 1
+      if way.may_have_misled_system(earlier) { needed = enough_doubtful_looks }
     }
 
-    if way.is_surely_same_as(earlier) or misses == enough_looks { return none }
+    if way.is_surely_same_as(earlier) or misses == needed { return none }
     earlier = way
   }
 

@@ -106,21 +106,30 @@ fn Way.approach(self) -> [Stop] {
 // in, and a file at the end may have been added, replaced or removed.
 pub fn Way.has_same_approach(self, earlier: Way) -> Bool {
   if @approach().size != earlier.approach().size { return false }
-  var is_in_changed_folder = true
   for i, stop in @approach() {
     was = earlier.stops[i]
-    has_changed = stop.changed != was.changed
     if (stop.device, stop.inode) != (was.device, was.inode) { return false }
-    if has_changed and stop.kind is :link { return false }
-
-    // The system starts from the root at each step, so a folder that's moved away and back can make
-    // it fail every time. That changes its parent, and its own `changed` but not its `modified`.
-    was_moved = has_changed and is_in_changed_folder and stop.changed != stop.modified
-    if was_moved and (@end is :out_of_sight or earlier.end is :out_of_sight) { return false }
-    is_in_changed_folder = has_changed or stop.kind is :link
+    if stop.kind is :link and stop.changed != was.changed { return false }
   }
 
   true
+}
+
+// The system starts from the root at each step, so a folder that's moved away and back can make it
+// fail every time. That changes its parent, and its own `changed` but not its `modified`. But so
+// does a sync that writes in both, and puts their times back.
+pub fn Way.may_have_misled_system(self, earlier: Way) -> Bool {
+  require @has_same_approach(earlier)
+
+  if @end is not :out_of_sight and earlier.end is not :out_of_sight { return false }
+  var is_in_changed_folder = true
+  for i, stop in @approach() {
+    has_changed = stop.changed != earlier.stops[i].changed
+    if has_changed and is_in_changed_folder and stop.changed != stop.modified { return true }
+    is_in_changed_folder = has_changed or stop.kind is :link
+  }
+
+  false
 }
 
 // Whether it ends as the earlier one did, and at the same untouched file if there is one.

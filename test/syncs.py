@@ -89,7 +89,7 @@ def a_sync_that_puts_back_its_folders_times_is_an_ordinary_one():
 
     names = fill("real", ["a", "z"])
     os.symlink(os.path.abspath("files/real"), "files/pool")
-    os.symlink("/nothing", "files/real/dangles")
+    os.symlink(os.path.abspath("files/nothing"), "files/real/dangles")
     with busy_mirror(0) as client, syncing_throughout(replace_and_pin):
         expect_whole(client, names, 50)
 
