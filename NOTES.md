@@ -50,6 +50,7 @@
 - The time for lookups is given in rounds of about a millisecond. A caller's lookups wait until its earlier ones have been paid for, even if it has hung up since. Each costs 10 microseconds more, for its request. No step is counted as over a second.
 - A reply that a rival's piece got ahead of, while it was being looked up, needn't wait for that piece if its caller has credit. So the server can be one piece ahead of its rate.
 - A caller's listings go one batch at a time, apart from the one that has extra room, which gets as much time as the rest together.
+- While the sync is writing in a folder, only the entries that stay are sure to count toward its limit. So one that's just over it may be listed.
 - `LIST` and a space, with nothing after it, lists the root.
 - If a folder is replaced partway through its listing, the rest comes from the new one, whose other names count as added. If it's found to be gone, the listing ends in `ERR unavailable`, since it may only be between two renames.
 - Files are read one piece at a time on one core, so the disk has to be local. One that hangs holds up the whole server.

@@ -118,9 +118,9 @@ An entry that the sync adds or removes during a listing may be in it or not, and
 
 The last two take a sync that keeps swapping the same thing with hardly a pause. Adding, replacing and removing files doesn't cause them, at any pace and however busy the mirror is, and nor does a link that dangles or loops.
 
-The server can't hold the disk still, so it goes by change times. An entry is left out if they show that nothing on the way to it changed while its lookup failed, and a folder's names are taken if they show that it didn't change as it was read. They can't show that while the sync is writing there, or for a way that leaves the root or is absolute. It then takes 20 looks that see no link or folder replaced, and for a folder at least two whole readings. An entry takes 200 if its way leaves the root or is absolute, and a folder on it may have been moved away and back, which is also how one looks if the sync puts back its time. A sync could only hide a name by taking it out of sight and putting it back within every one of those. The root's file system has to keep a replaced name in its place while its folder is being read, as ext4 and tmpfs did. On one that moves it, a name that's replaced during both readings can slip past, and the server can't tell.
+The server can't hold the disk still, so it goes by change times. An entry is left out if they show that nothing on the way to it changed while its lookup failed, and a folder's names are taken if they show that it didn't change as it was read. They can't show that while the sync is writing there, or for a way that leaves the root or is absolute. It then takes 20 looks that see no link or folder replaced, and for a folder at least two whole readings. An entry takes 200 if its way leaves the root or is absolute, and a folder on it may have been moved away and back, which is also how one looks if the sync puts back its time. A sync could only hide a name by taking it out of sight and putting it back within every one of those. The root's file system has to keep a replaced name in its place while its folder is being read, as ext4 and tmpfs did. On one that moves it, a name that's replaced during both readings can slip past, and the server can't tell. On one that puts new names last, a reading ends only once it has caught up with the sync.
 
-A listing is never repetition, but its bytes and its time are part of its caller's shares. On an idle server 30,000 files took 0.3 s, or 0.5 s with names of 255 bytes. For every 64 places, one listing can keep 2 MiB of names. A caller can have one of those listings at a time, and a network half of them. The others keep 96 KiB and read their folder more often, and took 0.4 s and 2.4 s, or 23 s for 100,000 of the longest names.
+A listing is never repetition, but its bytes and its time are part of its caller's shares. On an idle server 30,000 files took 0.3 s, or 0.5 s with names of 255 bytes. For every 64 places, one listing can keep 2 MiB of names. A caller can have one of those listings at a time, and a network half of them. The others keep 96 KiB and read their folder more often, and took 0.4 s and 2.4 s, or 23 s for 100,000 of the longest names. While the sync is writing there, each of those readings is made two or three times, and the last took 50 s. A file that's removed before its line is made takes 20 looks, or about 0.4 ms.
 
 ## The operator's protocol
 
@@ -250,11 +250,11 @@ Proved:
 - A listing is never counted as repetition.
 - No piece of a listing ends partway through a line.
 
-Only tested: that a listing misses nothing, whether or not the sync is running or the disk fails, and that the comparison notices a change. So are which entries are left out, the text of the lines, that each line is sent once and in order, that `END` comes only after the last, the limit of 100,000, and the memory that listings take.
+Only tested: that a listing misses nothing, whether or not the sync is running or the disk fails, that an ordinary sync never makes it unavailable or keeps it from ending, that the comparison notices a change, and which ends aren't served. So are which entries are left out, the text of the lines, that each line is sent once and in order, that `END` comes only after the last, the limit of 100,000, and the memory that listings take.
 
 ### Running the checks
 
-Overflow of the byte counts is checked at run time. The gate is `stet prove --thorough` and `stet test --thorough --scripts`. The scripts in `test/` run the built server on real sockets, and need Python, Linux and a hard limit of at least 4,096 descriptors. Those in `slow/` are run by hand, with three cores free. `slow/lookups.py` measures the shares beside slow names and large folders at full speed. `slow/fast_mirror.py` checks the gaps again at 250 MB/s. On a virtual machine whose host is busy, it says that it can't tell.
+Overflow of the byte counts is checked at run time. The gate is `stet prove --thorough` and `stet test --thorough --scripts`. The scripts in `test/` run the built server on real sockets, and need Python, Linux and a hard limit of at least 4,096 descriptors. Those in `slow/` are run by hand, with three cores free. `slow/lookups.py` measures the shares beside slow names and large folders at full speed. `slow/syncs.py` lists large folders on a busy mirror while the sync runs. `slow/fast_mirror.py` checks the gaps again at 250 MB/s. On a virtual machine whose host is busy, it says that it can't tell.
 
 ## The code
 
